@@ -1,0 +1,34 @@
+// What the three line-based formats share: their encoding, and how a mistake is reported.
+
+// A mistake in a file. The caller knows the file's name.
+pub data Mistake { line_number: Int, message: Text }
+
+// `text` has no spaces or tabs around it, and isn't empty.
+pub data Line { number: Int, text: Str }
+
+pub fn Line.mistake(self, message: Str) -> Mistake { Mistake { line_number: @number, message } }
+
+// Returns the lines that aren't blank. They end with LF or CR LF, and a byte order mark is dropped.
+pub fn read(file: [u8]) -> List<Line> {
+  text = file.utf8() else {
+    index = file.split('\n').list().find_where(line => line.utf8() is none)
+      else panic("text that isn't UTF-8 has a line that isn't")
+    fail Mistake { line_number: index + 1, message: "this line isn't UTF-8" }
+  }
+
+  var lines = List<Line>()
+  for index, line in text.lines() {
+    if not line.is_blank() { lines.push(Line { number: index + 1, text: line.trim() }) }
+  }
+
+  lines
+}
+
+test "lines keep their numbers, and lose their endings and padding" {
+  expect read("\u{feff}a\r\n\n \t\n  b c\t".bytes)
+    == [Line { number: 1, text: "a" }, Line { number: 4, text: "b c" }]
+}
+
+test "a line that isn't UTF-8 is named" {
+  expect read(['a', '\n', 0xe9, '\n']) fails Mistake { line_number: 2, .. }
+}
