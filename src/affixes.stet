@@ -1,0 +1,105 @@
+// The rules file, in Hunspell's .aff format. A group is a header and as many rules as it counts:
+//
+//     SFX S Y 2               side, flag, whether it combines, and the count
+//     SFX S y ies [^aeiou]y   side, flag, what to strip, what to add, and the condition
+//     SFX S 0 s   [^y]
+import ./condition { Condition }
+import ./flags { Flag, FlagStyle, style_named }
+import ./lines { Line }
+import ./rule { Rule, Side }
+import ./words
+
+// A flag has the rules of every group that names it, so it may have both prefixes and suffixes.
+pub data Affixes { style: FlagStyle, groups: Map<Flag, List<Rule>> }
+
+data Header { side: Side, flag: Flag, combines: Bool, count: u64 }
+
+table side_named(keyword: Str) -> Side? {
+  "PFX" => :prefix
+  "SFX" => :suffix
+  else  => none
+}
+
+pub fn parse(file: [u8]) -> Affixes {
+  content = lines.read(file).filter(line => not line.text.starts_with("#"))
+  may_strip_all = content.any(line => line.text.words().first() == "FULLSTRIP")
+  var affixes = Affixes { style: :ascii, groups: Map() }, at = 0
+  while content.get(at) is some(line) {
+    at += 1
+    fields = line.text.words().list()
+    side = side_named(fields[0]) else {
+      affixes.read_setting(line, fields)
+      continue
+    }
+
+    header = parse_header(line, side, affixes.style)
+    for found in 0..header.count {
+      if at == content.size or not header.has(content[at], affixes.style) {
+        fail line.mistake("this header counts {header.count}, but the group has {found}")
+      }
+
+      rule = parse_rule(content[at], header, may_strip_all)
+      affixes.groups.get_or_insert(header.flag, []).push(rule)
+      at += 1
+    }
+  }
+
+  affixes
+}
+
+// Most settings, such as TRY and REP, only shape the checker's suggestions.
+fn Affixes.read_setting(edit self, line: Line, fields: [Str]) {
+  match fields {
+    ["SET", "UTF-8", ..] => {}
+    ["SET", ..] => fail line.mistake("only SET UTF-8 is supported, so convert both files first")
+    ["FLAG", ..] => {
+      if not @groups.is_empty() { fail line.mistake("FLAG has to come before the first group") }
+      @style = style_named(fields.get(1) else "")
+        else fail line.mistake("expected FLAG long, FLAG num or FLAG UTF-8")
+    }
+    else => {}
+  }
+}
+
+fn parse_header(line: Line, side: Side, style: FlagStyle) -> Header {
+  fields = line.text.words().list()
+  if fields is not [_, _, "Y" | "N", _, ..] or fields[3].to_u64() is not some(count) {
+    fail line.mistake(
+      "expected a header such as `SFX S Y 2`. Is the count of the group above too low?"
+    )
+  }
+
+  some([flag]) =
+    style.split(fields[1]) else fail line.mistake("a flag has to be {style.description}")
+  Header { side, flag, combines: fields[2] == "Y", count }
+}
+
+// Says whether the line begins as this group's rules do.
+fn Header.has(self, line: Line, style: FlagStyle) -> Bool {
+  [keyword, name, ..] = line.text.words().list() else return false
+  side_named(keyword) == @side and style.split(name) is some([flag]) and flag == @flag
+}
+
+// Whatever follows the condition is a note on grammar, which doesn't change the words.
+fn parse_rule(line: Line, header: Header, may_strip_all: Bool) -> Rule {
+  fields = line.text.words().list()
+  [_, _, strip, add, ..] =
+    fields else fail line.mistake("expected a rule such as `SFX S y ies [^aeiou]y`")
+  if add.has('/') {
+    fail line.mistake("an affix with flags of its own isn't supported")
+  }
+
+  if words.refusal(strip + add) is some(reason) { fail line.mistake(reason) }
+  condition = Condition.parse(fields.get(4) else ".")
+    else fail line.mistake("the condition has a bracket that's unpaired or empty")
+
+  Rule {
+    side: header.side,
+    strip: if strip == "0" { "" } else { strip },
+    add: if add == "0" { "" } else { add },
+    condition,
+    combines: header.combines,
+    may_strip_all,
+    line_number: line.number,
+  }
+}
