@@ -14,6 +14,19 @@ pub data Affixes { style: FlagStyle, groups: Map<Flag, List<Rule>> }
 
 data Header { side: Side, flag: Flag, combines: Bool, count: u64 }
 
+// Settings that change how every stem or rule is read.
+const unsupported_settings: List<Text> = ["AF", "COMPLEXPREFIXES", "IGNORE"]
+
+// Settings that give a flag some other meaning than a group of affixes.
+const flag_settings: List<Text> = [
+  "CIRCUMFIX", "COMPOUNDBEGIN", "COMPOUNDEND", "COMPOUNDFLAG", "COMPOUNDFORBIDFLAG", "COMPOUNDLAST",
+  "COMPOUNDMIDDLE", "COMPOUNDPERMITFLAG", "COMPOUNDROOT", "COMPOUNDRULE", "FORBIDDENWORD",
+  "FORCEUCASE", "KEEPCASE", "LEMMA_PRESENT", "NEEDAFFIX", "NONGRAMSUGGEST", "NOSUGGEST",
+  "ONLYINCOMPOUND", "PSEUDOROOT", "SUBSTANDARD", "WARN",
+]
+
+const compound_operators = ascii_set("()*?")
+
 table side_named(keyword: Str) -> Side? {
   "PFX" => :prefix
   "SFX" => :suffix
@@ -44,7 +57,32 @@ pub fn parse(file: [u8]) -> Affixes {
     }
   }
 
+  affixes.refuse_double_meanings(content)
   affixes
+}
+
+// If a group's flag also allowed compounds, say, then a stem that was given it would accept words
+// that no rule forms.
+fn Affixes.refuse_double_meanings(self, content: [Line]) {
+  first_compound_rule = content.find_where(line => line.text.words().first() == "COMPOUNDRULE")
+  for index, line in content {
+    [setting, value, ..] = line.text.words().list() else continue
+
+    // The first COMPOUNDRULE line only counts the others.
+    if index == first_compound_rule or not flag_settings.any(name => name == setting) { continue }
+    runs: List<Str> = if setting == "COMPOUNDRULE" {
+      value.split_in(compound_operators)
+    } else {
+      [value]
+    }
+
+    for run in runs {
+      some(flags) = @style.split(run) else continue
+      if flags.first_where(flag => @groups.has(flag)) is some(flag) {
+        fail line.mistake("{setting} uses flag {flag}, which also names a group of affixes")
+      }
+    }
+  }
 }
 
 // Most settings, such as TRY and REP, only shape the checker's suggestions.
@@ -56,6 +94,9 @@ fn Affixes.read_setting(edit self, line: Line, fields: [Str]) {
       if not @groups.is_empty() { fail line.mistake("FLAG has to come before the first group") }
       @style = style_named(fields.get(1) else "")
         else fail line.mistake("expected FLAG long, FLAG num or FLAG UTF-8")
+    }
+    [setting, ..] if unsupported_settings.any(name => name == setting) => {
+      fail line.mistake("{setting} isn't supported")
     }
     else => {}
   }

@@ -61,3 +61,21 @@ test "each other mistake is named, with its line" {
   )
   expect mistake_in(file).starts_with(expected)
 }
+
+test "a setting that would change the words is refused" {
+  setting = each("AF", "COMPLEXPREFIXES", "IGNORE")
+  expect mistake_in("{setting} 1") == "1: {setting} isn't supported"
+}
+
+test "a group's flag can't have a second meaning" {
+  expect mistake_in("SFX S Y 1\nSFX S 0 s .\nNEEDAFFIX S")
+    == "3: NEEDAFFIX uses flag S, which also names a group of affixes"
+  expect mistake_in("COMPOUNDRULE 1\nCOMPOUNDRULE n*mS\nSFX S Y 1\nSFX S 0 s .").starts_with("2:")
+  expect mistake_in("FLAG long\nCOMPOUNDRULE 1\nCOMPOUNDRULE (aa)*(Sa)\nSFX Sa Y 1\nSFX Sa 0 s .")
+    .starts_with("3:")
+}
+
+test "other flags may have other meanings, as they do in the usual English rules" {
+  file = "NOSUGGEST !\nCOMPOUNDRULE 2\nCOMPOUNDRULE n*1t\nCOMPOUNDRULE n*mp\nSFX 2 Y 1\nSFX 2 0 s ."
+  expect mistake_in(file) == "none"
+}
