@@ -1,0 +1,111 @@
+// What a dictionary means: the words that its stems and flags form.
+import ./affixes { Affixes }
+import ./flags { Flag }
+import ./rule { Rule, Side }
+
+// One line of a dictionary.
+pub data Entry { stem: Text, flags: List<Flag> }
+
+// A word, and the rules that made it from a stem. The suffix goes on first.
+pub data Form { word: Text, suffix: read Rule?, prefix: read Rule? }
+
+pub spec fn allows(affixes: Affixes, flags: [Flag], rule: Rule) -> Bool {
+  any flag in flags { affixes.groups.get(flag) is some(rules) and rules.has(rule) }
+}
+
+// Says whether the entry really forms the word by these rules.
+pub spec fn Form.comes_from(self, affixes: Affixes, entry: Entry) -> Bool {
+  (if @suffix is some(rule) { rule.side is :suffix and allows(affixes, entry.flags, rule) })
+    and (if @prefix is some(rule) { rule.side is :prefix and allows(affixes, entry.flags, rule) })
+    and match (@suffix, @prefix) {
+      (none, none) => @word == entry.stem
+      (some(rule), none) | (none, some(rule)) => rule.turns(entry.stem, @word)
+      (some(suffix), some(prefix)) => suffix.combines and prefix.combines and any middle: Text {
+        suffix.turns(entry.stem, middle) and prefix.turns(middle, @word)
+      }
+    }
+}
+
+pub spec fn accepts(affixes: Affixes, entries: [Entry], word: Text) -> Bool {
+  any entry in entries {
+    any form: Form { form.word == word and form.comes_from(affixes, entry) }
+  }
+}
+
+data Step { rule: read Rule, word: Text }
+
+spec fn Step.is_from(self, side: Side, base: Str) -> Bool {
+  @rule.side == side and @rule.turns(base, @word)
+}
+
+// Applies each of the flags' rules for one side.
+fn steps(affixes: Affixes, flags: [Flag], side: Side, base: Str) -> List<Step> {
+  from affixes
+  claim every step: Step {
+    result.has(step) == (step.is_from(side, base) and allows(affixes, flags, step.rule))
+  }
+
+  var found = List<Step>()
+  for at, flag in flags {
+    invariant every step: Step {
+      found.has(step) == (step.is_from(side, base) and allows(affixes, flags[..at], step.rule))
+    }
+
+    rules = affixes.groups.get(flag) else continue
+    for index, rule in rules {
+      invariant every step: Step {
+        found.has(step)
+          == (step.is_from(side, base)
+            and (allows(affixes, flags[..at], step.rule) or rules[..index].has(step.rule)))
+      }
+
+      if rule.side == side and rule.apply(base) is some(word) { found.push(Step { rule, word }) }
+    }
+  }
+
+  found
+}
+
+// Lists every way in which the entry forms a word, so a word may come up more than once.
+pub fn Entry.forms(self, affixes: Affixes) -> List<Form> {
+  from affixes
+  claim every form: Form { result.has(form) == form.comes_from(affixes, self) }
+
+  suffixed = steps(affixes, @flags, :suffix, @stem)
+  var forms: List<Form> = [Form { word: @stem, suffix: none, prefix: none }]
+  forms += suffixed.map(step => Form { word: step.word, suffix: step.rule, prefix: none })
+  forms += steps(affixes, @flags, :prefix, @stem)
+    .map(step => Form { word: step.word, suffix: none, prefix: step.rule })
+  forms + suffixed.flat_map(step => with_prefixes(affixes, @flags, step.rule, step.word))
+}
+
+// As in Hunspell, a prefix's condition is tested on the word that already has its suffix.
+fn with_prefixes(affixes: Affixes, flags: [Flag], suffix: Rule, suffixed: Str) -> List<Form> {
+  from affixes, suffix
+  claim every form: Form {
+    result.has(form)
+      == (form.suffix == suffix
+        and suffix.combines
+        and form.prefix is some(prefix)
+        and prefix.side is :prefix
+        and prefix.combines
+        and allows(affixes, flags, prefix)
+        and prefix.turns(suffixed, form.word))
+  }
+
+  if not suffix.combines { return [] }
+  steps(affixes, flags, :prefix, suffixed)
+    .filter(step => step.rule.combines)
+    .map(step => Form { word: step.word, suffix, prefix: step.rule })
+}
+
+pub fn expand(affixes: Affixes, entries: [Entry]) -> Set<Text> {
+  claim every word: Text { result.has(word) == accepts(affixes, entries, word) }
+
+  var words = Set<Text>()
+  for entry in entries {
+    for form in entry.forms(affixes) { words.add(form.word) }
+  }
+
+  words
+}
