@@ -1,0 +1,57 @@
+// The dictionary file, in Hunspell's .dic format: a count, and then a line such as `lock/DGS` for
+// each stem. A slash in a stem is written `\/`.
+import ./affixes { Affixes }
+import ./dictionary { Entry }
+import ./flags { FlagStyle }
+import ./lines { Line }
+import ./words
+
+// The count only sizes the checker's table, and is often stale, so it needn't be right.
+pub fn parse(affixes: Affixes, file: [u8]) -> List<Entry> {
+  content = lines.read(file)
+  first = content.first() else return []
+  if not first.text.bytes.all(byte => byte.is_digit()) {
+    fail first.mistake("a dictionary has to begin with its number of stems")
+  }
+
+  content[1..].map(line => parse_entry(affixes, line))
+}
+
+fn parse_entry(affixes: Affixes, line: Line) -> Entry {
+  if words.refusal(line.text) is some(reason) { fail line.mistake(reason) }
+  slash = find_separator(line.text) else line.text.size
+  stem = line.text[..slash].replace("\\/", "/")
+  run = line.text[slash..].trim_prefix("/")
+  if run.is_empty() { return Entry { stem, flags: [] } }
+
+  flags = affixes.style.split(run)
+    else fail line.mistake("each flag has to be {affixes.style.description}")
+  if flags.first_where(flag => not affixes.groups.has(flag)) is some(flag) {
+    fail line.mistake("flag {flag} doesn't name a group of prefixes or suffixes")
+  }
+
+  Entry { stem, flags }
+}
+
+// Finds the slash before the flags. As in Hunspell, one that begins the line is part of the stem.
+fn find_separator(line: Str) -> Size? {
+  for at in 1..line.size {
+    if line[at] == '/' and line[at - 1] != '\\' { return at }
+  }
+
+  none
+}
+
+// A backslash at the end of a stem would escape the slash before its flags.
+pub fn can_have_flags(stem: Str) -> Bool { not stem.ends_with("\\") }
+
+pub fn format_entry(style: FlagStyle, entry: Entry) -> Text {
+  stem = entry.stem.replace("/", "\\/")
+  if entry.flags.is_empty() { stem } else { "{stem}/{style.join(entry.flags)}" }
+}
+
+pub fn format(style: FlagStyle, entries: [Entry]) -> Text {
+  var file = "{entries.size}\n"
+  for entry in entries { file.add("{format_entry(style, entry)}\n") }
+  file
+}
