@@ -5,14 +5,30 @@ import system
 import ./affixes { Affixes }
 import ./dictionary { Entry }
 import ./lines { Mistake }
+import ./revision { Contradiction, Request, Revision }
 import ./stem_file
 import ./words
 
 // Packs a word list into the flagged stems of a Hunspell dictionary.
 type Command =
+  | pack(rules: cli.File, dictionary: cli.File?, PackOptions)  // add and remove words, and repack
   | expand(rules: cli.File, dictionary: cli.File)  // print every word that a dictionary accepts
 
+data PackOptions {
+  add: List<cli.File>,      // add the words of this list, which has one on each line
+  remove: List<cli.File>,   // remove the words of this list
+  add_word: List<Text>,     // add this word
+  remove_word: List<Text>,  // remove this word
+}
+
 Command is cli.Cli
+
+PackOptions is cli.Cli {
+  add as "-a --add LIST",
+  remove as "-r --remove LIST",
+  add_word as "--add-word WORD",
+  remove_word as "--remove-word WORD"
+}
 
 // Something in the files or the arguments that the user has to mend.
 data BadInput { message: Text }
@@ -28,15 +44,59 @@ fn read_entries(rules: Affixes, file: cli.File) -> List<Entry> {
   parse_file(file, contents => stem_file.parse(rules, contents))
 }
 
+fn check_word(word: Str) {
+  if word.is_empty() { fail BadInput { message: "a word can't be empty" } }
+  if words.refusal(word) is some(reason) { fail BadInput { message: "\"{word}\": {reason}" } }
+}
+
+fn gather_words(lists: [cli.File], single_words: [Text]) -> Set<Text> {
+  for word in single_words { check_word(word) }
+  var gathered = Set.of(single_words)
+  for list in lists { gathered.add_all(parse_file(list, words.parse_list)) }
+  gathered
+}
+
+fn revise(rules: Affixes, dictionary_file: cli.File?, request: Request) -> Revision {
+  existing: List<Entry> = if dictionary_file is some(file) { read_entries(rules, file) } else { [] }
+  revision.revise(rules, existing, request)
+}
+
+fn report_revision(revised: Revision) {
+  for word in revised.not_found {
+    io.print_error("affixpack: warning: {word} wasn't in the dictionary, so it wasn't removed")
+  }
+
+  size = "{revised.word_count.with_noun("word", "words")} in {revised.stem_count.with_noun("stem", "stems")}"
+  io.print_error(
+    "{size} ({revised.added_count.with_commas()} added, {revised.removed_count.with_commas()} removed)"
+  )
+}
+
+fn pack(rules_file: cli.File, dictionary_file: cli.File?, options: PackOptions) {
+  rules = parse_file(rules_file, affixes.parse)
+  request = Request {
+    add: gather_words(options.add, options.add_word),
+    remove: gather_words(options.remove, options.remove_word),
+  }
+
+  revised = revise(rules, dictionary_file, request)
+  io.with_stdout(add => add(revised.file))
+  report_revision(revised)
+}
+
+fn expand(rules_file: cli.File, dictionary_file: cli.File) {
+  rules = parse_file(rules_file, affixes.parse)
+  accepted = dictionary.expand(rules, read_entries(rules, dictionary_file))
+  io.with_stdout(add => add(words.format_list(accepted)))
+}
+
 fn run(command: Command) -> u8 {
   match command {
-    :expand(rules_file, dictionary_file) => {
-      rules = parse_file(rules_file, affixes.parse)
-      accepted = dictionary.expand(rules, read_entries(rules, dictionary_file))
-      io.with_stdout(add => add(words.format_list(accepted)))
-      0
-    }
+    :pack(rules_file, dictionary_file, options) => pack(rules_file, dictionary_file, options)
+    :expand(rules_file, dictionary_file) => expand(rules_file, dictionary_file)
   }
+
+  0
 }
 
 fn main() -> u8 {
@@ -44,6 +104,7 @@ fn main() -> u8 {
   run(command) catch failure {
     message = match failure {
       BadInput(bad) => bad.message
+      Contradiction(both) => "can't both add and remove {both.words.join(", ")}"
       io.Error(error) => "{error.unquoted()}"
     }
 

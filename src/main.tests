@@ -32,6 +32,45 @@ test "a bad file is named, with the line" with scenarios {
   })
 }
 
+test "pack turns a plain list into stems" with scenarios {
+  with_tool(() => {
+    write_file("list", "queries\nTCP/IP\nquery\n")
+    expect run_command("pack en.aff --add list") == CommandResult {
+      stdout: "2\nTCP\\/IP\nquery/S\n",
+      stderr: "3 words in 2 stems (3 added, 0 removed)\n",
+    }
+  })
+}
+
+test "pack takes any number of lists and single words" with scenarios {
+  with_tool(() => {
+    write_file("one", "key\n")
+    write_file("two", "keys\n")
+    write_file("gone", "APIs\napi\n")
+    expect run_command(
+      "pack en.aff en.dic -a one -a two -r gone --add-word keyed --remove-word unlocks"
+    )
+      == CommandResult {
+        stdout: "4\nAPI\nkey/DS\nlock/DS\nunlock/D\n",
+        stderr: "affixpack: warning: api wasn't in the dictionary, so it wasn't removed\n"
+          + "9 words in 4 stems (3 added, 2 removed)\n",
+      }
+  })
+}
+
+test "a request that makes no sense is refused" with scenarios {
+  with_tool(() => {
+    write_file("list", "git\npull request\n")
+    expect run_command("pack en.aff -a list")
+      == refused("list:2: a word can't contain a space or a tab")
+    expect run_command("pack en.aff --add-word 'a b'")
+      == refused("\"a b\": a word can't contain a space or a tab")
+    expect run_command("pack en.aff --remove-word ''") == refused("a word can't be empty")
+    expect run_command("pack en.aff --add-word a --remove-word a")
+      == refused("can't both add and remove a")
+  })
+}
+
 test "a reader that goes away ends the tool with 141" with scenarios {
   with_tool(() => {
     process = start_command("expand en.aff en.dic")
