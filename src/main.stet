@@ -9,16 +9,20 @@ import ./revision { Contradiction, Request, Revision }
 import ./stem_file
 import ./words
 
+// Nothing is written but the output, and that only whole.
+claim never uses files except [files.read, io.update]
+
 // Packs a word list into the flagged stems of a Hunspell dictionary.
 type Command =
   | pack(rules: cli.File, dictionary: cli.File?, PackOptions)  // add and remove words, and repack
   | expand(rules: cli.File, dictionary: cli.File)  // print every word that a dictionary accepts
 
 data PackOptions {
-  add: List<cli.File>,      // add the words of this list, which has one on each line
-  remove: List<cli.File>,   // remove the words of this list
-  add_word: List<Text>,     // add this word
+  add: List<cli.File>,  // add the words of this list, which has one on each line
+  remove: List<cli.File>,  // remove the words of this list
+  add_word: List<Text>,  // add this word
   remove_word: List<Text>,  // remove this word
+  out: cli.File?,  // write here, which may be DICTIONARY itself, and not to standard output
 }
 
 Command is cli.Cli
@@ -27,7 +31,8 @@ PackOptions is cli.Cli {
   add as "-a --add LIST",
   remove as "-r --remove LIST",
   add_word as "--add-word WORD",
-  remove_word as "--remove-word WORD"
+  remove_word as "--remove-word WORD",
+  out as "-o --out FILE"
 }
 
 // Something in the files or the arguments that the user has to mend.
@@ -79,9 +84,33 @@ fn pack(rules_file: cli.File, dictionary_file: cli.File?, options: PackOptions) 
     remove: gather_words(options.remove, options.remove_word),
   }
 
-  revised = revise(rules, dictionary_file, request)
-  io.with_stdout(add => add(revised.file))
-  report_revision(revised)
+  some(out) = options.out else {
+    revised = revise(rules, dictionary_file, request)
+    io.with_stdout(add => add(revised.file))
+    report_revision(revised)
+    return
+  }
+
+  for input in [rules_file] + options.add + options.remove {
+    if io.is_same_file(input.path(), out.path()) {
+      fail BadInput { message: "the output would overwrite {input.text()}" }
+    }
+  }
+
+  report_revision(save(rules, dictionary_file, request, out.path()))
+}
+
+// The dictionary may be the output itself. So it's read during this run's turn at that file, or a
+// word that another run had just added could be lost.
+fn save(rules: Affixes, dictionary_file: cli.File?, request: Request, out: Path) -> Revision {
+  var saved: Revision? = none
+  io.update(out, _ => {
+    revised = revise(rules, dictionary_file, request)
+    saved = revised
+    copy revised.file.bytes
+  })
+
+  saved else panic("an update that succeeds has called its closure")
 }
 
 fn expand(rules_file: cli.File, dictionary_file: cli.File) {

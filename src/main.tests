@@ -1,6 +1,9 @@
 // These tests run the real main on a simulated machine.
 import tasks
-import server/scenarios { CommandResult, run_command, start_command, write_file }
+import server/scenarios {
+  CommandResult, check_all_or_nothing, check_concurrent, read_file, run_command, start_command,
+  write_file,
+}
 import ./samples { english, english_file }
 
 const old_dictionary = "2\nAPI/S\nlock/DSU\n"
@@ -69,6 +72,57 @@ test "a request that makes no sense is refused" with scenarios {
     expect run_command("pack en.aff --add-word a --remove-word a")
       == refused("can't both add and remove a")
   })
+}
+
+test "--out writes a new file, or updates the dictionary in place" with scenarios {
+  with_tool(() => {
+    summary = CommandResult { stderr: "7 words in 2 stems (0 added, 1 removed)\n" }
+    expect run_command("pack en.aff en.dic --remove-word APIs -o new.dic") == summary
+    expect read_file("new.dic") == "2\nAPI\nlock/DSU\n" and read_file("en.dic") == old_dictionary
+    expect run_command("pack en.aff en.dic --remove-word APIs -o en.dic") == summary
+    expect read_file("en.dic") == "2\nAPI\nlock/DSU\n"
+  })
+}
+
+test "--out never overwrites the rules or a list" with scenarios {
+  with_tool(() => {
+    write_file("new", "key\n")
+    write_file("gone", "API\n")
+    input = each("en.aff", "new", "gone")
+    before = read_file(input)
+    expect run_command("pack en.aff -a new -r gone -o ./{input}")
+      == refused("the output would overwrite {input}")
+    expect read_file(input) == before
+  })
+}
+
+test "a refused run leaves the output as it was" with scenarios {
+  with_tool(() => {
+    (arguments, message) = each(
+      ("en.dic --add-word a --remove-word a", "can't both add and remove a"),
+      ("en.dic -a none", "none: no such file or folder"),
+      ("none.dic", "none.dic: no such file or folder"),
+    )
+    expect run_command("pack en.aff {arguments} -o en.dic") == refused(message)
+    expect read_file("en.dic") == old_dictionary
+  })
+}
+
+table Concurrent | arguments: Str {
+  add            | "pack en.aff en.dic --add-word locking -o en.dic"
+  remove         | "pack en.aff en.dic --remove-word locks -o en.dic"
+  expand         | "expand en.aff en.dic"
+}
+
+test "two commands at once act as if one ran after the other" with scenarios {
+  (first, second) = (each(Concurrent.all), each(Concurrent.all))
+  with_tool(() => check_concurrent(first.arguments, second.arguments))
+}
+
+test "whatever fails, the dictionary is the old one or the new one" with scenarios {
+  with_tool(() => check_all_or_nothing(Concurrent.remove.arguments, reads: [
+    Concurrent.expand.arguments,
+  ]))
 }
 
 test "a reader that goes away ends the tool with 141" with scenarios {
