@@ -135,6 +135,7 @@ fn parse_rule(line: Line, header: Header, may_strip_all: Bool) -> Rule {
     else fail line.mistake("the condition has a bracket that's unpaired or empty")
 
   Rule {
+    flag: header.flag,
     side: header.side,
     strip: if strip == "0" { "" } else { strip },
     add: if add == "0" { "" } else { add },

@@ -4,6 +4,7 @@ import io
 import system
 import ./affixes { Affixes }
 import ./dictionary { Entry }
+import ./explanation
 import ./lines { Mistake }
 import ./revision { Contradiction, Request, Revision }
 import ./stem_file
@@ -16,6 +17,9 @@ claim never uses files except [files.read, io.update]
 type Command =
   | pack(rules: cli.File, dictionary: cli.File?, PackOptions)  // add and remove words, and repack
   | expand(rules: cli.File, dictionary: cli.File)  // print every word that a dictionary accepts
+  | explain(rules: cli.File, dictionary: cli.File, words: Words)  // show how each word is formed
+
+type Words = List<Text> where it.size > 0
 
 data PackOptions {
   add: List<cli.File>,  // add the words of this list, which has one on each line
@@ -119,10 +123,22 @@ fn expand(rules_file: cli.File, dictionary_file: cli.File) {
   io.with_stdout(add => add(words.format_list(accepted)))
 }
 
+// Returns true if the dictionary accepts all the words.
+fn explain(rules_file: cli.File, dictionary_file: cli.File, asked: [Text]) -> Bool {
+  for word in asked { check_word(word) }
+  rules = parse_file(rules_file, affixes.parse)
+  report = explanation.explain(rules, read_entries(rules, dictionary_file), asked)
+  io.with_stdout(add => add(report.text))
+  report.accepts_all
+}
+
 fn run(command: Command) -> u8 {
   match command {
     :pack(rules_file, dictionary_file, options) => pack(rules_file, dictionary_file, options)
     :expand(rules_file, dictionary_file) => expand(rules_file, dictionary_file)
+    :explain(rules_file, dictionary_file, asked) => {
+      if not explain(rules_file, dictionary_file, asked) { return 1 }
+    }
   }
 
   0

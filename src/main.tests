@@ -125,6 +125,16 @@ test "whatever fails, the dictionary is the old one or the new one" with scenari
   ]))
 }
 
+test "explain exits with 1 if any word isn't accepted" with scenarios {
+  with_tool(() => {
+    stem = "API: the stem of API/S\n"
+    expect run_command("explain en.aff en.dic API") == CommandResult { stdout: stem }
+    expect run_command("explain en.aff en.dic key API")
+      == CommandResult { exit_code: 1, stdout: "key: not in the dictionary\n" + stem }
+    expect run_command("explain en.aff en.dic ''") == refused("a word can't be empty")
+  })
+}
+
 test "a reader that goes away ends the tool with 141" with scenarios {
   with_tool(() => {
     process = start_command("expand en.aff en.dic")

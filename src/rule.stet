@@ -1,9 +1,11 @@
 // One prefix or suffix rule, and what it makes of a word.
 import ./condition { Condition }
+import ./flags { Flag }
 
 pub type Side = prefix | suffix
 
 pub data Rule {
+  flag: Flag,
   side: Side,
   strip: Text,
   add: Text,

@@ -1,5 +1,6 @@
 fn rule(side: Side, strip: Str, add: Str, condition: Str, may_strip_all: Bool = false) -> Rule {
   Rule {
+    flag: "A",
     side,
     strip,
     add,
