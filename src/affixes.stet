@@ -35,6 +35,12 @@ table side_named(keyword: Str) -> Side? {
 
 pub fn parse(file: [u8]) -> Affixes {
   content = lines.read(file).filter(line => not line.text.starts_with("#"))
+
+  // Unknown settings are ignored, so a dictionary would pass as rules, and its words would be lost.
+  if content.first() is some(first) and first.is_number() {
+    fail first.mistake("this looks like a dictionary, but the rules have to come first")
+  }
+
   may_strip_all = content.any(line => line.text.words().first() == "FULLSTRIP")
   var affixes = Affixes { style: :ascii, groups: Map() }, at = 0
   while content.get(at) is some(line) {

@@ -8,6 +8,8 @@ pub data Line { number: Int, text: Str }
 
 pub fn Line.mistake(self, message: Str) -> Mistake { Mistake { line_number: @number, message } }
 
+pub fn Line.is_number(self) -> Bool { @text.bytes.all(byte => byte.is_digit()) }
+
 // Returns the lines that aren't blank. They end with LF or CR LF, and a byte order mark is dropped.
 pub fn read(file: [u8]) -> List<Line> {
   text = file.utf8() else {

@@ -55,6 +55,10 @@ fn read_entries(rules: Affixes, file: cli.File) -> List<Entry> {
 
 fn check_word(word: Str) {
   if word.is_empty() { fail BadInput { message: "a word can't be empty" } }
+  if system.raw_name_bytes(word).utf8() is none {
+    fail BadInput { message: "a word has to be UTF-8" }
+  }
+
   if words.refusal(word) is some(reason) { fail BadInput { message: "\"{word}\": {reason}" } }
 }
 

@@ -31,6 +31,8 @@ test "a bad file is named, with the line" with scenarios {
       == refused("bad.aff:2: this header counts 1, but the group has 0")
     expect run_command("expand en.aff en.aff")
       == refused("en.aff:1: a dictionary has to begin with its number of stems")
+    expect run_command("pack en.dic --add-word key")
+      == refused("en.dic:1: this looks like a dictionary, but the rules have to come first")
     expect run_command("expand en.aff none.dic") == refused("none.dic: no such file or folder")
   })
 }
@@ -98,9 +100,11 @@ test "--out never overwrites the rules or a list" with scenarios {
 
 test "a refused run leaves the output as it was" with scenarios {
   with_tool(() => {
+    write_file("empty.dic", "")
     (arguments, message) = each(
       ("en.dic --add-word a --remove-word a", "can't both add and remove a"),
       ("en.dic -a none", "none: no such file or folder"),
+      ("empty.dic", "empty.dic:1: a dictionary has to begin with its number of stems"),
       ("none.dic", "none.dic: no such file or folder"),
     )
     expect run_command("pack en.aff {arguments} -o en.dic") == refused(message)

@@ -34,7 +34,7 @@ test "the counts leave out what was already so" {
 }
 
 test "a word can't be both added and removed" {
-  expect revised("", add: "a b", remove: "b c") fails Contradiction { words: ["b"] }
+  expect revised("0", add: "a b", remove: "b c") fails Contradiction { words: ["b"] }
 }
 
 test "the check rejects an extra word, a missing one, another case and a broken file" {

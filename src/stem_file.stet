@@ -3,15 +3,17 @@
 import ./affixes { Affixes }
 import ./dictionary { Entry }
 import ./flags { FlagStyle }
-import ./lines { Line }
+import ./lines { Line, Mistake }
 import ./words
 
 // The count only sizes the checker's table, and is often stale, so it needn't be right.
 pub fn parse(affixes: Affixes, file: [u8]) -> List<Entry> {
   content = lines.read(file)
-  first = content.first() else return []
-  if not first.text.bytes.all(byte => byte.is_digit()) {
-    fail first.mistake("a dictionary has to begin with its number of stems")
+  if content.first() is not some(first) or not first.is_number() {
+    fail Mistake {
+      line_number: content.first()?.number else 1,
+      message: "a dictionary has to begin with its number of stems",
+    }
   }
 
   content[1..].map(line => parse_entry(affixes, line))

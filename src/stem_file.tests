@@ -1,4 +1,3 @@
-import ./lines { Mistake }
 import ./samples { english, rules_of }
 
 test "stems and flags are read, whatever the count says" {
@@ -7,7 +6,7 @@ test "stems and flags are read, whatever the count says" {
     Entry { stem: "404", flags: [] },
     Entry { stem: "API", flags: [] },
   ]
-  expect parse(english(), each("", "0\n").bytes).is_empty()
+  expect parse(english(), "0\n".bytes).is_empty()
 }
 
 test "a slash is part of the stem if it's escaped or comes first" {
@@ -29,7 +28,7 @@ fn mistake_in(file: Str) -> Text {
 }
 
 test "each mistake is named, with its line" {
-  expect mistake_in("lock/S") == "1: a dictionary has to begin with its number of stems"
+  expect mistake_in(each("lock/S", "")) == "1: a dictionary has to begin with its number of stems"
   expect mistake_in("1\nlock/SZ") == "2: flag Z doesn't name a group of prefixes or suffixes"
   expect mistake_in("1\nlock/é") == "2: each flag has to be one ASCII character"
   expect mistake_in("1\n\nlock/S po:verb") == "3: a word can't contain a space or a tab"

@@ -23,6 +23,14 @@ printf '1\nlock/SU\n' > en.dic
 expect_exit 0 "$PROGRAM" expand en.aff en.dic
 printf 'lock\nlocks\nunlock\nunlocks\n' | diff - out
 
+expect_exit 0 "$PROGRAM" pack en.aff en.dic --remove-word unlocks -o en.dic
+printf '2\nlock/S\nunlock\n' | diff - en.dic
+expect_exit 0 "$PROGRAM" explain en.aff en.dic locks
+expect_exit 1 "$PROGRAM" explain en.aff en.dic unlocks
+
+expect_exit 2 "$PROGRAM" pack en.aff --add-word "$(printf 'caf\351')"
+expect_text err 'a word has to be UTF-8'
+
 expect_exit 2 "$PROGRAM" expand en.aff missing
 expect_text err 'no such file or folder'
 
