@@ -17,3 +17,22 @@
 5. An explanation is true: it shows every way in which the dictionary forms the word, and no other.
 6. A run that fails or is cut off leaves our files as they were, and two runs that update the same
    dictionary don't lose each other's words.
+
+## Other rules
+- Words are compared by code point, with no Unicode normalization, and are sorted that way.
+- A word can't hold a space, a control character, a direction mark or a byte order mark. Blank lines
+  and the spaces around a word are ignored. Lists and dictionaries have no comments.
+- Removing a word that isn't there gives a warning, and isn't an error, so a run can be repeated.
+- Each stem that's written is itself an approved word, and has one line. If an old dictionary has a
+  stem on two lines, their flags don't combine.
+- A stem that ends with a backslash gets no flags, since the backslash would escape their slash.
+- A dictionary has to begin with a count, so an empty file is refused, but the count may be wrong.
+  A group's count has to be right.
+- A dictionary is refused if a stem has notes after it, such as `po:noun`, or a flag that names no
+  group, since packing would drop them.
+- The rules may declare flags for compounds, KEEPCASE and the like, as long as no stem has one and
+  no group shares one. AF, COMPLEXPREFIXES, IGNORE and any SET but UTF-8 are refused. Rules without
+  a SET line are read as UTF-8. Other settings, including ICONV and BREAK, are ignored.
+- A condition has no ranges, so `[a-c]` is three characters. A rule without one always applies.
+- When a prefix and a suffix combine, the prefix's condition is tested on the suffixed word.
+- `--out` can't be the rules, one of the lists, a device or a pipe.
