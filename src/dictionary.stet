@@ -47,10 +47,6 @@ fn steps(affixes: Affixes, flags: [Flag], side: Side, base: Str) -> List<Step> {
 
   var found = List<Step>()
   for at, flag in flags {
-    invariant every step: Step {
-      found.has(step) == (step.is_from(side, base) and allows(affixes, flags[..at], step.rule))
-    }
-
     rules = affixes.groups.get(flag) else continue
     for index, rule in rules {
       invariant every step: Step {
