@@ -26,6 +26,8 @@
 - Each stem that's written is itself an approved word, and has one line. If an old dictionary has a
   stem on two lines, their flags don't combine.
 - A stem that ends with a backslash gets no flags, since the backslash would escape their slash.
+- A line of nothing but zero-width characters counts as blank. So a stem of those is written with a
+  slash after it, even if it has no flags.
 - A dictionary has to begin with a count, so an empty file is refused, but the count may be wrong.
   A group's count has to be right.
 - A dictionary is refused if a stem has notes after it, such as `po:noun`, or a flag that names no

@@ -27,6 +27,11 @@ test "only the spelling that's named is removed" {
   expect revised("2\nGo\ngo", remove: "go GO").file == "1\nGo\n"
 }
 
+test "a word that looks blank is kept" {
+  expect revised("0", add: "\u{200b}").file == "1\n\u{200b}/\n"
+  expect revised("1\n\u{2060}/S", remove: "\u{2060}s").file == "1\n\u{2060}/\n"
+}
+
 test "the counts leave out what was already so" {
   revision = revised("1\nlock/DS", add: "lock key keys", remove: "locked Locks")
   expect revision is Revision { word_count: 4, stem_count: 2, added_count: 2, removed_count: 1, .. }

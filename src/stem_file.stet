@@ -49,7 +49,10 @@ pub fn can_have_flags(stem: Str) -> Bool { not stem.ends_with("\\") }
 
 pub fn format_entry(style: FlagStyle, entry: Entry) -> Text {
   stem = entry.stem.replace("/", "\\/")
-  if entry.flags.is_empty() { stem } else { "{stem}/{style.join(entry.flags)}" }
+
+  // A stem of zero-width characters needs the slash too, or its line would be skipped as blank.
+  if entry.flags.is_empty() and not stem.is_blank() { return stem }
+  "{stem}/{style.join(entry.flags)}"
 }
 
 pub fn format(style: FlagStyle, entries: [Entry]) -> Text {
