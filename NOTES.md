@@ -20,8 +20,8 @@
 
 ## Other rules
 - Words are compared by code point, with no Unicode normalization, and are sorted that way.
-- A word can't hold a space, a control character, a direction mark or a byte order mark. Blank lines
-  and the spaces around a word are ignored. Lists and dictionaries have no comments.
+- A word or a flag can't hold a space, a control character, a direction mark or a byte order mark.
+  Blank lines and the spaces around a word are ignored. Lists and dictionaries have no comments.
 - Removing a word that isn't there gives a warning, and isn't an error, so a run can be repeated.
 - Each stem that's written is itself an approved word, and has one line. If an old dictionary has a
   stem on two lines, their flags don't combine.

@@ -118,6 +118,10 @@ fn parse_header(line: Line, side: Side, style: FlagStyle) -> Header {
 
   some([flag]) =
     style.split(fields[1]) else fail line.mistake("a flag has to be {style.description}")
+  if words.refusal(flag) is not none {
+    fail line.mistake("a flag can't be a space or an invisible character")
+  }
+
   Header { side, flag, combines: fields[2] == "Y", count }
 }
 

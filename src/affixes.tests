@@ -51,6 +51,9 @@ test "each other mistake is named, with its line" {
     ("SFX S yes 1", "1: expected a header"),
     ("SFX S Y -1", "1: expected a header"),
     ("SFX Sa Y 1", "1: a flag has to be one ASCII character"),
+    ("SFX \u{1} Y 1\nSFX \u{1} 0 s .", "1: a flag can't be a space or an invisible"),
+    ("FLAG UTF-8\nSFX \u{a0} Y 1\nSFX \u{a0} 0 s .", "2: a flag can't be a space or an invisible"),
+    ("FLAG long\nSFX S\u{7f} Y 1\nSFX S\u{7f} 0 s .", "2: a flag can't be a space or an invisible"),
     ("SFX S Y 1\nSFX S 0", "2: expected a rule"),
     ("SFX S Y 1\nSFX S 0 s [ab", "2: the condition has a bracket"),
     ("SFX S Y 1\nSFX S 0 s\u{a0} .", "2: a word can't contain a space"),
