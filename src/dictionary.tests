@@ -27,6 +27,6 @@ test "a prefix's condition sees the suffix" {
 }
 
 test "expanding agrees with a checker that works backward" (language: Language, entry: ModelEntry) {
-  entries = [Entry { stem: entry.stem(), flags: entry.flag_names() }]
+  entries = [Entry { stem: entry.stem(), flags: language.names(entry.flags) }]
   expect expand(rules_of(language.file()), entries) == language.accepted([entry])
 }

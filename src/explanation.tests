@@ -45,7 +45,7 @@ test "a word has as many explanations as the model has ways" (
   language: Language,
   sample: ModelEntry,
 ) {
-  entry = Entry { stem: sample.stem(), flags: sample.flag_names() }
+  entry = Entry { stem: sample.stem(), flags: language.names(sample.flags) }
   asked = words_up_to(7)
   lines = explain(rules_of(language.file()), [entry], asked).text.lines().map(line => "{line}")
   ways = lines.filter(line => line.contains(": formed from") or line.contains(": the stem of"))

@@ -4,6 +4,7 @@ import server/scenarios {
   CommandResult, check_all_or_nothing, check_concurrent, read_file, run_command, start_command,
   write_file,
 }
+import ./model { Job }
 import ./samples { english, english_file }
 
 const old_dictionary = "2\nAPI/S\nlock/DSU\n"
@@ -60,6 +61,43 @@ test "pack takes any number of lists and single words" with scenarios {
         stderr: "affixpack: warning: api wasn't in the dictionary, so it wasn't removed\n"
           + "9 words in 4 stems (3 added, 2 removed)\n",
       }
+  })
+}
+
+// Puts the words on the command line and in two lists by turns, and returns the arguments. A word
+// that looks blank can't go in a list.
+fn scattered(option: Str, words: Set<Text>) -> Text {
+  var arguments = "", lists: List<Text> = ["", ""]
+  for index, word in words.keys() {
+    if index % 3 == 2 or word.is_blank() {
+      arguments.add(" --{option}-word '{word}'")
+    } else {
+      lists[index % 3].add("{word}\n")
+    }
+  }
+
+  for index, list in lists {
+    write_file("{option}{index}", list)
+    arguments.add(" --{option} {option}{index}")
+  }
+
+  arguments
+}
+
+test "pack prints and saves the words that were asked for, and expand lists them" (job: Job)
+    with scenarios {
+  (language, plan) = (job.language, job.plan())
+  with_tool(() => {
+    write_file("job.aff", language.file())
+    write_file("job.dic", plan.dictionary)
+    command = "pack job.aff job.dic" + scattered("add", plan.add) + scattered("remove", plan.remove)
+    printed = run_command(command)
+    expect printed.exit_code == 0
+    expect language.words_of(language.read(printed.stdout)) == plan.approved
+    expect run_command(command + " -o job.dic") == CommandResult { stderr: printed.stderr }
+    expect read_file("job.dic") == printed.stdout
+    expect run_command("expand job.aff job.dic")
+      == CommandResult { stdout: plan.approved.keys().sorted().map(word => word + "\n").join("") }
   })
 }
 

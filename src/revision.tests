@@ -1,4 +1,5 @@
-import ./samples { english, word_set }
+import ./model { Family, Job, Language, Mark, ModelRule, Spelling }
+import ./samples { english, rules_of, word_set }
 
 fn revised(existing: Str, add: Str = "", remove: Str = "") -> Revision {
   entries = stem_file.parse(english(), existing.bytes)
@@ -47,4 +48,47 @@ test "the check rejects an extra word, a missing one, another case and a broken 
   expect is_exact(english(), "2\nlock/S\nunlock\n", approved)
   wrong = each("1\nlock/SU\n", "1\nlock/S\n", "2\nlock/S\nUnlock\n", "lock/S\nunlock\n")
   expect not is_exact(english(), wrong, approved)
+}
+
+// Reads the new file with the model's reader, and not with the program's.
+fn expect_exact(job: Job) {
+  (language, plan) = (job.language, job.plan())
+  affixes = rules_of(language.file())
+  existing = stem_file.parse(affixes, plan.dictionary.bytes)
+  revision = revise(affixes, existing, Request { add: plan.add, remove: plan.remove })
+  lines = language.read(revision.file)
+  expect language.words_of(lines) == plan.approved
+  expect revision.word_count == plan.approved.size and revision.stem_count == lines.size
+}
+
+test "a second reader finds just the approved words, whatever the stems and flags hold" (job: Job) {
+  expect_exact(job)
+}
+
+test "every stem of up to three marks is packed exactly, in every style of flag" {
+  suffix = ModelRule {
+    flag: :a,
+    is_prefix: false,
+    combines: true,
+    strip: :empty,
+    add: :a,
+    pattern: :anything,
+  }
+
+  rules: List<ModelRule> = [
+    suffix,
+    ModelRule { ..suffix, flag: :b, is_prefix: true },
+    ModelRule { ..suffix, flag: :c, add: :e },
+    ModelRule { ..suffix, flag: :d, strip: :e, add: :empty },
+  ]
+  language = Language { rules, full_strip: false, spelling: each(Spelling.all) }
+  var stems: List<List<Mark>> = [[]]
+  for _ in 0..3 {
+    stems = stems.flat_map(marks => Mark.all.map(mark => marks + [mark]))
+    for marks in stems {
+      families: List<Family> = [Family { marks, flags: [:a, :b, :c, :d] }]
+      expect_exact(Job { language, existing: [], added: families, gaps: [] })
+      expect_exact(Job { language, existing: families, added: [], gaps: [1] })
+    }
+  }
 }
