@@ -1,4 +1,4 @@
-import ./model { Language, ModelEntry, words_up_to }
+import ./model { Families, Language, ModelEntry, ModelLine, words_up_to }
 import ./samples { english, rules_of }
 
 fn explained(file: Str, word: Str, affixes: Affixes = english()) -> Text {
@@ -53,4 +53,85 @@ test "a word has as many explanations as the model has ways" (
     expect ways.count(line => line.starts_with("{word}:"))
       == language.ways(entry.stem, entry.flags, word)
   }
+}
+
+// The line of an explanation for the model's rule at this index. Each rule has a header of its own.
+fn model_step(language: Language, index: Int, base: Str, word: Str) -> Text {
+  rule = language.rules[index]
+  change = match (rule.strip, rule.add) {
+    (:empty, :empty) => "changes nothing"
+    (:empty, add) => "adds \"{add.text}\""
+    (strip, :empty) => "strips \"{strip.text}\""
+    (strip, add) => "replaces \"{strip.text}\" with \"{add.text}\""
+  }
+
+  (side, end) = if rule.is_prefix { ("prefix", "starts") } else { ("suffix", "ends") }
+  reason = if rule.pattern is :anything {
+    ""
+  } else {
+    ", as the word {end} with {rule.pattern.text}"
+  }
+
+  line_number = language.file().lines().size - 2 * (language.rules.size - 1 - index)
+  "  {base} -> {word}: {side} {language.name(rule.flag)} {change}{reason} (rules line {line_number})\n"
+}
+
+// One paragraph for each way in which the model's line forms the word.
+fn model_ways(language: Language, line: ModelLine, word: Str) -> List<Text> {
+  var ways = List<Text>()
+  if word == line.stem { ways.push("{word}: the stem of {language.spell(line)}\n") }
+  heading = "{word}: formed from {language.spell(line)}\n"
+  for outer_at, outer in language.rules {
+    if not line.flags.has(language.name(outer.flag)) { continue }
+    base = language.undo(outer, word) else continue
+    last_step = model_step(language, outer_at, base, word)
+    if base == line.stem { ways.push(heading + last_step) }
+    if not (outer.is_prefix and outer.combines) { continue }
+    for inner_at, inner in language.rules {
+      if line.flags.has(language.name(inner.flag))
+          and not inner.is_prefix
+          and inner.combines
+          and language.undo(inner, base) == line.stem {
+        ways.push(heading + model_step(language, inner_at, line.stem, base) + last_step)
+      }
+    }
+  }
+
+  ways
+}
+
+// Keeps each step with the heading above it.
+fn paragraphs(text: Str) -> List<Text> {
+  var found = List<Text>()
+  for line in text.split_inclusive('\n') {
+    if line.starts_with(" ") { found[found.size - 1].add(line) } else { found.push(line) }
+  }
+
+  found
+}
+
+test "every stem, step and line number that's shown is the model's" (
+  language: Language,
+  families: Families,
+) {
+  lines = language.writable_lines(families)
+  affixes = rules_of(language.file())
+  entries = stem_file.parse(affixes, language.write(lines).bytes)
+  asked = lines.flat_map(line => language.neighbors(line.stem))
+  var whole_text = "", accepts_all = true
+  for word in asked {
+    ways = Set.of(lines.flat_map(line => model_ways(language, line, word))).keys()
+    report = explain(affixes, entries, [word])
+    expect report.accepts_all == not ways.is_empty()
+    if ways.is_empty() {
+      expect report.text == "{word}: not in the dictionary\n"
+    } else {
+      expect paragraphs(report.text).sorted() == ways.sorted()
+    }
+
+    whole_text.add(report.text)
+    accepts_all = accepts_all and report.accepts_all
+  }
+
+  expect explain(affixes, entries, asked) == Report { text: whole_text, accepts_all }
 }

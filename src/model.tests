@@ -68,7 +68,7 @@ pub fn Language.file(self) -> Text {
 }
 
 // Returns the word that the rule would have made this one from.
-fn Language.undo(self, rule: ModelRule, word: Str) -> Text? {
+pub fn Language.undo(self, rule: ModelRule, word: Str) -> Text? {
   rest = try if rule.is_prefix {
     word.strip_prefix(rule.add.text)
   } else {
