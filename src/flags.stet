@@ -1,5 +1,7 @@
 // The four ways in which a rules file can spell its flags.
 
+part proofs/flags
+
 // A flag as the dictionary spells it. A number has no leading zeros.
 pub type Flag = Text
 
@@ -20,15 +22,50 @@ pub table style_named(name: Str) -> FlagStyle? {
   else    => none
 }
 
+// The flags that a run stands for.
+pub spec fn FlagStyle.flags_in(self, run: [u8]) -> List<[u8]> {
+  decreases run.size
+
+  if run.size == 0 { return [] }
+  if self is :number {
+    return run.parts(',').map(part => signed_decimal(value_of_digits(part, 10)))
+  }
+
+  size =
+    min(run.size, if self is :long { 2 } else if self is :ascii { 1 } else { utf8_width(run[0]) })
+  [run[..size]] + @flags_in(run[size..])
+}
+
 // Splits a run of flags, such as the `DGS` of `lock/DGS`. Returns none if it's not in this style.
 pub fn FlagStyle.split(self, run: Str) -> List<Flag>? {
+  claim if result is some(found) { found.map(flag => flag.bytes) == @flags_in(run) }
+
   if run.is_empty() or (self is not :unicode and not run.bytes.is_ascii()) { return none }
 
   var flags = List<Flag>()
+  spec var unread = run.bytes
   match self {
-    :ascii | :unicode => for letter in run.chars { flags.push("{letter}") }
-    :long => for at in 0..run.size by 2 { flags.push(try run.slice(at, at + 2)) }
+    :ascii | :unicode => for letter in run.chars {
+      invariant unread == _rest and (self is :unicode or every byte in unread { byte < 128 })
+      invariant flags.map(flag => flag.bytes) + @flags_in(unread) == @flags_in(run)
+
+      proof first_letter_encodes(unread)
+      spec size = utf8_width(unread[0])
+      prove "{letter}" == unread[..size]
+      prove @flags_in(unread) == [unread[..size]] + @flags_in(unread[size..])
+      flags.push("{letter}")
+      spec unread = unread[size..]
+    }
+    :long => for at in 0..run.size by 2 {
+      invariant flags.map(flag => flag.bytes) + @flags_in(run.bytes[at..]) == @flags_in(run)
+
+      flags.push(try run.slice(at, at + 2))
+    }
     :number => for digits in run.split(',') {
+      invariant flags.map(flag => flag.bytes)
+          + _rest.remaining().map(part => signed_decimal(value_of_digits(part, 10)))
+        == @flags_in(run)
+
       number = try digits.to_u64()
       if number < 1 or number > max_number { return none }
       flags.push("{number}")

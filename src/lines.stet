@@ -10,16 +10,35 @@ pub fn Line.mistake(self, message: Str) -> Mistake { Mistake { line_number: @num
 
 pub fn Line.is_number(self) -> Bool { @text.bytes.all(byte => byte.is_digit()) }
 
+pub spec fn looks_blank(text: [u8]) -> Bool {
+  every code in utf8_chars(text) { is_blank_char(code) }
+}
+
+// What a file says: its lines that aren't blank, without their padding.
+pub spec fn content_of(file: [u8]) -> List<[u8]> {
+  body = if file.starts_with("\u{feff}") { file[3..] } else { file }
+  body.line_list().filter(line => not looks_blank(line)).map(line => line.trim())
+}
+
 // Returns the lines that aren't blank. They end with LF or CR LF, and a byte order mark is dropped.
 pub fn read(file: [u8]) -> List<Line> {
+  claim succeeds == is_utf8(file)
+  claim if succeeds { result.map(line => line.text.bytes) == content_of(file) }
+
   text = file.utf8() else {
     index = file.split('\n').list().find_where(line => line.utf8() is none)
       else panic("text that isn't UTF-8 has a line that isn't")
     fail Mistake { line_number: index + 1, message: "this line isn't UTF-8" }
   }
 
+  spec body = if file.starts_with("\u{feff}") { file[3..] } else { file }
+  all = text.lines()
+  prove all.map(line => line.bytes) == body.line_list()
   var lines = List<Line>()
-  for index, line in text.lines() {
+  for index, line in all {
+    invariant lines.map(kept => kept.text.bytes)
+      == body.line_list()[..index].filter(kept => not looks_blank(kept)).map(kept => kept.trim())
+
     if not line.is_blank() { lines.push(Line { number: index + 1, text: line.trim() }) }
   }
 

@@ -1,6 +1,7 @@
 // Applies the writers' request to a dictionary, and checks the new file before anyone can save it.
 import ./affixes { Affixes }
 import ./dictionary { Entry, accepts }
+import ./meaning { accepts_as_listed, file_accepts }
 import ./packer
 import ./stem_file
 
@@ -19,11 +20,6 @@ pub data Revision {
   not_found: List<Text>,
 }
 
-// Says whether the file can be read, and accepts the word.
-spec fn file_accepts(affixes: Affixes, file: Str, word: Text) -> Bool {
-  read_back(affixes, file) is some(entries) and accepts(affixes, entries, word)
-}
-
 pub fn revise(affixes: Affixes, existing: [Entry], request: Request) -> Revision {
   claim fails == any word in request.add { request.remove.has(word) }
   claim if succeeds {
@@ -33,6 +29,9 @@ pub fn revise(affixes: Affixes, existing: [Entry], request: Request) -> Revision
           and not request.remove.has(word))
     }
   }
+
+  // The next run can read the file.
+  claim if succeeds { stem_file.parse(affixes, result.file.bytes) succeeds }
 
   // A word that the request doesn't name keeps its standing, whatever happens to its relatives.
   claim if succeeds {
@@ -65,13 +64,11 @@ pub fn revise(affixes: Affixes, existing: [Entry], request: Request) -> Revision
 
 // This starts from the file's text, so that it covers the writing as well as the packing.
 fn is_exact(affixes: Affixes, file: Str, approved: Set<Text>) -> Bool {
-  claim if result {
-    every word: Text { file_accepts(affixes, file, word) == approved.has(word) }
-  }
+  claim result
+    == (stem_file.parse(affixes, file.bytes) succeeds
+      and every word: Text { file_accepts(affixes, file, word) == approved.has(word) })
 
-  read_back(affixes, file) is some(entries) and dictionary.expand(affixes, entries) == approved
-}
-
-fn read_back(affixes: Affixes, file: Str) -> List<Entry>? {
-  stem_file.parse(affixes, file.bytes) catch _ { return none }
+  entries = stem_file.parse(affixes, file.bytes) catch _ { return false }
+  proof accepts_as_listed(affixes, file, entries)
+  dictionary.expand(affixes, entries) == approved
 }

@@ -4,10 +4,15 @@ import ./affixes { Affixes }
 import ./dictionary { Entry }
 import ./flags { FlagStyle }
 import ./lines { Line, Mistake }
+import ./meaning { lists, run_in, spells, stem_in }
 import ./words
+
+part proofs/stem_file
 
 // The count only sizes the checker's table, and is often stale, so it needn't be right.
 pub fn parse(affixes: Affixes, file: [u8]) -> List<Entry> {
+  claim if succeeds { lists(affixes.style, file, result) }
+
   content = lines.read(file)
   if content.first() is not some(first) or not first.is_number() {
     fail Mistake {
@@ -20,8 +25,19 @@ pub fn parse(affixes: Affixes, file: [u8]) -> List<Entry> {
 }
 
 fn parse_entry(affixes: Affixes, line: Line) -> Entry {
+  claim if succeeds { spells(affixes.style, line.text, result) }
+
   if words.refusal(line.text) is some(reason) { fail line.mistake(reason) }
   slash = find_separator(line.text) else line.text.size
+  proof {
+    if line.text.starts_with("/") {
+      cuts_at(line.text.bytes[1..], slash - 1)
+      unescapes_first(line.text.bytes[..slash])
+    } else {
+      cuts_at(line.text, slash)
+    }
+  }
+
   stem = line.text[..slash].replace("\\/", "/")
   run = line.text[slash..].trim_prefix("/")
   if run.is_empty() { return Entry { stem, flags: [] } }

@@ -16,6 +16,10 @@ pub fn refusal(text: Str) -> Text? {
 
 // There are no comments, since `#include` is a word.
 pub fn parse_list(file: [u8]) -> Set<Text> {
+  claim if succeeds {
+    every word: Text { result.has(word) == lines.content_of(file).has(word.bytes) }
+  }
+
   var words = Set<Text>()
   for line in lines.read(file) {
     if refusal(line.text) is some(reason) { fail line.mistake(reason) }

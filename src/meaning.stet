@@ -1,0 +1,49 @@
+// What a dictionary's text means to the checker. Only claims use this. It calls none of the code
+// that reads or writes a file, so a slip there can't change it too.
+import ./affixes { Affixes }
+import ./dictionary { Entry, accepts }
+import ./flags { FlagStyle }
+import ./lines { content_of }
+
+// The stem ends at a slash, but `\/` stands for a slash inside it.
+pub spec fn stem_in(rest: [u8]) -> [u8] {
+  if rest.size == 0 or rest[0] == '/' { return [] }
+  if rest.starts_with("\\/") { ['/'] + stem_in(rest[2..]) } else { [rest[0]] + stem_in(rest[1..]) }
+}
+
+// What follows the slash that ends the stem.
+pub spec fn run_in(rest: [u8]) -> [u8] {
+  if rest.size == 0 { return [] }
+  if rest[0] == '/' { return rest[1..] }
+  if rest.starts_with("\\/") { run_in(rest[2..]) } else { run_in(rest[1..]) }
+}
+
+// Says whether the line stands for the entry. A slash that begins a line is part of the stem.
+pub spec fn spells(style: FlagStyle, line: [u8], entry: Entry) -> Bool {
+  start = if line.starts_with("/") { 1 } else { 0 }
+  entry.stem.bytes == line[..start] + stem_in(line[start..])
+    and entry.flags.map(flag => flag.bytes) == style.flags_in(run_in(line[start..]))
+}
+
+// Says whether the lines after the count stand for these entries.
+pub spec fn lists(style: FlagStyle, file: [u8], entries: [Entry]) -> Bool {
+  content = content_of(file)
+  content.size == entries.size + 1
+    and every i, entry in entries { spells(style, content[i + 1], entry) }
+}
+
+// Says whether a checker that's given this dictionary accepts the word.
+pub spec fn file_accepts(affixes: Affixes, file: [u8], word: Text) -> Bool {
+  any i, line in content_of(file) {
+    i > 0 and any entry: Entry {
+      spells(affixes.style, line, entry) and accepts(affixes, [entry], word)
+    }
+  }
+}
+
+pub proof fn accepts_as_listed(affixes: Affixes, file: [u8], entries: [Entry]) {
+  require lists(affixes.style, file, entries)
+  claim every word: Text {
+    file_accepts(affixes, file, word) == accepts(affixes, entries, word)
+  }
+}
