@@ -1,15 +1,22 @@
 // The lines that a stem could have without forming a word that isn't approved.
 import ./affixes { Affixes }
-import ./dictionary { Entry }
+import ./dictionary { Entry, Form }
 import ./flags { Flag }
 import ./rule { Rule }
 import ./stem_file
+
+part proofs/choices
 
 // Returns at least one entry, and no flag can be added to any of them. There are several if some
 // flags are safe alone but not together: `lock` may take U or S, but not both, unless `unlocks` is
 // approved.
 pub fn for_stem(affixes: Affixes, approved: Set<Text>, stem: Str) -> List<Entry> {
+  proved require approved.has(stem)
+  claim result.size > 0
+  claim every entry in result { entry.stem == stem and entry.stays_within(affixes, approved) }
+
   flags = useful_flags(affixes, approved, stem)
+  proof safe_in_pairs(affixes, approved, Entry { stem, flags: [] })
   if is_safe(affixes, approved, Entry { stem, flags }) { return [Entry { stem, flags }] }
 
   // A word has at most two affixes, so flags that are safe in pairs are safe all together.
@@ -24,20 +31,35 @@ pub fn for_stem(affixes: Affixes, approved: Set<Text>, stem: Str) -> List<Entry>
     .sorted_by(index => affixes.groups[flags[index]].any(rule => rule.side is :prefix))
   prefixes_first = suffixes_first.reversed()
   var sets = Set<List<Int>>()
-  for seed in suffixes_first {
+  for done, seed in suffixes_first {
+    invariant done == 0 or sets.size > 0
+    invariant every set in sets { all_agree(agree, set) }
+
     sets.add(grow(agree, seed, suffixes_first))
     sets.add(grow(agree, seed, prefixes_first))
+  }
+
+  prove every set in sets {
+    Entry { stem, flags: set.map(index => flags[index]) }.stays_within(affixes, approved)
+  } by {
+    safe_in_pairs(affixes, approved, Entry { stem, flags: set.map(index => flags[index]) })
   }
 
   sets.map(set => Entry { stem, flags: set.map(index => flags[index]) })
 }
 
 fn is_safe(affixes: Affixes, approved: Set<Text>, entry: Entry) -> Bool {
+  claim result == entry.stays_within(affixes, approved)
+
   entry.forms(affixes).all(form => approved.has(form.word))
 }
 
 // The flags that are safe alone and form some other word, in order.
 fn useful_flags(affixes: Affixes, approved: Set<Text>, stem: Str) -> List<Flag> {
+  claim every flag in result {
+    Entry { stem, flags: [flag] }.stays_within(affixes, approved)
+  }
+
   if not stem_file.can_have_flags(stem) { return [] }
 
   var flags = List<Flag>()
@@ -61,10 +83,26 @@ fn first_new_word(rules: [Rule], stem: Str) -> Text? {
   none
 }
 
+spec fn all_agree(agree: [List<Bool>], set: [Int]) -> Bool {
+  every a in set {
+    0 <= a < agree.size and every b in set { a == b or agrees(agree, a, b) or agrees(agree, b, a) }
+  }
+}
+
+spec fn agrees(agree: [List<Bool>], a: Int, b: Int) -> Bool {
+  0 <= a < agree.size and 0 <= b < agree[a].size and agree[a][b]
+}
+
 // Starts from the seed, and takes each flag in turn that agrees with those already taken.
 fn grow(agree: [List<Bool>], seed: Int, order: [Int]) -> List<Int> {
+  proved require 0 <= seed < agree.size, every next in order { 0 <= next < agree.size }
+  proved require every row in agree { row.size == agree.size }
+  claim all_agree(agree, result)
+
   var taken: List<Int> = [seed]
   for next in order {
+    invariant all_agree(agree, taken)
+
     if next != seed and taken.all(other => agree[next][other]) { taken.push(next) }
   }
 

@@ -26,10 +26,17 @@ pub spec fn Form.comes_from(self, affixes: Affixes, entry: Entry) -> Bool {
     }
 }
 
+pub spec fn Entry.makes(self, affixes: Affixes, word: Text) -> Bool {
+  any form: Form { form.word == word and form.comes_from(affixes, self) }
+}
+
 pub spec fn accepts(affixes: Affixes, entries: [Entry], word: Text) -> Bool {
-  any entry in entries {
-    any form: Form { form.word == word and form.comes_from(affixes, entry) }
-  }
+  any entry in entries { entry.makes(affixes, word) }
+}
+
+// Says whether every word that the entry forms is one of these.
+pub spec fn Entry.stays_within(self, affixes: Affixes, words: Set<Text>) -> Bool {
+  every form: Form { not form.comes_from(affixes, self) or words.has(form.word) }
 }
 
 data Step { rule: read Rule, word: Text }

@@ -36,7 +36,7 @@ pub spec fn lists(style: FlagStyle, file: [u8], entries: [Entry]) -> Bool {
 pub spec fn file_accepts(affixes: Affixes, file: [u8], word: Text) -> Bool {
   any i, line in content_of(file) {
     i > 0 and any entry: Entry {
-      spells(affixes.style, line, entry) and accepts(affixes, [entry], word)
+      spells(affixes.style, line, entry) and entry.makes(affixes, word)
     }
   }
 }
