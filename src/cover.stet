@@ -13,13 +13,27 @@ data Bid { is_forced: Bool, worth: Int, candidate: Size }
 // What a whole line is worth. It divides evenly by every size up to 16.
 const line_worth = 720_720
 
+pub spec fn covers(candidates: [Candidate], chosen: [Size], word: Int) -> Bool {
+  any index in chosen {
+    index < candidates.size and candidates[index].words.has(word)
+  }
+}
+
 // Returns the positions of the chosen candidates, at most one for each stem. Every word has to be
 // the stem of some candidate.
 pub fn choose(candidates: [Candidate], word_count: Size) -> List<Size> {
+  proved require every candidate in candidates { candidate.words.has(candidate.stem) }
+  claim every index in result { index < candidates.size }
+  claim every candidate in candidates { covers(candidates, result, candidate.stem) }
+
   rivals = find_rivals(candidates, word_count)
   var is_covered = List.filled(word_count, false), is_stem = List.filled(word_count, false)
   var chosen = List<Size>(), bids = Heap<Bid>()
   for index, candidate in candidates {
+    invariant every earlier in 0..index {
+      any bid in bids.items() { bid.candidate == earlier }
+    }
+
     // A word that no other stem forms needs a line anyway, so its relatives come free.
     is_forced = rivals[candidate.stem].apart_from(candidate.stem) == 0
     bids.push(
@@ -30,6 +44,17 @@ pub fn choose(candidates: [Candidate], word_count: Size) -> List<Size> {
 
   // A bid only falls as words are covered, so it needn't be revised until it reaches the top.
   while bids.pop(wins) is some(bid) {
+    invariant is_covered.size == word_count and is_stem.size == word_count
+    invariant every index in chosen { index < candidates.size }
+    invariant every word in 0..word_count { not is_stem[word] or is_covered[word] }
+    invariant every word in 0..word_count {
+      not is_covered[word] or covers(candidates, chosen, word)
+    }
+
+    invariant every index, waiting in candidates {
+      is_covered.get(waiting.stem) == true or any left in bids.items() { left.candidate == index }
+    }
+
     candidate = candidates[bid.candidate]
     now = worth(candidate, rivals, is_covered)
     if is_stem[candidate.stem] or now == 0 { continue }
@@ -40,7 +65,15 @@ pub fn choose(candidates: [Candidate], word_count: Size) -> List<Size> {
 
     chosen.push(bid.candidate)
     is_stem[candidate.stem] = true
-    for word in candidate.words { is_covered[word] = true }
+    spec before = is_covered
+    for done, word in candidate.words {
+      invariant is_covered.size == word_count
+      invariant every other in 0..word_count {
+        is_covered[other] == (before[other] or candidate.words[..done].has(other))
+      }
+
+      is_covered[word] = true
+    }
   }
 
   chosen
@@ -53,6 +86,8 @@ fn wins(a: Bid, b: Bid) -> Bool {
 // A word is worth its share of the line that would otherwise have to cover it. Counting words alone
 // would take `lock/DGU` and strand `locks` and `lockable`, where `lock/BDGS` and `unlock/DG` do.
 fn worth(candidate: Candidate, rivals: [Rivals], is_covered: [Bool]) -> Int {
+  claim (result == 0) == every word in candidate.words { is_covered.get(word) == true }
+
   var total = 0
   for word in candidate.words {
     if is_covered[word] { continue }

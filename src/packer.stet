@@ -2,65 +2,251 @@
 import ./affixes { Affixes }
 import ./choices
 import ./cover { Candidate }
-import ./dictionary { Entry }
+import ./dictionary { Entry, Form, accepts }
+
+part proofs/packer
 
 // Returns one entry for each chosen stem, in order. They depend only on the rules and the words,
 // and not on the order in which the words came.
 pub fn pack(affixes: Affixes, words: Set<Text>) -> List<Entry> {
+  claim every word: Text { accepts(affixes, result, word) == words.has(word) }
+
   // A word's number is its position here.
   approved = Set.of(words.keys().sorted())
-  var entries = List<Entry>(), candidates = List<Candidate>()
-  for stem in approved {
-    for entry in choices.for_stem(affixes, approved, stem) {
-      candidates.push(Candidate {
-        stem: number_of(approved, stem),
-        words: numbers_formed(affixes, approved, entry),
-      })
+  prove every word: Text { approved.has(word) == words.has(word) }
+  trim(affixes, approved, choose_lines(affixes, approved))
+}
 
-      entries.push(entry)
-    }
+spec fn are_safe(affixes: Affixes, approved: Set<Text>, entries: [Entry]) -> Bool {
+  every entry in entries {
+    approved.has(entry.stem) and entry.stays_within(affixes, approved)
+  }
+}
+
+// Says whether the entry forms the word that has this number.
+spec fn makes_number(affixes: Affixes, approved: Set<Text>, entry: Entry, number: Int) -> Bool {
+  0 <= number < approved.size and entry.makes(affixes, approved.keys()[number])
+}
+
+spec fn line_count(affixes: Affixes, approved: Set<Text>, entries: [Entry], number: Int) -> Int {
+  entries.count(entry => makes_number(affixes, approved, entry, number))
+}
+
+spec fn are_complete(affixes: Affixes, approved: Set<Text>, entries: [Entry]) -> Bool {
+  every number in 0..approved.size { line_count(affixes, approved, entries, number) > 0 }
+}
+
+fn choose_lines(affixes: Affixes, approved: Set<Text>) -> List<Entry> {
+  claim are_safe(affixes, approved, result) and are_complete(affixes, approved, result)
+
+  entries = approved.keys().flat_map(stem => choices.for_stem(affixes, approved, stem))
+  prove are_safe(affixes, approved, entries)
+  prove every stem in approved.keys() {
+    any entry in entries { entry.stem == stem }
   }
 
+  candidates = entries.map(entry => candidate_of(affixes, approved, entry))
   chosen = cover.choose(candidates, approved.size).sorted()
-  trim(affixes, approved, chosen.map(index => entries[index]))
+  prove every number in 0..approved.size {
+    any candidate in candidates { candidate.stem == number }
+  }
+
+  prove every number in 0..approved.size {
+    any index in chosen { makes_number(affixes, approved, entries[index], number) }
+  }
+
+  chosen.map(index => entries[index])
+}
+
+fn candidate_of(affixes: Affixes, approved: Set<Text>, entry: Entry) -> Candidate {
+  proved require approved.has(entry.stem) and entry.stays_within(affixes, approved)
+  claim result.stem < approved.size and approved.keys()[result.stem] == entry.stem
+  claim result.words.has(result.stem)
+  claim every number in result.words { makes_number(affixes, approved, entry, number) }
+
+  prove Form { word: entry.stem, suffix: none, prefix: none }.comes_from(affixes, entry)
+  Candidate {
+    stem: number_of(approved, entry.stem),
+    words: numbers_formed(affixes, approved, entry),
+  }
 }
 
 fn number_of(approved: Set<Text>, word: Str) -> Size {
+  proved require approved.has(word)
+  claim result < approved.size and approved.keys()[result] == word
+
   approved.position(word) else panic("a safe entry forms only approved words")
 }
 
 // The numbers of the entry's words, each once.
 fn numbers_formed(affixes: Affixes, approved: Set<Text>, entry: Entry) -> List<Size> {
+  proved require entry.stays_within(affixes, approved)
+  claim result.all_distinct(number => number)
+  claim every number: Size {
+    result.has(number) == makes_number(affixes, approved, entry, number)
+  }
+
   var numbers = entry.forms(affixes).map(form => number_of(approved, form.word))
+  prove every number: Size {
+    numbers.has(number) == makes_number(affixes, approved, entry, number)
+  }
+
   numbers.sort()
   numbers.dedup()
   numbers
 }
 
+// Says whether these are the numbers of lines that form each word, and that none is 0.
+spec fn are_counted(
+  affixes: Affixes,
+  approved: Set<Text>,
+  entries: [Entry],
+  counts: [Int],
+) -> Bool {
+  counts.size == approved.size and every number, count in counts {
+    0 < count and count == line_count(affixes, approved, entries, number)
+  }
+}
+
 // Drops each line, and then each flag, that only forms words which are formed some other way too.
 fn trim(affixes: Affixes, approved: Set<Text>, take entries: List<Entry>) -> List<Entry> {
-  var line_counts = List.filled(approved.size, 0)
-  for entry in entries {
-    for word in numbers_formed(affixes, approved, entry) { line_counts[word] += 1 }
+  proved require are_safe(affixes, approved, entries) and are_complete(affixes, approved, entries)
+  claim every word: Text { accepts(affixes, result, word) == approved.has(word) }
+
+  var line_counts = count_lines(affixes, approved, entries)
+  var kept = drop_lines(affixes, approved, edit line_counts, entries)
+  for at in 0..kept.size {
+    invariant are_safe(affixes, approved, kept)
+      and are_counted(affixes, approved, kept, line_counts)
+
+    drop_flags(affixes, approved, edit line_counts, edit kept[at])
   }
 
-  entries.retain(entry => not give_up(edit line_counts, numbers_formed(affixes, approved, entry)))
-  for edit entry in entries {
-    for at in reverse 0..entry.flags.size {
-      var smaller = copy entry
-      _ = smaller.flags.remove(at)
-      kept = Set.of(numbers_formed(affixes, approved, smaller))
-      lost = numbers_formed(affixes, approved, entry).filter(word => not kept.has(word))
-      if give_up(edit line_counts, lost) { entry = smaller }
+  prove every number in 0..approved.size { accepts(affixes, kept, approved.keys()[number]) }
+  kept
+}
+
+fn count_lines(affixes: Affixes, approved: Set<Text>, entries: [Entry]) -> List<Int> {
+  proved require are_safe(affixes, approved, entries)
+  claim result.size == approved.size
+  claim every number, count in result { count == line_count(affixes, approved, entries, number) }
+
+  var counts = List.filled(approved.size, 0)
+  for done, entry in entries {
+    invariant counts.size == approved.size
+    invariant every number, count in counts {
+      count == line_count(affixes, approved, entries[..done], number)
+    }
+
+    add_to(edit counts, numbers_formed(affixes, approved, entry), 1)
+  }
+
+  counts
+}
+
+fn drop_lines(
+  affixes: Affixes,
+  approved: Set<Text>,
+  edit line_counts: List<Int>,
+  take entries: List<Entry>,
+) -> List<Entry> {
+  proved require are_safe(affixes, approved, entries)
+    and are_counted(affixes, approved, entries, line_counts)
+  claim every entry in result { entries.has(entry) }
+  claim are_counted(affixes, approved, result, line_counts)
+
+  var kept = List<Entry>()
+  for done, entry in take entries {
+    invariant every line in kept { (old entries).has(line) }
+    invariant line_counts.size == approved.size and every number, count in line_counts {
+      0 < count
+        and count
+          == line_count(affixes, approved, kept, number)
+            + line_count(affixes, approved, (old entries)[done..], number)
+    }
+
+    if not give_up(edit line_counts, numbers_formed(affixes, approved, entry)) { kept.push(entry) }
+  }
+
+  kept
+}
+
+// Says whether the counts have lost just the words that the line has, and none has run out.
+spec fn gave_up(
+  affixes: Affixes,
+  approved: Set<Text>,
+  was: Entry,
+  now: Entry,
+  before: [Int],
+  after: [Int],
+) -> Bool {
+  after.size == before.size and every number, count in after {
+    count > 0
+      and count - Int(makes_number(affixes, approved, now, number))
+        == before[number] - Int(makes_number(affixes, approved, was, number))
+  }
+}
+
+fn drop_flags(
+  affixes: Affixes,
+  approved: Set<Text>,
+  edit line_counts: List<Int>,
+  edit entry: Entry,
+) {
+  proved require entry.stays_within(affixes, approved),
+    line_counts.size == approved.size,
+    every count in line_counts { count > 0 }
+  claim entry.stem == old entry.stem and every flag in entry.flags { (old entry.flags).has(flag) }
+  claim entry.stays_within(affixes, approved)
+  claim gave_up(affixes, approved, old entry, entry, old line_counts, line_counts)
+
+  for at in reverse 0..entry.flags.size {
+    invariant entry.stem == old entry.stem
+      and every flag in entry.flags { (old entry.flags).has(flag) }
+    invariant entry.stays_within(affixes, approved)
+    invariant gave_up(affixes, approved, old entry, entry, old line_counts, line_counts)
+
+    var smaller = copy entry
+    _ = smaller.flags.remove(at)
+    proof fewer_flags_form_less(affixes, entry, smaller)
+    if give_up(edit line_counts, numbers_lost(affixes, approved, entry, smaller)) {
+      entry = smaller
     }
   }
+}
 
-  entries
+fn numbers_lost(affixes: Affixes, approved: Set<Text>, entry: Entry, smaller: Entry) -> List<Size> {
+  proved require entry.stays_within(affixes, approved), smaller.stays_within(affixes, approved)
+  claim result.all_distinct(number => number)
+  claim every number: Size {
+    result.has(number)
+      == (makes_number(affixes, approved, entry, number)
+        and not makes_number(affixes, approved, smaller, number))
+  }
+
+  kept = Set.of(numbers_formed(affixes, approved, smaller))
+  numbers_formed(affixes, approved, entry).filter(word => not kept.has(word))
 }
 
 // Lets a line give up these words if another line forms each of them, and says whether it did.
 fn give_up(edit line_counts: List<Int>, words: [Size]) -> Bool {
+  proved require words.all_distinct(word => word), every count in line_counts { count > 0 }
+  claim line_counts.size == old line_counts.size
+  claim every word, count in line_counts {
+    count > 0 and count == (old line_counts)[word] - Int(result and words.has(word))
+  }
+
   if words.any(word => line_counts[word] == 1) { return false }
-  for word in words { line_counts[word] -= 1 }
+  add_to(edit line_counts, words, -1)
   true
+}
+
+fn add_to(edit line_counts: List<Int>, words: [Size], change: Int) {
+  proved require words.all_distinct(word => word)
+  claim line_counts.size == old line_counts.size
+  claim every word, count in line_counts {
+    count == (old line_counts)[word] + if words.has(word) { change } else { 0 }
+  }
+
+  for word in words { line_counts[word] += change }
 }
