@@ -12,6 +12,15 @@ import ./words
 // A flag has the rules of every group that names it, so it may have both prefixes and suffixes.
 pub data Affixes { style: FlagStyle, groups: Map<Flag, List<Rule>> }
 
+// Says whether each flag, and each word that a rule makes, can be written in a dictionary.
+pub spec fn Affixes.is_writable(self) -> Bool {
+  every flag, rules in @groups {
+    @style.is_flag(flag)
+      and words.is_clean(flag)
+      and every rule in rules { words.is_clean(rule.add) }
+  }
+}
+
 data Header { side: Side, flag: Flag, combines: Bool, count: u64 }
 
 // Settings that change how every stem or rule is read.
@@ -34,6 +43,8 @@ table side_named(keyword: Str) -> Side? {
 }
 
 pub fn parse(file: [u8]) -> Affixes {
+  claim if succeeds { result.is_writable() }
+
   content = lines.read(file).filter(line => not line.text.starts_with("#"))
 
   // Unknown settings are ignored, so a dictionary would pass as rules, and its words would be lost.
@@ -44,6 +55,8 @@ pub fn parse(file: [u8]) -> Affixes {
   may_strip_all = content.any(line => line.text.words().first() == "FULLSTRIP")
   var affixes = Affixes { style: :ascii, groups: Map() }, at = 0
   while content.get(at) is some(line) {
+    invariant affixes.is_writable()
+
     at += 1
     fields = line.text.words().list()
     side = side_named(fields[0]) else {
@@ -53,6 +66,8 @@ pub fn parse(file: [u8]) -> Affixes {
 
     header = parse_header(line, side, affixes.style)
     for found in 0..header.count {
+      invariant affixes.is_writable() and affixes.style.is_flag(header.flag)
+
       if at == content.size or not header.has(content[at], affixes.style) {
         fail line.mistake("this header counts {header.count}, but the group has {found}")
       }
@@ -93,6 +108,8 @@ fn Affixes.refuse_double_meanings(self, content: [Line]) {
 
 // Most settings, such as TRY and REP, only shape the checker's suggestions.
 fn Affixes.read_setting(edit self, line: Line, fields: [Str]) {
+  claim identical(@groups, old @groups) and (@groups.is_empty() or @style == old @style)
+
   match fields {
     ["SET", "UTF-8", ..] => {}
     ["SET", ..] => fail line.mistake("only SET UTF-8 is supported, so convert both files first")
@@ -109,6 +126,8 @@ fn Affixes.read_setting(edit self, line: Line, fields: [Str]) {
 }
 
 fn parse_header(line: Line, side: Side, style: FlagStyle) -> Header {
+  claim if succeeds { style.is_flag(result.flag) and words.is_clean(result.flag) }
+
   fields = line.text.words().list()
   if fields is not [_, _, "Y" | "N", _, ..] or fields[3].to_u64() is not some(count) {
     fail line.mistake(
@@ -133,6 +152,8 @@ fn Header.has(self, line: Line, style: FlagStyle) -> Bool {
 
 // Whatever follows the condition is a note on grammar, which doesn't change the words.
 fn parse_rule(line: Line, header: Header, may_strip_all: Bool) -> Rule {
+  claim if succeeds { words.is_clean(result.add) }
+
   fields = line.text.words().list()
   [_, _, strip, add, ..] =
     fields else fail line.mistake("expected a rule such as `SFX S y ies [^aeiou]y`")
@@ -140,6 +161,7 @@ fn parse_rule(line: Line, header: Header, may_strip_all: Bool) -> Rule {
     fail line.mistake("an affix with flags of its own isn't supported")
   }
 
+  proof words.joins_cleanly(strip, add)
   if words.refusal(strip + add) is some(reason) { fail line.mistake(reason) }
   condition = Condition.parse(fields.get(4) else ".")
     else fail line.mistake("the condition has a bracket that's unpaired or empty")

@@ -36,9 +36,38 @@ pub spec fn FlagStyle.flags_in(self, run: [u8]) -> List<[u8]> {
   [run[..size]] + @flags_in(run[size..])
 }
 
+spec fn is_flag_number(digits: [u8]) -> Bool {
+  (every digit in digits { '0' <= digit <= '9' }) and 1 <= value_of_digits(digits, 10) <= 65_000
+}
+
+// Says whether the text is one or more flags in this style.
+pub spec fn FlagStyle.is_run(self, run: [u8]) -> Bool {
+  is_ascii = every byte in run { byte < 128 }
+  run.size > 0 and match self {
+    :ascii => is_ascii
+    :unicode => true
+    :long => is_ascii and run.size % 2 == 0
+    :number => is_ascii and every part in run.parts(',') { is_flag_number(part) }
+  }
+}
+
+// Says whether the text is one flag, as the program spells it.
+pub spec fn FlagStyle.is_flag(self, flag: [u8]) -> Bool {
+  match self {
+    :ascii => flag.size == 1 and flag[0] < 128
+    :unicode => flag.size > 0 and flag.size == utf8_width(flag[0])
+    :long => flag.size == 2 and flag[0] < 128 and flag[1] < 128
+    :number => is_flag_number(flag) and flag == signed_decimal(value_of_digits(flag, 10))
+  }
+}
+
 // Splits a run of flags, such as the `DGS` of `lock/DGS`. Returns none if it's not in this style.
 pub fn FlagStyle.split(self, run: Str) -> List<Flag>? {
+  claim (result is not none) == @is_run(run)
   claim if result is some(found) { found.map(flag => flag.bytes) == @flags_in(run) }
+  claim if result is some(found) {
+    every flag in found { @is_flag(flag) }
+  }
 
   if run.is_empty() or (self is not :unicode and not run.bytes.is_ascii()) { return none }
 
@@ -68,6 +97,7 @@ pub fn FlagStyle.split(self, run: Str) -> List<Flag>? {
 
       number = try digits.to_u64()
       if number < 1 or number > max_number { return none }
+      proof number_is_flag(number)
       flags.push("{number}")
     }
   }

@@ -24,6 +24,9 @@ pub spec fn content_of(file: [u8]) -> List<[u8]> {
 pub fn read(file: [u8]) -> List<Line> {
   claim succeeds == is_utf8(file)
   claim if succeeds { result.map(line => line.text.bytes) == content_of(file) }
+  claim if succeeds {
+    every line in result { line.text.size > 0 }
+  }
 
   text = file.utf8() else {
     index = file.split('\n').list().find_where(line => line.utf8() is none)

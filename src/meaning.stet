@@ -4,6 +4,7 @@ import ./affixes { Affixes }
 import ./dictionary { Entry, accepts }
 import ./flags { FlagStyle }
 import ./lines { content_of }
+import ./words
 
 // The stem ends at a slash, but `\/` stands for a slash inside it.
 pub spec fn stem_in(rest: [u8]) -> [u8] {
@@ -18,11 +19,37 @@ pub spec fn run_in(rest: [u8]) -> [u8] {
   if rest.starts_with("\\/") { run_in(rest[2..]) } else { run_in(rest[1..]) }
 }
 
-// Says whether the line stands for the entry. A slash that begins a line is part of the stem.
+// A slash that begins a line is part of the stem.
+pub spec fn stem_of(line: [u8]) -> [u8] {
+  if line.starts_with("/") { ['/'] + stem_in(line[1..]) } else { stem_in(line) }
+}
+
+pub spec fn run_of(line: [u8]) -> [u8] {
+  run_in(if line.starts_with("/") { line[1..] } else { line })
+}
+
+// Says whether the line stands for the entry.
 pub spec fn spells(style: FlagStyle, line: [u8], entry: Entry) -> Bool {
-  start = if line.starts_with("/") { 1 } else { 0 }
-  entry.stem.bytes == line[..start] + stem_in(line[start..])
-    and entry.flags.map(flag => flag.bytes) == style.flags_in(run_in(line[start..]))
+  entry.stem.bytes == stem_of(line)
+    and entry.flags.map(flag => flag.bytes) == style.flags_in(run_of(line))
+}
+
+pub spec fn is_valid_line(affixes: Affixes, line: [u8]) -> Bool {
+  run = run_of(line)
+  words.is_clean(line)
+    and (run.size == 0 or affixes.style.is_run(run))
+    and every flag in affixes.style.flags_in(run) {
+      any name in affixes.groups.keys() { name.bytes == flag }
+    }
+}
+
+// Says whether the file is a dictionary for these rules: a count, and then valid lines.
+pub spec fn is_valid(affixes: Affixes, file: [u8]) -> Bool {
+  content = content_of(file)
+  is_utf8(file)
+    and content.size > 0
+    and (every digit in content[0] { '0' <= digit <= '9' })
+    and every line in content[1..] { is_valid_line(affixes, line) }
 }
 
 // Says whether the lines after the count stand for these entries.

@@ -4,14 +4,18 @@ import ./affixes { Affixes }
 import ./dictionary { Entry }
 import ./flags { FlagStyle }
 import ./lines { Line, Mistake }
-import ./meaning { lists, run_in, spells, stem_in }
+import ./meaning { is_valid, is_valid_line, lists, run_in, run_of, spells, stem_in, stem_of }
 import ./words
 
 part proofs/stem_file
 
 // The count only sizes the checker's table, and is often stale, so it needn't be right.
 pub fn parse(affixes: Affixes, file: [u8]) -> List<Entry> {
+  claim succeeds == is_valid(affixes, file)
   claim if succeeds { lists(affixes.style, file, result) }
+  claim if succeeds {
+    every entry in result { words.is_word(entry.stem) }
+  }
 
   content = lines.read(file)
   if content.first() is not some(first) or not first.is_number() {
@@ -25,7 +29,11 @@ pub fn parse(affixes: Affixes, file: [u8]) -> List<Entry> {
 }
 
 fn parse_entry(affixes: Affixes, line: Line) -> Entry {
-  claim if succeeds { spells(affixes.style, line.text, result) }
+  proved require line.text.size > 0
+  claim succeeds == is_valid_line(affixes, line.text)
+  claim if succeeds {
+    spells(affixes.style, line.text, result) and words.is_word(result.stem)
+  }
 
   if words.refusal(line.text) is some(reason) { fail line.mistake(reason) }
   slash = find_separator(line.text) else line.text.size
@@ -40,6 +48,14 @@ fn parse_entry(affixes: Affixes, line: Line) -> Entry {
 
   stem = line.text[..slash].replace("\\/", "/")
   run = line.text[slash..].trim_prefix("/")
+  prove stem == stem_of(line.text) and run == run_of(line.text)
+  prove words.is_clean(stem) by {
+    words.joins_cleanly(line.text[..slash], line.text[slash..])
+    words.printable_ascii_is_clean("\\/")
+    words.printable_ascii_is_clean("/")
+    words.replaces_cleanly(line.text[..slash], "\\/", "/")
+  }
+
   if run.is_empty() { return Entry { stem, flags: [] } }
 
   flags = affixes.style.split(run)

@@ -1,9 +1,26 @@
 // What can be a word, and the plain list that has one on each line.
 import ./lines
 
+part proofs/words
+
+spec fn is_allowed(code: Int) -> Bool {
+  0 <= code < 0x11_0000
+    and Char.of(u32(code)) is some(letter)
+    and not (letter.is_space() or letter.is_unsafe_to_print() or code == 0xfeff)
+}
+
+// Says whether the text has no space, control character, direction mark or byte order mark.
+pub spec fn is_clean(text: [u8]) -> Bool {
+  every code in utf8_chars(text) { is_allowed(code) }
+}
+
+pub spec fn is_word(text: [u8]) -> Bool { text.size > 0 and is_clean(text) }
+
 // Says why the text can't be a word or a part of one, or returns none if it can. A checker splits
 // its input at spaces, so it would never accept a word that had one.
 pub fn refusal(text: Str) -> Text? {
+  claim (result is none) == is_clean(text)
+
   for letter in text.chars {
     if letter.is_space() { return "a word can't contain a space or a tab" }
     if letter.is_unsafe_to_print() or letter == '\u{feff}' {
@@ -16,6 +33,11 @@ pub fn refusal(text: Str) -> Text? {
 
 // There are no comments, since `#include` is a word.
 pub fn parse_list(file: [u8]) -> Set<Text> {
+  claim succeeds == (is_utf8(file) and every line in lines.content_of(file) { is_clean(line) })
+  claim if succeeds {
+    every word in result { is_word(word) }
+  }
+
   claim if succeeds {
     every word: Text { result.has(word) == lines.content_of(file).has(word.bytes) }
   }

@@ -7,3 +7,10 @@ proof fn first_letter_encodes(text: [u8]) {
 
   utf8_rest(text)
 }
+
+proof fn number_is_flag(number: Int) {
+  require 1 <= number <= 65_000
+  claim FlagStyle.number.is_flag(signed_decimal(number))
+
+  int_reads_back(number, 0)
+}

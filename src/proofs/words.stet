@@ -1,0 +1,28 @@
+part of words
+
+pub proof fn joins_cleanly(first: [u8], second: [u8]) {
+  require is_utf8(first), is_utf8(second)
+  claim is_utf8(first + second)
+  claim is_clean(first + second) == (is_clean(first) and is_clean(second))
+
+  utf8_join(first, second)
+  utf8_chars_join(first, second)
+}
+
+// A replacement of one clean text by another neither brings in nor hides a character.
+pub proof fn replaces_cleanly(text: [u8], part: Str, by: Str) {
+  require is_utf8(text), is_clean(part), is_clean(by)
+  claim is_clean(text.replace(part, by)) == is_clean(text)
+
+  utf8_chars_replaced(text, part, by, code => not is_allowed(code))
+  prove utf8_chars(part).filter(code => not is_allowed(code)).size == 0
+}
+
+pub proof fn printable_ascii_is_clean(text: [u8]) {
+  require every byte in text { ' ' < byte < 127 }
+  decreases text.size
+  claim is_utf8(text) and is_clean(text)
+
+  utf8_ascii(text)
+  if text.size > 0 { printable_ascii_is_clean(text[1..]) }
+}
