@@ -3,7 +3,7 @@ import ./affixes { Affixes }
 import ./dictionary { Entry, Form }
 import ./flags { Flag }
 import ./rule { Rule }
-import ./stem_file
+import ./stem_file { has_writable_flags }
 
 part proofs/choices
 
@@ -14,6 +14,7 @@ pub fn for_stem(affixes: Affixes, approved: Set<Text>, stem: Str) -> List<Entry>
   proved require approved.has(stem)
   claim result.size > 0
   claim every entry in result { entry.stem == stem and entry.stays_within(affixes, approved) }
+  claim every entry in result { has_writable_flags(affixes, entry) }
 
   flags = useful_flags(affixes, approved, stem)
   proof safe_in_pairs(affixes, approved, Entry { stem, flags: [] })
@@ -56,6 +57,7 @@ fn is_safe(affixes: Affixes, approved: Set<Text>, entry: Entry) -> Bool {
 
 // The flags that are safe alone and form some other word, in order.
 fn useful_flags(affixes: Affixes, approved: Set<Text>, stem: Str) -> List<Flag> {
+  claim has_writable_flags(affixes, Entry { stem, flags: result })
   claim every flag in result {
     Entry { stem, flags: [flag] }.stays_within(affixes, approved)
   }

@@ -2,6 +2,9 @@
 import ./affixes { Affixes }
 import ./flags { Flag }
 import ./rule { Rule, Side }
+import ./words { is_clean, is_word, joins_cleanly }
+
+part proofs/dictionary
 
 // One line of a dictionary.
 pub data Entry { stem: Text, flags: List<Flag> }
@@ -35,8 +38,10 @@ pub spec fn accepts(affixes: Affixes, entries: [Entry], word: Text) -> Bool {
 }
 
 // Says whether every word that the entry forms is one of these.
-pub spec fn Entry.stays_within(self, affixes: Affixes, words: Set<Text>) -> Bool {
-  every form: Form { not form.comes_from(affixes, self) or words.has(form.word) }
+pub spec fn Entry.stays_within(self, affixes: Affixes, approved: Set<Text>) -> Bool {
+  every form: Form {
+    not form.comes_from(affixes, self) or approved.has(form.word)
+  }
 }
 
 data Step { rule: read Rule, word: Text }
@@ -105,10 +110,10 @@ fn with_prefixes(affixes: Affixes, flags: [Flag], suffix: Rule, suffixed: Str) -
 pub fn expand(affixes: Affixes, entries: [Entry]) -> Set<Text> {
   claim every word: Text { result.has(word) == accepts(affixes, entries, word) }
 
-  var words = Set<Text>()
+  var accepted = Set<Text>()
   for entry in entries {
-    for form in entry.forms(affixes) { words.add(form.word) }
+    for form in entry.forms(affixes) { accepted.add(form.word) }
   }
 
-  words
+  accepted
 }

@@ -106,6 +106,12 @@ pub fn FlagStyle.split(self, run: Str) -> List<Flag>? {
 }
 
 pub fn FlagStyle.join(self, flags: [Flag]) -> Text {
+  claim if every flag in flags { @is_flag(flag) } {
+    @flags_in(result) == flags.map(flag => flag.bytes) and (flags.size == 0 or @is_run(result))
+  } by {
+    splits_again(self, flags.map(flag => flag.bytes))
+  }
+
   flags.join(if self is :number { "," } else { "" })
 }
 

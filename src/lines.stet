@@ -1,5 +1,7 @@
 // What the three line-based formats share: their encoding, and how a mistake is reported.
 
+part proofs/lines
+
 // A mistake in a file. The caller knows the file's name.
 pub data Mistake { line_number: Int, message: Text }
 

@@ -54,6 +54,8 @@ fn read_entries(rules: Affixes, file: cli.File) -> List<Entry> {
 }
 
 fn check_word(word: Str) {
+  claim if succeeds { words.is_word(word) }
+
   if word.is_empty() { fail BadInput { message: "a word can't be empty" } }
   if system.raw_name_bytes(word).utf8() is none {
     fail BadInput { message: "a word has to be UTF-8" }
@@ -63,6 +65,10 @@ fn check_word(word: Str) {
 }
 
 fn gather_words(lists: [cli.File], single_words: [Text]) -> Set<Text> {
+  claim if succeeds {
+    every word in result { words.is_word(word) }
+  }
+
   for word in single_words { check_word(word) }
   var gathered = Set.of(single_words)
   for list in lists { gathered.add_all(parse_file(list, words.parse_list)) }
@@ -70,6 +76,8 @@ fn gather_words(lists: [cli.File], single_words: [Text]) -> Set<Text> {
 }
 
 fn revise(rules: Affixes, dictionary_file: cli.File?, request: Request) -> Revision {
+  proved require rules.is_writable(), every word in request.add { words.is_word(word) }
+
   existing: List<Entry> = if dictionary_file is some(file) { read_entries(rules, file) } else { [] }
   revision.revise(rules, existing, request)
 }
@@ -111,6 +119,8 @@ fn pack(rules_file: cli.File, dictionary_file: cli.File?, options: PackOptions) 
 // The dictionary may be the output itself. So it's read during this run's turn at that file, or a
 // word that another run had just added could be lost.
 fn save(rules: Affixes, dictionary_file: cli.File?, request: Request, out: Path) -> Revision {
+  proved require rules.is_writable(), every word in request.add { words.is_word(word) }
+
   var saved: Revision? = none
   io.update(out, _ => {
     revised = revise(rules, dictionary_file, request)

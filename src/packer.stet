@@ -3,6 +3,7 @@ import ./affixes { Affixes }
 import ./choices
 import ./cover { Candidate }
 import ./dictionary { Entry, Form, accepts }
+import ./stem_file { has_writable_flags }
 
 part proofs/packer
 
@@ -10,6 +11,7 @@ part proofs/packer
 // and not on the order in which the words came.
 pub fn pack(affixes: Affixes, words: Set<Text>) -> List<Entry> {
   claim every word: Text { accepts(affixes, result, word) == words.has(word) }
+  claim every entry in result { words.has(entry.stem) and has_writable_flags(affixes, entry) }
 
   // A word's number is its position here.
   approved = Set.of(words.keys().sorted())
@@ -19,7 +21,9 @@ pub fn pack(affixes: Affixes, words: Set<Text>) -> List<Entry> {
 
 spec fn are_safe(affixes: Affixes, approved: Set<Text>, entries: [Entry]) -> Bool {
   every entry in entries {
-    approved.has(entry.stem) and entry.stays_within(affixes, approved)
+    approved.has(entry.stem)
+      and entry.stays_within(affixes, approved)
+      and has_writable_flags(affixes, entry)
   }
 }
 
@@ -112,6 +116,7 @@ spec fn are_counted(
 fn trim(affixes: Affixes, approved: Set<Text>, take entries: List<Entry>) -> List<Entry> {
   proved require are_safe(affixes, approved, entries) and are_complete(affixes, approved, entries)
   claim every word: Text { accepts(affixes, result, word) == approved.has(word) }
+  claim are_safe(affixes, approved, result)
 
   var line_counts = count_lines(affixes, approved, entries)
   var kept = drop_lines(affixes, approved, edit line_counts, entries)

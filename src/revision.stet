@@ -1,9 +1,10 @@
 // Applies the writers' request to a dictionary, and checks the new file before anyone can save it.
 import ./affixes { Affixes }
 import ./dictionary { Entry, accepts }
-import ./meaning { accepts_as_listed, file_accepts }
+import ./meaning { accepts_as_listed, file_accepts, is_valid }
 import ./packer
 import ./stem_file
+import ./words { is_word }
 
 pub data Request { add: Set<Text>, remove: Set<Text> }
 
@@ -21,6 +22,9 @@ pub data Revision {
 }
 
 pub fn revise(affixes: Affixes, existing: [Entry], request: Request) -> Revision {
+  proved require affixes.is_writable()
+  proved require every entry in existing { is_word(entry.stem) },
+    every word in request.add { is_word(word) }
   claim fails == any word in request.add { request.remove.has(word) }
   claim if succeeds {
     every word: Text {
@@ -31,7 +35,7 @@ pub fn revise(affixes: Affixes, existing: [Entry], request: Request) -> Revision
   }
 
   // The next run can read the file.
-  claim if succeeds { stem_file.parse(affixes, result.file.bytes) succeeds }
+  claim if succeeds { is_valid(affixes, result.file) }
 
   // A word that the request doesn't name keeps its standing, whatever happens to its relatives.
   claim if succeeds {
@@ -48,9 +52,11 @@ pub fn revise(affixes: Affixes, existing: [Entry], request: Request) -> Revision
 
   before = dictionary.expand(affixes, existing)
   approved = before.union(request.add).difference(request.remove)
+  proof dictionary.forms_only_words(affixes, existing)
   entries = packer.pack(affixes, approved)
-  file = stem_file.format(affixes.style, entries)
-  if not is_exact(affixes, file, approved) { panic("the packed file has the wrong words") }
+  file = stem_file.format(affixes, entries)
+  proof accepts_as_listed(affixes, file, entries)
+  check(affixes, file, approved)
 
   Revision {
     file,
@@ -62,11 +68,22 @@ pub fn revise(affixes: Affixes, existing: [Entry], request: Request) -> Revision
   }
 }
 
+spec fn holds_exactly(affixes: Affixes, file: Str, approved: Set<Text>) -> Bool {
+  is_valid(affixes, file)
+    and every word: Text { file_accepts(affixes, file, word) == approved.has(word) }
+}
+
+// It's proved that this never panics. It stays as a second line of defense, since a wrong file
+// would replace the writers' only copy.
+fn check(affixes: Affixes, file: Str, approved: Set<Text>) {
+  proved require holds_exactly(affixes, file, approved)
+
+  if not is_exact(affixes, file, approved) { panic("the packed file has the wrong words") }
+}
+
 // This starts from the file's text, so that it covers the writing as well as the packing.
 fn is_exact(affixes: Affixes, file: Str, approved: Set<Text>) -> Bool {
-  claim result
-    == (stem_file.parse(affixes, file.bytes) succeeds
-      and every word: Text { file_accepts(affixes, file, word) == approved.has(word) })
+  claim result == holds_exactly(affixes, file, approved)
 
   entries = stem_file.parse(affixes, file.bytes) catch _ { return false }
   proof accepts_as_listed(affixes, file, entries)

@@ -79,16 +79,58 @@ fn find_separator(line: Str) -> Size? {
 // A backslash at the end of a stem would escape the slash before its flags.
 pub fn can_have_flags(stem: Str) -> Bool { not stem.ends_with("\\") }
 
+// Says whether each of the entry's flags names a group, and can follow its stem.
+pub spec fn has_writable_flags(affixes: Affixes, entry: Entry) -> Bool {
+  every flag in entry.flags {
+    affixes.groups.has(flag) and not entry.stem.bytes.ends_with("\\")
+  }
+}
+
 pub fn format_entry(style: FlagStyle, entry: Entry) -> Text {
+  claim if can_spell(style, entry) { is_line_for(style, result, entry) }
+
   stem = entry.stem.replace("/", "\\/")
 
   // A stem of zero-width characters needs the slash too, or its line would be skipped as blank.
-  if entry.flags.is_empty() and not stem.is_blank() { return stem }
-  "{stem}/{style.join(entry.flags)}"
+  if entry.flags.is_empty() and not stem.is_blank() {
+    proof if can_spell(style, entry) { bare_line_spells(style, entry) }
+    return stem
+  }
+
+  run = style.join(entry.flags)
+  proof if can_spell(style, entry) {
+    words.printable_ascii_is_clean(",")
+    words.list_joins_cleanly(entry.flags, if style is :number { "," } else { "" })
+    flagged_line_spells(style, entry, run)
+  }
+
+  "{stem}/{run}"
 }
 
-pub fn format(style: FlagStyle, entries: [Entry]) -> Text {
+pub fn format(affixes: Affixes, entries: [Entry]) -> Text {
+  proved require affixes.is_writable()
+  proved require every entry in entries {
+    words.is_word(entry.stem) and has_writable_flags(affixes, entry)
+  }
+
+  claim is_valid(affixes, result) and lists(affixes.style, result, entries)
+  claim lines.content_of(result)[0] == signed_decimal(entries.size)
+
   var file = "{entries.size}\n"
-  for entry in entries { file.add("{format_entry(style, entry)}\n") }
+  proof count_is_a_line(entries.size)
+  for done, entry in entries {
+    invariant file.size > 0 and file.bytes[0] < 128 and file.bytes[file.size - 1] == '\n'
+    invariant lines.content_of(file).size == done + 1
+      and lines.content_of(file)[0] == signed_decimal(entries.size)
+    invariant every i in 0..done {
+      is_line_for(affixes.style, lines.content_of(file)[i + 1], entries[i])
+    }
+
+    line = format_entry(affixes.style, entry)
+    proof lines.content_grows(file, line)
+    file.add("{line}\n")
+  }
+
+  prove every i in 0..entries.size { is_valid_line(affixes, lines.content_of(file)[i + 1]) }
   file
 }

@@ -16,7 +16,7 @@ test "a slash is part of the stem if it's escaped or comes first" {
 
 test "flags are read and written in the style of the rules" {
   affixes = rules_of("FLAG num\nSFX 1 Y 1\nSFX 1 0 s .\nSFX 20 Y 1\nSFX 20 0 ed .")
-  expect format(affixes.style, parse(affixes, "5\nlock/01,20".bytes)) == "1\nlock/1,20\n"
+  expect format(affixes, parse(affixes, "5\nlock/01,20".bytes)) == "1\nlock/1,20\n"
 }
 
 fn mistake_in(file: Str) -> Text {
@@ -46,5 +46,5 @@ table Awkward | text: Str {
 test "what's written reads back the same" (first: Awkward, rest: List<Awkward>, is_flagged: Bool) {
   stem = first.text + rest.map(part => part.text).join("")
   entry = Entry { stem, flags: if is_flagged and can_have_flags(stem) { ["S", "D"] } else { [] } }
-  expect parse(english(), format(:ascii, [entry]).bytes) == [entry]
+  expect parse(english(), format(english(), [entry]).bytes) == [entry]
 }

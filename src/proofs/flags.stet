@@ -14,3 +14,56 @@ proof fn number_is_flag(number: Int) {
 
   int_reads_back(number, 0)
 }
+
+proof fn join_from_front(parts: [[u8]], separator: [u8]) {
+  require parts.size > 1
+  decreases parts.size
+  claim parts.join(separator) == parts[0] + separator + parts[1..].join(separator)
+
+  if parts.size > 2 {
+    join_from_front(parts[..parts.size - 1], separator)
+    prove parts[..parts.size - 1][1..] == parts[1..][..parts.size - 2]
+  }
+}
+
+proof fn numbers_split_again(flags: [[u8]]) {
+  require flags.size > 0, every flag in flags { FlagStyle.number.is_flag(flag) }
+  decreases flags.size
+  claim flags.join(",").parts(',') == flags
+  claim flags.join(",").size > 0 and every byte in flags.join(",") { byte < 128 }
+
+  last = flags[flags.size - 1]
+  parts_one(last, ',')
+  if flags.size > 1 {
+    numbers_split_again(flags[..flags.size - 1])
+    parts_join(flags[..flags.size - 1].join(","), ',', last)
+  }
+}
+
+proof fn letters_split_again(style: FlagStyle, flags: [[u8]]) {
+  require style is not :number, every flag in flags { style.is_flag(flag) }
+  decreases flags.size
+  claim style.flags_in(flags.join("")) == flags
+  claim if flags.size == 0 { flags.join("").size == 0 } else { style.is_run(flags.join("")) }
+
+  if flags.size > 0 {
+    if flags.size > 1 { join_from_front(flags, "") }
+    letters_split_again(style, flags[1..])
+    run = flags.join("")
+    prove run == flags[0] + flags[1..].join("")
+    prove run[..flags[0].size] == flags[0] and run[flags[0].size..] == flags[1..].join("")
+  }
+}
+
+proof fn splits_again(style: FlagStyle, flags: [[u8]]) {
+  require every flag in flags { style.is_flag(flag) }
+
+  spec run = flags.join(if style is :number { "," } else { "" })
+  claim style.flags_in(run) == flags and (flags.size == 0 or style.is_run(run))
+
+  if style is not :number {
+    letters_split_again(style, flags)
+  } else {
+    if flags.size > 0 { numbers_split_again(flags) }
+  }
+}

@@ -29,3 +29,103 @@ proof fn cuts_at(rest: [u8], at: Int) {
     if rest.starts_with("\\/") { cuts_at(rest[2..], at - 2) } else { cuts_at(rest[1..], at - 1) }
   }
 }
+
+spec fn escaped(stem: [u8]) -> [u8] { stem.replace("/", "\\/") }
+
+spec fn can_spell(style: FlagStyle, entry: Entry) -> Bool {
+  words.is_word(entry.stem) and every flag in entry.flags {
+    style.is_flag(flag) and words.is_clean(flag) and not entry.stem.bytes.ends_with("\\")
+  }
+}
+
+spec fn is_line_for(style: FlagStyle, line: [u8], entry: Entry) -> Bool {
+  spells(style, line, entry)
+    and lines.is_whole_line(line)
+    and words.is_word(line)
+    and (run_of(line).size == 0 or style.is_run(run_of(line)))
+}
+
+proof fn escapes_first(stem: [u8]) {
+  require stem.size > 0
+  claim escaped(stem) == (if stem[0] == '/' { ['\\', '/'] } else { [stem[0]] }) + escaped(stem[1..])
+}
+
+// `tail` is the slash and the flags, if there are any.
+proof fn stem_reads_back(stem: [u8], tail: [u8]) {
+  require tail.size == 0 or (tail[0] == '/' and not stem.ends_with("\\"))
+  decreases stem.size
+
+  spec line = escaped(stem) + tail
+  claim stem_in(line) == stem and run_in(line) == tail[min(1, tail.size)..]
+  claim stem.size == 0 or (line.size > 0 and line[0] != '/')
+
+  if stem.size > 0 {
+    escapes_first(stem)
+    stem_reads_back(stem[1..], tail)
+    prove line[if stem[0] == '/' { 2 } else { 1 }..] == escaped(stem[1..]) + tail
+    prove line.starts_with("\\/") == (stem[0] == '/')
+  }
+}
+
+proof fn escapes_cleanly(stem: Str) {
+  require words.is_clean(stem)
+  claim is_utf8(escaped(stem)) and words.is_clean(escaped(stem))
+
+  words.printable_ascii_is_clean("\\/")
+  words.printable_ascii_is_clean("/")
+  words.replaces_cleanly(stem, "/", "\\/")
+  utf8_replaced(stem, "/", "\\/")
+}
+
+proof fn bare_line_spells(style: FlagStyle, entry: Entry) {
+  require can_spell(style, entry), entry.flags.size == 0, not lines.looks_blank(escaped(entry.stem))
+  claim is_line_for(style, escaped(entry.stem), entry)
+
+  stem_reads_back(entry.stem, [])
+  escapes_cleanly(entry.stem)
+  words.has_no_ascii_space(escaped(entry.stem))
+}
+
+proof fn last_backslash_stays(stem: [u8]) {
+  require stem.ends_with("\\")
+  decreases stem.size
+  claim escaped(stem).ends_with("\\")
+
+  escapes_first(stem)
+  if stem.size > 1 { last_backslash_stays(stem[1..]) }
+}
+
+proof fn flagged_line_spells(style: FlagStyle, entry: Entry, run: Str) {
+  require can_spell(style, entry), entry.flags.size > 0 or lines.looks_blank(escaped(entry.stem))
+  require words.is_clean(run), run.size == 0 or style.is_run(run)
+  require style.flags_in(run) == entry.flags.map(flag => flag.bytes)
+  claim is_line_for(style, escaped(entry.stem) + "/" + run, entry)
+
+  stem = escaped(entry.stem)
+  escapes_cleanly(entry.stem)
+  if entry.stem.bytes.ends_with("\\") {
+    last_backslash_stays(entry.stem)
+    lines.ascii_is_a_letter(stem, stem.size - 1)
+  }
+
+  stem_reads_back(entry.stem, ['/'] + run.bytes)
+  line = stem + "/" + run
+  prove line == stem + (['/'] + run.bytes)
+  words.printable_ascii_is_clean("/")
+  words.joins_cleanly(stem, "/")
+  words.joins_cleanly(stem + "/", run)
+  words.has_no_ascii_space(line)
+  lines.ascii_is_a_letter(line, stem.size)
+}
+
+proof fn count_is_a_line(count: Size) {
+  spec digits = signed_decimal(count)
+  claim digits.size > 0 and every digit in digits { '0' <= digit <= '9' }
+  claim lines.content_of(digits + "\n") == [digits]
+
+  int_reads_back(count, 0)
+  prove digits.size > 0 and every digit in digits { '0' <= digit <= '9' }
+  utf8_ascii(digits)
+  lines.ascii_is_a_letter(digits, 0)
+  lines.content_grows([], digits)
+}

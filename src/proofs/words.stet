@@ -26,3 +26,27 @@ pub proof fn printable_ascii_is_clean(text: [u8]) {
   utf8_ascii(text)
   if text.size > 0 { printable_ascii_is_clean(text[1..]) }
 }
+
+pub proof fn has_no_ascii_space(text: [u8]) {
+  require is_utf8(text), is_clean(text)
+  claim every at, byte in text { byte > ' ' } by {
+    if byte <= ' ' { lines.ascii_is_a_letter(text, at) }
+  }
+}
+
+pub proof fn list_joins_cleanly(parts: [Text], separator: Str) {
+  require is_clean(separator), every part in parts { is_clean(part) }
+  decreases parts.size
+
+  spec joined = parts.map(part => part.bytes).join(separator.bytes)
+  claim is_utf8(joined) and is_clean(joined)
+
+  if parts.size > 1 {
+    first = parts[..parts.size - 1]
+    list_joins_cleanly(first, separator)
+    head = first.map(part => part.bytes).join(separator.bytes)
+    prove parts.map(part => part.bytes)[..parts.size - 1] == first.map(part => part.bytes)
+    joins_cleanly(head, separator)
+    joins_cleanly(head + separator, parts[parts.size - 1])
+  }
+}

@@ -1,0 +1,65 @@
+part of dictionary
+
+proof fn turns_into_word(rule: Rule, base: Text, word: Text) {
+  require rule.turns(base, word), is_clean(base), is_clean(rule.add)
+  claim is_word(word)
+
+  kept = base.size - rule.strip.size
+  if rule.side is :prefix {
+    if rule.strip.size > 0 { utf8_match(base, rule.strip, 0) }
+    utf8_chars_cut(base, rule.strip.size)
+    joins_cleanly(rule.add, base.bytes[rule.strip.size..])
+  } else {
+    if rule.strip.size > 0 { utf8_match(base, rule.strip, kept) }
+    utf8_chars_cut(base, kept)
+    joins_cleanly(base.bytes[..kept], rule.add)
+  }
+}
+
+// No rule brings in a character that a word can't hold.
+pub proof fn forms_only_words(affixes: Affixes, entries: [Entry]) {
+  require affixes.is_writable(), every entry in entries { is_word(entry.stem) }
+  claim every word: Text { not accepts(affixes, entries, word) or is_word(word) }
+
+  prove every entry in entries {
+    every form: Form {
+      if form.comes_from(affixes, entry) { is_word(form.word) }
+    }
+  } by {
+    forms_words(affixes, entry)
+  }
+}
+
+proof fn forms_words(affixes: Affixes, entry: Entry) {
+  require affixes.is_writable(), is_word(entry.stem)
+  claim every form: Form {
+    if form.comes_from(affixes, entry) { is_word(form.word) }
+  }
+
+  prove every rule: Rule {
+    if allows(affixes, entry.flags, rule) { keeps_words(rule) }
+  } by {
+    clean_rule_keeps_words(rule)
+  }
+}
+
+spec fn keeps_words(rule: Rule) -> Bool {
+  every base: Text {
+    every word: Text {
+      if is_clean(base) and rule.turns(base, word) { is_word(word) }
+    }
+  }
+}
+
+proof fn clean_rule_keeps_words(rule: Rule) {
+  require is_clean(rule.add)
+  claim keeps_words(rule)
+
+  prove every base: Text {
+    every word: Text {
+      if is_clean(base) and rule.turns(base, word) { is_word(word) }
+    }
+  } by {
+    turns_into_word(rule, base, word)
+  }
+}
