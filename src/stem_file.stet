@@ -14,7 +14,7 @@ pub fn parse(affixes: Affixes, file: [u8]) -> List<Entry> {
   claim succeeds == is_valid(affixes, file)
   claim if succeeds { lists(affixes.style, file, result) }
   claim if succeeds {
-    every entry in result { words.is_word(entry.stem) }
+    every entry in result { can_write(affixes, entry) }
   }
 
   content = lines.read(file)
@@ -32,7 +32,7 @@ fn parse_entry(affixes: Affixes, line: Line) -> Entry {
   proved require line.text.size > 0
   claim succeeds == is_valid_line(affixes, line.text)
   claim if succeeds {
-    spells(affixes.style, line.text, result) and words.is_word(result.stem)
+    spells(affixes.style, line.text, result) and can_write(affixes, result)
   }
 
   if words.refusal(line.text) is some(reason) { fail line.mistake(reason) }
@@ -56,6 +56,9 @@ fn parse_entry(affixes: Affixes, line: Line) -> Entry {
     words.replaces_cleanly(line.text[..slash], "\\/", "/")
   }
 
+  proof flags_follow_no_backslash(
+    if line.text.starts_with("/") { line.text.bytes[1..] } else { line.text.bytes }
+  )
   if run.is_empty() { return Entry { stem, flags: [] } }
 
   flags = affixes.style.split(run)
@@ -86,6 +89,10 @@ pub spec fn has_writable_flags(affixes: Affixes, entry: Entry) -> Bool {
   }
 }
 
+pub spec fn can_write(affixes: Affixes, entry: Entry) -> Bool {
+  words.is_word(entry.stem) and has_writable_flags(affixes, entry)
+}
+
 pub fn format_entry(style: FlagStyle, entry: Entry) -> Text {
   claim if can_spell(style, entry) { is_line_for(style, result, entry) }
 
@@ -109,10 +116,7 @@ pub fn format_entry(style: FlagStyle, entry: Entry) -> Text {
 
 pub fn format(affixes: Affixes, entries: [Entry]) -> Text {
   proved require affixes.is_writable()
-  proved require every entry in entries {
-    words.is_word(entry.stem) and has_writable_flags(affixes, entry)
-  }
-
+  proved require every entry in entries { can_write(affixes, entry) }
   claim is_valid(affixes, result) and lists(affixes.style, result, entries)
   claim lines.content_of(result)[0] == signed_decimal(entries.size)
 

@@ -30,6 +30,19 @@ proof fn cuts_at(rest: [u8], at: Int) {
   }
 }
 
+proof fn flags_follow_no_backslash(rest: [u8]) {
+  decreases rest.size
+  claim run_in(rest).size == 0 or not stem_in(rest).ends_with("\\")
+
+  if rest.size > 0 {
+    if rest.starts_with("\\/") {
+      flags_follow_no_backslash(rest[2..])
+    } else {
+      flags_follow_no_backslash(rest[1..])
+    }
+  }
+}
+
 spec fn escaped(stem: [u8]) -> [u8] { stem.replace("/", "\\/") }
 
 spec fn can_spell(style: FlagStyle, entry: Entry) -> Bool {
