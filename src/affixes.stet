@@ -10,16 +10,13 @@ import ./rule { Rule, Side }
 import ./words
 
 // A flag has the rules of every group that names it, so it may have both prefixes and suffixes.
-pub data Affixes { style: FlagStyle, groups: Map<Flag, List<Rule>> }
-
-// Says whether each flag, and each word that a rule makes, can be written in a dictionary.
-pub spec fn Affixes.is_writable(self) -> Bool {
-  every flag, rules in @groups {
+pub type Affixes { pub readonly style: FlagStyle, pub readonly groups: Map<Flag, List<Rule>> }
+  // Each flag, and whatever a rule adds, can be written in a dictionary.
+  claim every flag, rules in @groups {
     @style.is_flag(flag)
       and words.is_clean(flag)
       and every rule in rules { words.is_clean(rule.add) }
   }
-}
 
 data Header { side: Side, flag: Flag, combines: Bool, count: u64 }
 
@@ -43,8 +40,6 @@ table side_named(keyword: Str) -> Side? {
 }
 
 pub fn parse(file: [u8]) -> Affixes {
-  claim if succeeds { result.is_writable() }
-
   content = lines.read(file).filter(line => not line.text.starts_with("#"))
 
   // Unknown settings are ignored, so a dictionary would pass as rules, and its words would be lost.
@@ -55,8 +50,6 @@ pub fn parse(file: [u8]) -> Affixes {
   may_strip_all = content.any(line => line.text.words().first() == "FULLSTRIP")
   var affixes = Affixes { style: :ascii, groups: Map() }, at = 0
   while content.get(at) is some(line) {
-    invariant affixes.is_writable()
-
     at += 1
     fields = line.text.words().list()
     side = side_named(fields[0]) else {
@@ -66,7 +59,7 @@ pub fn parse(file: [u8]) -> Affixes {
 
     header = parse_header(line, side, affixes.style)
     for found in 0..header.count {
-      invariant affixes.is_writable() and affixes.style.is_flag(header.flag)
+      invariant affixes.style.is_flag(header.flag)
 
       if at == content.size or not header.has(content[at], affixes.style) {
         fail line.mistake("this header counts {header.count}, but the group has {found}")

@@ -100,7 +100,7 @@ pub spec fn explains(affixes: Affixes, entries: [Entry], asked: [Text], text: [u
 }
 
 pub fn explain(affixes: Affixes, entries: [Entry], asked: [Text]) -> Report {
-  proved require affixes.is_writable(), every entry in entries { can_write(affixes, entry) }
+  proved require every entry in entries { can_write(affixes, entry) }
   claim result.accepts_all == every word in asked { accepts(affixes, entries, word) }
   claim explains(affixes, entries, asked, result.text)
 
@@ -154,10 +154,9 @@ fn ways_by_word(affixes: Affixes, entries: [Entry], asked: [Text]) -> Map<Text, 
 
 // A line or a flag that's repeated is the same way twice.
 fn describe_all(affixes: Affixes, ways: [Derivation]) -> List<Text> {
-  proved require affixes.is_writable(),
-    every way in ways {
-      can_write(affixes, way.entry) and way.form.comes_from(affixes, way.entry)
-    }
+  proved require every way in ways {
+    can_write(affixes, way.entry) and way.form.comes_from(affixes, way.entry)
+  }
 
   claim result.all_distinct(paragraph => paragraph)
   claim every paragraph in result {
@@ -189,9 +188,7 @@ fn derivations(affixes: Affixes, entries: [Entry], words: Set<Text>) -> List<Der
 }
 
 fn Derivation.describe(self, affixes: Affixes) -> Text {
-  proved require affixes.is_writable(),
-    can_write(affixes, @entry),
-    @form.comes_from(affixes, @entry)
+  proved require can_write(affixes, @entry), @form.comes_from(affixes, @entry)
   claim @is_shown_by(affixes.style, result)
 
   line = stem_file.format_entry(affixes.style, @entry)

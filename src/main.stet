@@ -5,10 +5,13 @@ import system
 import ./affixes { Affixes }
 import ./dictionary { Entry }
 import ./explanation
-import ./lines { Mistake }
+import ./lines { Mistake, content_of }
+import ./meaning { accepts_as_listed, file_accepts, is_valid }
 import ./revision { Contradiction, Request, Revision }
 import ./stem_file
 import ./words
+
+part promises
 
 // Nothing is written but the output, and that only whole.
 claim never uses files except [files.read, io.update]
@@ -49,7 +52,23 @@ fn parse_file<T: Owned>(file: cli.File, parse: fn([u8]) -> T fails Mistake) -> T
   }
 }
 
+fn read_rules(file: cli.File) -> Affixes {
+  claim every files: Files {
+    if succeeds and reads_agree(files) { are_rules_of(files, file, result) }
+  }
+
+  parse_file(file, affixes.parse)
+}
+
 fn read_entries(rules: Affixes, file: cli.File) -> List<Entry> {
+  claim if succeeds {
+    every entry in result { stem_file.can_write(rules, entry) }
+  }
+
+  claim every files: Files {
+    if succeeds and reads_agree(files) { meaning.lists(rules.style, text_of(files, file), result) }
+  }
+
   parse_file(file, contents => stem_file.parse(rules, contents))
 }
 
@@ -69,14 +88,37 @@ fn gather_words(lists: [cli.File], single_words: [Text]) -> Set<Text> {
     every word in result { words.is_word(word) }
   }
 
+  claim every files: Files {
+    if succeeds and reads_agree(files) {
+      every word: Text {
+        result.has(word) == is_named(files, lists, single_words, word)
+      }
+    }
+  }
+
   for word in single_words { check_word(word) }
   var gathered = Set.of(single_words)
-  for list in lists { gathered.add_all(parse_file(list, words.parse_list)) }
+  for done, list in lists {
+    invariant every files: Files {
+      if reads_agree(files) {
+        every word: Text {
+          gathered.has(word) == is_named(files, lists[..done], single_words, word)
+        }
+      }
+    }
+
+    gathered.add_all(parse_file(list, words.parse_list))
+  }
+
   gathered
 }
 
 fn revise(rules: Affixes, dictionary_file: cli.File?, request: Request) -> Revision {
-  proved require rules.is_writable(), every word in request.add { words.is_word(word) }
+  claim every files: Files {
+    if succeeds and reads_agree(files) {
+      is_revised(files, rules, dictionary_file, request, result.file)
+    }
+  }
 
   existing: List<Entry> = if dictionary_file is some(file) { read_entries(rules, file) } else { [] }
   revision.revise(rules, existing, request)
@@ -94,14 +136,44 @@ fn report_revision(revised: Revision) {
 }
 
 fn pack(rules_file: cli.File, dictionary_file: cli.File?, options: PackOptions) {
-  rules = parse_file(rules_file, affixes.parse)
-  request = Request {
+  claim every files: Files {
+    if succeeds and options.out is none and reads_agree(files) {
+      io.printed() is some(output)
+        and is_packed(files, rules_file, dictionary_file, options, output)
+    }
+  }
+
+  claim before save(rules, dictionary, request, out) {
+    identical(dictionary, dictionary_file)
+      and options.out is some(file)
+      and out == file.path()
+      and every files: Files {
+        if reads_agree(files) {
+          are_rules_of(files, rules_file, rules) and is_request_of(files, options, request)
+        }
+      }
+  }
+
+  claim if succeeds and options.out is not none { save returned _ and save.calls.size == 1 }
+
+  rules = read_rules(rules_file)
+  request = Request(
     add: gather_words(options.add, options.add_word),
     remove: gather_words(options.remove, options.remove_word),
-  }
+  )
 
   some(out) = options.out else {
     revised = revise(rules, dictionary_file, request)
+    prove every files: Files {
+      if reads_agree(files) {
+        is_packed(files, rules_file, dictionary_file, options, revised.file)
+      }
+    } by {
+      prove are_rules_of(files, rules_file, rules)
+      prove is_request_of(files, options, request)
+      prove is_revised(files, rules, dictionary_file, request, revised.file)
+    }
+
     io.with_stdout(add => add(revised.file))
     report_revision(revised)
     return
@@ -119,10 +191,17 @@ fn pack(rules_file: cli.File, dictionary_file: cli.File?, options: PackOptions) 
 // The dictionary may be the output itself. So it's read during this run's turn at that file, or a
 // word that another run had just added could be lost.
 fn save(rules: Affixes, dictionary_file: cli.File?, request: Request, out: Path) -> Revision {
-  proved require rules.is_writable(), every word in request.add { words.is_word(word) }
+  claim before io.update(path) { path == out }
+  claim if succeeds { io.update returned _ and io.update.calls.size == 1 }
 
   var saved: Revision? = none
   io.update(out, _ => {
+    claim every files: Files {
+      if succeeds and reads_agree(files) {
+        is_revised(files, rules, dictionary_file, request, result)
+      }
+    }
+
     revised = revise(rules, dictionary_file, request)
     saved = revised
     copy revised.file.bytes
@@ -132,15 +211,28 @@ fn save(rules: Affixes, dictionary_file: cli.File?, request: Request, out: Path)
 }
 
 fn expand(rules_file: cli.File, dictionary_file: cli.File) {
-  rules = parse_file(rules_file, affixes.parse)
+  claim every files: Files {
+    if succeeds and reads_agree(files) {
+      io.printed() is some(output) and is_expanded(files, rules_file, dictionary_file, output)
+    }
+  }
+
+  rules = read_rules(rules_file)
   accepted = dictionary.expand(rules, read_entries(rules, dictionary_file))
   io.with_stdout(add => add(words.format_list(accepted)))
 }
 
 // Returns true if the dictionary accepts all the words.
 fn explain(rules_file: cli.File, dictionary_file: cli.File, asked: [Text]) -> Bool {
+  claim every files: Files {
+    if succeeds and reads_agree(files) {
+      io.printed() is some(output)
+        and is_explained(files, rules_file, dictionary_file, asked, output, result)
+    }
+  }
+
   for word in asked { check_word(word) }
-  rules = parse_file(rules_file, affixes.parse)
+  rules = read_rules(rules_file)
   report = explanation.explain(rules, read_entries(rules, dictionary_file), asked)
   io.with_stdout(add => add(report.text))
   report.accepts_all

@@ -69,7 +69,10 @@ pub spec fn file_accepts(affixes: Affixes, file: [u8], word: Text) -> Bool {
 }
 
 pub proof fn accepts_as_listed(affixes: Affixes, file: [u8], entries: [Entry]) {
+  about lists(affixes.style, file, entries)
+
   require lists(affixes.style, file, entries)
+
   claim every word: Text {
     file_accepts(affixes, file, word) == accepts(affixes, entries, word)
   }

@@ -6,7 +6,14 @@ import ./packer
 import ./stem_file
 import ./words { is_word }
 
-pub data Request { add: Set<Text>, remove: Set<Text> }
+pub type Request { pub readonly add: Set<Text>, pub readonly remove: Set<Text> }
+  claim every word in @add { is_word(word) }
+
+pub fn Request.new(take add: Set<Text>, take remove: Set<Text>) -> Request {
+  proved require every word in add { is_word(word) }
+
+  Request { add, remove }
+}
 
 // Words that the request both adds and removes.
 pub data Contradiction { words: List<Text> }
@@ -22,9 +29,7 @@ pub data Revision {
 }
 
 pub fn revise(affixes: Affixes, existing: [Entry], request: Request) -> Revision {
-  proved require affixes.is_writable()
-  proved require every entry in existing { is_word(entry.stem) },
-    every word in request.add { is_word(word) }
+  proved require every entry in existing { is_word(entry.stem) }
   claim fails == any word in request.add { request.remove.has(word) }
   claim if succeeds {
     every word: Text {

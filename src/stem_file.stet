@@ -115,7 +115,6 @@ pub fn format_entry(style: FlagStyle, entry: Entry) -> Text {
 }
 
 pub fn format(affixes: Affixes, entries: [Entry]) -> Text {
-  proved require affixes.is_writable()
   proved require every entry in entries { can_write(affixes, entry) }
   claim is_valid(affixes, result) and lists(affixes.style, result, entries)
   claim lines.content_of(result)[0] == signed_decimal(entries.size)

@@ -51,10 +51,24 @@ pub fn parse_list(file: [u8]) -> Set<Text> {
   words
 }
 
+pub spec fn one_per_line(words: [Text]) -> [u8] { words.flat_map(word => word.bytes + "\n") }
+
 // Sorts by code point, so that the order is the same everywhere.
 pub fn format_list(words: Set<Text>) -> Text {
+  claim any listed: List<Text> {
+    result == one_per_line(listed)
+      and listed.all_distinct(word => word)
+      and every word: Text { listed.has(word) == words.has(word) }
+  }
+
+  listed = words.keys().sorted()
   var file = ""
-  for word in words.keys().sorted() { file.add("{word}\n") }
+  for done, word in listed {
+    invariant file == one_per_line(listed[..done])
+
+    file.add("{word}\n")
+  }
+
   file
 }
 

@@ -18,7 +18,7 @@ proof fn turns_into_word(rule: Rule, base: Text, word: Text) {
 
 // No rule brings in a character that a word can't hold.
 pub proof fn forms_only_words(affixes: Affixes, entries: [Entry]) {
-  require affixes.is_writable(), every entry in entries { is_word(entry.stem) }
+  require every entry in entries { is_word(entry.stem) }
   claim every word: Text { not accepts(affixes, entries, word) or is_word(word) }
 
   prove every entry in entries {
@@ -31,7 +31,7 @@ pub proof fn forms_only_words(affixes: Affixes, entries: [Entry]) {
 }
 
 proof fn forms_words(affixes: Affixes, entry: Entry) {
-  require affixes.is_writable(), is_word(entry.stem)
+  require is_word(entry.stem)
   claim every form: Form {
     if form.comes_from(affixes, entry) { is_word(form.word) }
   }

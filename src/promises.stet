@@ -1,0 +1,98 @@
+// What each command promises, from the files that it's given to the text that it prints or saves.
+part of main
+
+// What each file holds, by its name.
+type Files = Map<Text, List<u8>>
+
+// Another program may change a file between two reads. So a promise is about every `files` that
+// agrees with all that the command read.
+spec fn reads_agree(files: Files) -> Bool {
+  every io.read(path, _) returned contents { files.get(path.display()) == contents }
+}
+
+spec fn text_of(files: Files, file: cli.File) -> [u8] { files.get(file.path().display()) else [] }
+
+spec fn are_rules_of(files: Files, file: cli.File, rules: Affixes) -> Bool {
+  affixes.parse(text_of(files, file)) returns parsed and identical(parsed, rules)
+}
+
+spec fn is_named(files: Files, lists: [cli.File], single_words: [Text], word: Text) -> Bool {
+  single_words.has(word) or any list in lists { content_of(text_of(files, list)).has(word.bytes) }
+}
+
+spec fn is_request_of(files: Files, options: PackOptions, request: Request) -> Bool {
+  every word: Text {
+    request.add.has(word) == is_named(files, options.add, options.add_word, word)
+      and request.remove.has(word) == is_named(files, options.remove, options.remove_word, word)
+  }
+}
+
+spec fn was_accepted(files: Files, rules: Affixes, dictionary_file: cli.File?, word: Text) -> Bool {
+  dictionary_file is some(file) and file_accepts(rules, text_of(files, file), word)
+}
+
+// Says whether `output` is a dictionary of the old words and the added ones, less the removed ones.
+spec fn is_revised(
+  files: Files,
+  rules: Affixes,
+  dictionary_file: cli.File?,
+  request: Request,
+  output: [u8],
+) -> Bool {
+  is_valid(rules, output) and every word: Text {
+    file_accepts(rules, output, word)
+      == ((was_accepted(files, rules, dictionary_file, word) or request.add.has(word))
+        and not request.remove.has(word))
+  }
+}
+
+// The same, for the rules and the request that the command line names.
+spec fn is_packed(
+  files: Files,
+  rules_file: cli.File,
+  dictionary_file: cli.File?,
+  options: PackOptions,
+  output: [u8],
+) -> Bool {
+  affixes.parse(text_of(files, rules_file)) returns rules
+    and is_valid(rules, output)
+    and every word: Text {
+      file_accepts(rules, output, word)
+        == ((was_accepted(files, rules, dictionary_file, word)
+            or is_named(files, options.add, options.add_word, word))
+          and not is_named(files, options.remove, options.remove_word, word))
+    }
+}
+
+// Says whether `output` has a line for each word that the dictionary accepts, and no other.
+spec fn is_expanded(
+  files: Files,
+  rules_file: cli.File,
+  dictionary_file: cli.File,
+  output: [u8],
+) -> Bool {
+  affixes.parse(text_of(files, rules_file)) returns rules and any listed: List<Text> {
+    output == words.one_per_line(listed)
+      and listed.all_distinct(word => word)
+      and every word: Text {
+        listed.has(word) == file_accepts(rules, text_of(files, dictionary_file), word)
+      }
+  }
+}
+
+spec fn is_explained(
+  files: Files,
+  rules_file: cli.File,
+  dictionary_file: cli.File,
+  asked: [Text],
+  output: [u8],
+  accepts_all: Bool,
+) -> Bool {
+  text = text_of(files, dictionary_file)
+  affixes.parse(text_of(files, rules_file)) returns rules
+    and accepts_all == (every word in asked { file_accepts(rules, text, word) })
+    and any entries: List<Entry> {
+      meaning.lists(rules.style, text, entries)
+        and explanation.explains(rules, entries, asked, output)
+    }
+}
