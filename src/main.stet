@@ -15,6 +15,22 @@ part promises
 
 // Nothing is written but the output, and that only whole.
 claim never uses files except [files.read, io.update]
+claim never uses io.update except [save]
+claim never uses save except [pack]
+
+claim before io.update(path) {
+  any cli.read<Command>(_, _, _, _, _) returned :pack(_, _, options) {
+    options.out is some(out) and path == out.path()
+  }
+}
+
+// Nothing is printed but the help and what the command line's command prints.
+claim never uses Stdout except [run, cli.read, cli.report]
+
+claim before run(command) {
+  not run called
+    and any cli.read<Command>(_, _, _, _, _) returned asked { identical(asked, command) }
+}
 
 // Packs a word list into the flagged stems of a Hunspell dictionary.
 type Command =
@@ -154,7 +170,9 @@ fn pack(rules_file: cli.File, dictionary_file: cli.File?, options: PackOptions) 
       }
   }
 
-  claim if succeeds and options.out is not none { save returned _ and save.calls.size == 1 }
+  claim if succeeds and options.out is not none {
+    save returned _ and save.calls.size == 1 and io.printed() == ""
+  }
 
   rules = read_rules(rules_file)
   request = Request(
@@ -239,6 +257,21 @@ fn explain(rules_file: cli.File, dictionary_file: cli.File, asked: [Text]) -> Bo
 }
 
 fn run(command: Command) -> u8 {
+  claim every files: Files {
+    if succeeds and reads_agree(files) {
+      io.printed() is some(output) and is_answer(files, command, output, result)
+    }
+  }
+
+  claim before pack(rules_file, dictionary_file, options) {
+    identical(command, :pack(rules_file, dictionary_file, options))
+  }
+
+  claim if succeeds and command is :pack(_, _, _) { pack returned _ }
+
+  // A run that fails hasn't saved anything.
+  claim if fails { io.update never returned _ }
+
   match command {
     :pack(rules_file, dictionary_file, options) => pack(rules_file, dictionary_file, options)
     :expand(rules_file, dictionary_file) => expand(rules_file, dictionary_file)
@@ -251,6 +284,10 @@ fn run(command: Command) -> u8 {
 }
 
 fn main() -> u8 {
+  claim every run(_) returned code { result == code }
+  claim every run(_) failed _ { result == 2 }
+  claim run called or cli.read failed _
+
   command = cli.read<Command>("affixpack") catch e { return cli.report(e) }
   run(command) catch failure {
     message = match failure {

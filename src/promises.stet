@@ -96,3 +96,18 @@ spec fn is_explained(
         and explanation.explains(rules, entries, asked, output)
     }
 }
+
+// Says whether this is what the command should print, and the code that it should exit with.
+spec fn is_answer(files: Files, command: Command, output: [u8], code: u8) -> Bool {
+  match command {
+    :pack(rules, dictionary, options) => code == 0
+      and if options.out is none {
+        is_packed(files, rules, dictionary, options, output)
+      } else {
+        output.size == 0
+      }
+    :expand(rules, dictionary) => code == 0 and is_expanded(files, rules, dictionary, output)
+    :explain(rules, dictionary, asked) =>
+      code <= 1 and is_explained(files, rules, dictionary, asked, output, code == 0)
+  }
+}
