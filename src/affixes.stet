@@ -5,7 +5,7 @@
 //     SFX S 0 s   [^y]
 import ./condition { Condition }
 import ./flags { Flag, FlagStyle, style_named }
-import ./lines { Line }
+import ./lines { Line, line_at }
 import ./rule { Rule, Side }
 import ./words
 
@@ -39,7 +39,29 @@ table side_named(keyword: Str) -> Side? {
   else  => none
 }
 
+// Says whether the line has the rule's side, flag, affixes and condition.
+spec fn states(style: FlagStyle, line: [u8], rule: Rule) -> Bool {
+  fields = line.word_list()
+  fields.size >= 4
+    and fields[0] == (if rule.side is :prefix { "PFX" } else { "SFX" })
+    and style.flags_in(fields[1]) == [rule.flag.bytes]
+    and rule.strip == (if fields[2] == "0" { [] } else { fields[2] })
+    and rule.add == (if fields[3] == "0" { [] } else { fields[3] })
+    and rule.condition.source == (if fields.size > 4 { fields[4] } else { "." })
+}
+
+spec fn Affixes.are_stated_in(self, file: [u8]) -> Bool {
+  every flag, rules in @groups {
+    every rule in rules {
+      rule.flag == flag and states(@style, line_at(file, rule.line_number), rule)
+    }
+  }
+}
+
 pub fn parse(file: [u8]) -> Affixes {
+  // The line that an explanation names for a rule is the one that states it.
+  claim if succeeds { result.are_stated_in(file) }
+
   content = lines.read(file).filter(line => not line.text.starts_with("#"))
 
   // Unknown settings are ignored, so a dictionary would pass as rules, and its words would be lost.
@@ -50,6 +72,8 @@ pub fn parse(file: [u8]) -> Affixes {
   may_strip_all = content.any(line => line.text.words().first() == "FULLSTRIP")
   var affixes = Affixes { style: :ascii, groups: Map() }, at = 0
   while content.get(at) is some(line) {
+    invariant affixes.are_stated_in(file)
+
     at += 1
     fields = line.text.words().list()
     side = side_named(fields[0]) else {
@@ -59,13 +83,14 @@ pub fn parse(file: [u8]) -> Affixes {
 
     header = parse_header(line, side, affixes.style)
     for found in 0..header.count {
-      invariant affixes.style.is_flag(header.flag)
+      invariant affixes.style.is_flag(header.flag) and affixes.are_stated_in(file)
 
       if at == content.size or not header.has(content[at], affixes.style) {
         fail line.mistake("this header counts {header.count}, but the group has {found}")
       }
 
       rule = parse_rule(content[at], header, may_strip_all)
+      prove states(affixes.style, line_at(file, rule.line_number), rule)
       affixes.groups.get_or_insert(header.flag, []).push(rule)
       at += 1
     }

@@ -9,6 +9,8 @@ pub data Condition { source: Text, slots: List<Slot> }
 // Returns none if a bracket is unpaired or holds nothing. As in Hunspell, there are no ranges, so
 // `[a-c]` is three characters.
 pub fn Condition.parse(source: Str) -> Condition? {
+  claim if result is some(condition) { condition.source == source }
+
   var slots = List<Slot>(), rest = source
   while rest.next_char() is some(letter) {
     match letter {

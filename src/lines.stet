@@ -16,10 +16,19 @@ pub spec fn looks_blank(text: [u8]) -> Bool {
   every code in utf8_chars(text) { is_blank_char(code) }
 }
 
+spec fn lines_in(file: [u8]) -> List<List<u8>> {
+  body = if file.starts_with("\u{feff}") { file[3..] } else { file }
+  body.line_list()
+}
+
 // What a file says: its lines that aren't blank, without their padding.
 pub spec fn content_of(file: [u8]) -> List<[u8]> {
-  body = if file.starts_with("\u{feff}") { file[3..] } else { file }
-  body.line_list().filter(line => not looks_blank(line)).map(line => line.trim())
+  lines_in(file).filter(line => not looks_blank(line)).map(line => line.trim())
+}
+
+// The line that has this number, counting from 1, without its padding.
+pub spec fn line_at(file: [u8], number: Int) -> [u8] {
+  if 1 <= number <= lines_in(file).size { lines_in(file)[number - 1].trim() } else { [] }
 }
 
 // Returns the lines that aren't blank. They end with LF or CR LF, and a byte order mark is dropped.
@@ -27,7 +36,9 @@ pub fn read(file: [u8]) -> List<Line> {
   claim succeeds == is_utf8(file)
   claim if succeeds { result.map(line => line.text.bytes) == content_of(file) }
   claim if succeeds {
-    every line in result { line.text.size > 0 }
+    every line in result {
+      line.text.size > 0 and line.text == line_at(file, line.number)
+    }
   }
 
   text = file.utf8() else {
@@ -36,13 +47,12 @@ pub fn read(file: [u8]) -> List<Line> {
     fail Mistake { line_number: index + 1, message: "this line isn't UTF-8" }
   }
 
-  spec body = if file.starts_with("\u{feff}") { file[3..] } else { file }
   all = text.lines()
-  prove all.map(line => line.bytes) == body.line_list()
+  prove all.map(line => line.bytes) == lines_in(file)
   var lines = List<Line>()
   for index, line in all {
     invariant lines.map(kept => kept.text.bytes)
-      == body.line_list()[..index].filter(kept => not looks_blank(kept)).map(kept => kept.trim())
+      == lines_in(file)[..index].filter(kept => not looks_blank(kept)).map(kept => kept.trim())
 
     if not line.is_blank() { lines.push(Line { number: index + 1, text: line.trim() }) }
   }
