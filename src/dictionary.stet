@@ -84,7 +84,32 @@ pub fn Entry.forms(self, affixes: Affixes) -> List<Form> {
   forms += suffixed.map(step => Form { word: step.word, suffix: step.rule, prefix: none })
   forms += steps(affixes, @flags, :prefix, @stem)
     .map(step => Form { word: step.word, suffix: none, prefix: step.rule })
-  forms + suffixed.flat_map(step => with_prefixes(affixes, @flags, step.rule, step.word))
+  with_both = suffixed.flat_map(step => with_prefixes(affixes, @flags, step.rule, step.word))
+
+  // Taking the two parts in turn keeps the proof quick.
+  prove every form: Form {
+    forms.has(form)
+      == ((form.suffix is none or form.prefix is none) and form.comes_from(affixes, self))
+  }
+
+  prove every form in with_both { form.comes_from(affixes, self) }
+  prove every form: Form {
+    if form.suffix is some(suffix)
+        and form.prefix is some(prefix)
+        and form.comes_from(affixes, self) {
+      with_both.has(form)
+    }
+  } by {
+    if form.suffix is some(first) and form.prefix is some(second) {
+      prove every middle: Text {
+        if first.turns(@stem, middle) { suffixed.has(Step { rule: first, word: middle }) }
+      }
+
+      prove any step in suffixed { step.rule == first and second.turns(step.word, form.word) }
+    }
+  }
+
+  forms + with_both
 }
 
 // As in Hunspell, a prefix's condition is tested on the word that already has its suffix.

@@ -6,7 +6,7 @@ import ./affixes { Affixes }
 import ./dictionary { Entry }
 import ./explanation
 import ./lines { Mistake, content_of }
-import ./meaning { accepts_as_listed, file_accepts, is_valid }
+import ./meaning { file_accepts, is_valid }
 import ./revision { Contradiction, Request, Revision }
 import ./stem_file
 import ./words
@@ -129,6 +129,17 @@ fn gather_words(lists: [cli.File], single_words: [Text]) -> Set<Text> {
   gathered
 }
 
+fn read_request(options: PackOptions) -> Request {
+  claim every files: Files {
+    if succeeds and reads_agree(files) { is_request_of(files, options, result) }
+  }
+
+  Request(
+    add: gather_words(options.add, options.add_word),
+    remove: gather_words(options.remove, options.remove_word),
+  )
+}
+
 fn revise(rules: Affixes, dictionary_file: cli.File?, request: Request) -> Revision {
   claim every files: Files {
     if succeeds and reads_agree(files) {
@@ -159,6 +170,7 @@ fn pack(rules_file: cli.File, dictionary_file: cli.File?, options: PackOptions) 
     }
   }
 
+  // With --out, it's `save` that reads the dictionary, and its claim takes over from this one.
   claim before save(rules, dictionary, request, out) {
     identical(dictionary, dictionary_file)
       and options.out is some(file)
@@ -175,11 +187,7 @@ fn pack(rules_file: cli.File, dictionary_file: cli.File?, options: PackOptions) 
   }
 
   rules = read_rules(rules_file)
-  request = Request(
-    add: gather_words(options.add, options.add_word),
-    remove: gather_words(options.remove, options.remove_word),
-  )
-
+  request = read_request(options)
   some(out) = options.out else {
     revised = revise(rules, dictionary_file, request)
     prove every files: Files {
@@ -214,6 +222,7 @@ fn save(rules: Affixes, dictionary_file: cli.File?, request: Request, out: Path)
 
   var saved: Revision? = none
   io.update(out, _ => {
+    // `result` is what's saved. Only reads during this turn count, so the old words aren't stale.
     claim every files: Files {
       if succeeds and reads_agree(files) {
         is_revised(files, rules, dictionary_file, request, result)

@@ -21,6 +21,7 @@ spec fn is_named(files: Files, lists: [cli.File], single_words: [Text], word: Te
 }
 
 spec fn is_request_of(files: Files, options: PackOptions, request: Request) -> Bool {
+  opaque
   every word: Text {
     request.add.has(word) == is_named(files, options.add, options.add_word, word)
       and request.remove.has(word) == is_named(files, options.remove, options.remove_word, word)
