@@ -103,6 +103,7 @@ fn grow(agree: [List<Bool>], seed: Int, order: [Int]) -> List<Int> {
 
   var taken: List<Int> = [seed]
   for next in order {
+    // Each flag was tested against all that were taken before it.
     invariant all_agree(agree, taken)
 
     if next != seed and taken.all(other => agree[next][other]) { taken.push(next) }

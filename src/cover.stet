@@ -44,13 +44,12 @@ pub fn choose(candidates: [Candidate], word_count: Size) -> List<Size> {
 
   // A bid only falls as words are covered, so it needn't be revised until it reaches the top.
   while bids.pop(wins) is some(bid) {
-    invariant is_covered.size == word_count and is_stem.size == word_count
-    invariant every index in chosen { index < candidates.size }
     invariant every word in 0..word_count { not is_stem[word] or is_covered[word] }
     invariant every word in 0..word_count {
       not is_covered[word] or covers(candidates, chosen, word)
     }
 
+    // A candidate leaves the heap for good only once its stem is covered, so no word is left out.
     invariant every index, waiting in candidates {
       is_covered.get(waiting.stem) == true or any left in bids.items() { left.candidate == index }
     }
@@ -67,7 +66,6 @@ pub fn choose(candidates: [Candidate], word_count: Size) -> List<Size> {
     is_stem[candidate.stem] = true
     spec before = is_covered
     for done, word in candidate.words {
-      invariant is_covered.size == word_count
       invariant every other in 0..word_count {
         is_covered[other] == (before[other] or candidate.words[..done].has(other))
       }

@@ -94,9 +94,7 @@ pub fn Entry.forms(self, affixes: Affixes) -> List<Form> {
 
   prove every form in with_both { form.comes_from(affixes, self) }
   prove every form: Form {
-    if form.suffix is some(suffix)
-        and form.prefix is some(prefix)
-        and form.comes_from(affixes, self) {
+    if form.suffix is not none and form.prefix is not none and form.comes_from(affixes, self) {
       with_both.has(form)
     }
   } by {

@@ -192,7 +192,6 @@ fn Derivation.describe(self, affixes: Affixes) -> Text {
   claim @is_shown_by(affixes.style, result)
 
   line = stem_file.format_entry(affixes.style, @entry)
-  prove spells(affixes.style, line, @entry)
   heading = "{@form.word}: formed from {line}\n"
   match (@form.suffix, @form.prefix) {
     (none, none) => "{@form.word}: the stem of {line}\n"
@@ -200,7 +199,6 @@ fn Derivation.describe(self, affixes: Affixes) -> Text {
       heading + describe_step(rule, @entry.stem, @form.word)
     (some(suffix), some(prefix)) => {
       middle = suffix.apply(@entry.stem) else panic("a form's rules apply to its stem")
-      prove suffix.turns(@entry.stem, middle) and prefix.turns(middle, @form.word)
       heading
         + describe_step(suffix, @entry.stem, middle)
         + describe_step(prefix, middle, @form.word)

@@ -80,8 +80,6 @@ pub fn FlagStyle.split(self, run: Str) -> List<Flag>? {
 
       proof first_letter_encodes(unread)
       spec size = utf8_width(unread[0])
-      prove "{letter}" == unread[..size]
-      prove @flags_in(unread) == [unread[..size]] + @flags_in(unread[size..])
       flags.push("{letter}")
       spec unread = unread[size..]
     }
@@ -97,7 +95,6 @@ pub fn FlagStyle.split(self, run: Str) -> List<Flag>? {
 
       number = try digits.to_u64()
       if number < 1 or number > max_number { return none }
-      proof number_is_flag(number)
       flags.push("{number}")
     }
   }

@@ -114,18 +114,7 @@ fn gather_words(lists: [cli.File], single_words: [Text]) -> Set<Text> {
 
   for word in single_words { check_word(word) }
   var gathered = Set.of(single_words)
-  for done, list in lists {
-    invariant every files: Files {
-      if reads_agree(files) {
-        every word: Text {
-          gathered.has(word) == is_named(files, lists[..done], single_words, word)
-        }
-      }
-    }
-
-    gathered.add_all(parse_file(list, words.parse_list))
-  }
-
+  for list in lists { gathered.add_all(parse_file(list, words.parse_list)) }
   gathered
 }
 

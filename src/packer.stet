@@ -138,6 +138,7 @@ fn count_lines(affixes: Affixes, approved: Set<Text>, entries: [Entry]) -> List<
 
   var counts = List.filled(approved.size, 0)
   for done, entry in entries {
+    // The counts are right for the lines so far.
     invariant counts.size == approved.size
     invariant every number, count in counts {
       count == line_count(affixes, approved, entries[..done], number)
@@ -162,7 +163,6 @@ fn drop_lines(
 
   var kept = List<Entry>()
   for done, entry in take entries {
-    invariant every line in kept { (old entries).has(line) }
     invariant line_counts.size == approved.size and every number, count in line_counts {
       0 < count
         and count
@@ -206,11 +206,6 @@ fn drop_flags(
   claim gave_up(affixes, approved, old entry, entry, old line_counts, line_counts)
 
   for at in reverse 0..entry.flags.size {
-    invariant entry.stem == old entry.stem
-      and every flag in entry.flags { (old entry.flags).has(flag) }
-    invariant entry.stays_within(affixes, approved)
-    invariant gave_up(affixes, approved, old entry, entry, old line_counts, line_counts)
-
     var smaller = copy entry
     _ = smaller.flags.remove(at)
     proof fewer_flags_form_less(affixes, entry, smaller)

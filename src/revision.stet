@@ -91,6 +91,5 @@ fn is_exact(affixes: Affixes, file: Str, approved: Set<Text>) -> Bool {
   claim result == holds_exactly(affixes, file, approved)
 
   entries = stem_file.parse(affixes, file.bytes) catch _ { return false }
-  proof accepts_as_listed(affixes, file, entries)
   dictionary.expand(affixes, entries) == approved
 }

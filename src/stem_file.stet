@@ -51,7 +51,6 @@ fn parse_entry(affixes: Affixes, line: Line) -> Entry {
   prove stem == stem_of(line.text) and run == run_of(line.text)
   prove words.is_clean(stem) by {
     words.joins_cleanly(line.text[..slash], line.text[slash..])
-    words.printable_ascii_is_clean("\\/")
     words.printable_ascii_is_clean("/")
     words.replaces_cleanly(line.text[..slash], "\\/", "/")
   }
@@ -106,7 +105,6 @@ pub fn format_entry(style: FlagStyle, entry: Entry) -> Text {
 
   run = style.join(entry.flags)
   proof if can_spell(style, entry) {
-    words.printable_ascii_is_clean(",")
     words.list_joins_cleanly(entry.flags, if style is :number { "," } else { "" })
     flagged_line_spells(style, entry, run)
   }
@@ -122,7 +120,6 @@ pub fn format(affixes: Affixes, entries: [Entry]) -> Text {
   var file = "{entries.size}\n"
   proof count_is_a_line(entries.size)
   for done, entry in entries {
-    invariant file.size > 0 and file.bytes[0] < 128 and file.bytes[file.size - 1] == '\n'
     invariant lines.content_of(file).size == done + 1
       and lines.content_of(file)[0] == signed_decimal(entries.size)
     invariant every i in 0..done {

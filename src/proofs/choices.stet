@@ -31,13 +31,6 @@ proof fn safe_in_pairs(affixes: Affixes, approved: Set<Text>, entry: Entry) {
       if prefix_flag is some(b) {
         prove form.comes_from(affixes, Entry { stem: entry.stem, flags: [a, b] })
         prove form.comes_from(affixes, Entry { stem: entry.stem, flags: [b, a] })
-        prove a != b or form.comes_from(affixes, Entry { stem: entry.stem, flags: [a] })
-      } else {
-        prove form.comes_from(affixes, Entry { stem: entry.stem, flags: [a] })
-      }
-    } else {
-      if prefix_flag is some(b) {
-        prove form.comes_from(affixes, Entry { stem: entry.stem, flags: [b] })
       }
     }
   }

@@ -6,13 +6,9 @@ proof fn turns_into_word(rule: Rule, base: Text, word: Text) {
 
   kept = base.size - rule.strip.size
   if rule.side is :prefix {
-    if rule.strip.size > 0 { utf8_match(base, rule.strip, 0) }
     utf8_chars_cut(base, rule.strip.size)
-    joins_cleanly(rule.add, base.bytes[rule.strip.size..])
   } else {
-    if rule.strip.size > 0 { utf8_match(base, rule.strip, kept) }
     utf8_chars_cut(base, kept)
-    joins_cleanly(base.bytes[..kept], rule.add)
   }
 }
 

@@ -4,26 +4,6 @@ proof fn first_letter_encodes(text: [u8]) {
   require is_utf8(text), text.size > 0
   claim utf8_whole(text, 0) and utf8_width(text[0]) <= text.size
   claim utf8_of(utf8_point(text, 0)) == text[..utf8_width(text[0])]
-
-  utf8_rest(text)
-}
-
-proof fn number_is_flag(number: Int) {
-  require 1 <= number <= 65_000
-  claim FlagStyle.number.is_flag(signed_decimal(number))
-
-  int_reads_back(number, 0)
-}
-
-proof fn join_from_front(parts: [[u8]], separator: [u8]) {
-  require parts.size > 1
-  decreases parts.size
-  claim parts.join(separator) == parts[0] + separator + parts[1..].join(separator)
-
-  if parts.size > 2 {
-    join_from_front(parts[..parts.size - 1], separator)
-    prove parts[..parts.size - 1][1..] == parts[1..][..parts.size - 2]
-  }
 }
 
 proof fn numbers_split_again(flags: [[u8]]) {
@@ -46,13 +26,7 @@ proof fn letters_split_again(style: FlagStyle, flags: [[u8]]) {
   claim style.flags_in(flags.join("")) == flags
   claim if flags.size == 0 { flags.join("").size == 0 } else { style.is_run(flags.join("")) }
 
-  if flags.size > 0 {
-    if flags.size > 1 { join_from_front(flags, "") }
-    letters_split_again(style, flags[1..])
-    run = flags.join("")
-    prove run == flags[0] + flags[1..].join("")
-    prove run[..flags[0].size] == flags[0] and run[flags[0].size..] == flags[1..].join("")
-  }
+  if flags.size > 0 { letters_split_again(style, flags[1..]) }
 }
 
 proof fn splits_again(style: FlagStyle, flags: [[u8]]) {

@@ -75,8 +75,6 @@ proof fn stem_reads_back(stem: [u8], tail: [u8]) {
   if stem.size > 0 {
     escapes_first(stem)
     stem_reads_back(stem[1..], tail)
-    prove line[if stem[0] == '/' { 2 } else { 1 }..] == escaped(stem[1..]) + tail
-    prove line.starts_with("\\/") == (stem[0] == '/')
   }
 }
 
@@ -84,10 +82,7 @@ proof fn escapes_cleanly(stem: Str) {
   require words.is_clean(stem)
   claim is_utf8(escaped(stem)) and words.is_clean(escaped(stem))
 
-  words.printable_ascii_is_clean("\\/")
-  words.printable_ascii_is_clean("/")
   words.replaces_cleanly(stem, "/", "\\/")
-  utf8_replaced(stem, "/", "\\/")
 }
 
 proof fn bare_line_spells(style: FlagStyle, entry: Entry) {
@@ -104,7 +99,6 @@ proof fn last_backslash_stays(stem: [u8]) {
   decreases stem.size
   claim escaped(stem).ends_with("\\")
 
-  escapes_first(stem)
   if stem.size > 1 { last_backslash_stays(stem[1..]) }
 }
 
@@ -123,10 +117,7 @@ proof fn flagged_line_spells(style: FlagStyle, entry: Entry, run: Str) {
 
   stem_reads_back(entry.stem, ['/'] + run.bytes)
   line = stem + "/" + run
-  prove line == stem + (['/'] + run.bytes)
   words.printable_ascii_is_clean("/")
-  words.joins_cleanly(stem, "/")
-  words.joins_cleanly(stem + "/", run)
   words.has_no_ascii_space(line)
   lines.ascii_is_a_letter(line, stem.size)
 }
@@ -136,9 +127,5 @@ proof fn count_is_a_line(count: Size) {
   claim digits.size > 0 and every digit in digits { '0' <= digit <= '9' }
   claim lines.content_of(digits + "\n") == [digits]
 
-  int_reads_back(count, 0)
-  prove digits.size > 0 and every digit in digits { '0' <= digit <= '9' }
-  utf8_ascii(digits)
-  lines.ascii_is_a_letter(digits, 0)
   lines.content_grows([], digits)
 }

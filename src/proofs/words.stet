@@ -4,9 +4,6 @@ pub proof fn joins_cleanly(first: [u8], second: [u8]) {
   require is_utf8(first), is_utf8(second)
   claim is_utf8(first + second)
   claim is_clean(first + second) == (is_clean(first) and is_clean(second))
-
-  utf8_join(first, second)
-  utf8_chars_join(first, second)
 }
 
 // A replacement of one clean text by another neither brings in nor hides a character.
@@ -15,7 +12,6 @@ pub proof fn replaces_cleanly(text: [u8], part: Str, by: Str) {
   claim is_clean(text.replace(part, by)) == is_clean(text)
 
   utf8_chars_replaced(text, part, by, code => not is_allowed(code))
-  prove utf8_chars(part).filter(code => not is_allowed(code)).size == 0
 }
 
 pub proof fn printable_ascii_is_clean(text: [u8]) {
@@ -23,7 +19,6 @@ pub proof fn printable_ascii_is_clean(text: [u8]) {
   decreases text.size
   claim is_utf8(text) and is_clean(text)
 
-  utf8_ascii(text)
   if text.size > 0 { printable_ascii_is_clean(text[1..]) }
 }
 
@@ -44,9 +39,5 @@ pub proof fn list_joins_cleanly(parts: [Text], separator: Str) {
   if parts.size > 1 {
     first = parts[..parts.size - 1]
     list_joins_cleanly(first, separator)
-    head = first.map(part => part.bytes).join(separator.bytes)
-    prove parts.map(part => part.bytes)[..parts.size - 1] == first.map(part => part.bytes)
-    joins_cleanly(head, separator)
-    joins_cleanly(head + separator, parts[parts.size - 1])
   }
 }
