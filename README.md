@@ -54,26 +54,48 @@ Removing `redeploys` splits its family, since R and S on one stem would bring it
 - Words are exact spellings. Your checker may be more lenient by itself, as in accepting `Cache`
   because it has `cache`.
 
-A million words pack in about 6 seconds, with 430 MB of memory.
+A million words pack in 6 to 11 seconds, depending on the machine, with about 400 MB of memory.
 
 ## How sure it is
 
-**Proved,** for rules and stems once they've been read:
-- Expanding gives every word that the stems and their flags form, and no other.
-- The ways that `explain` finds for a word are all the ways in which it's formed, and no others.
-- A request is refused if it both adds and removes a word.
+**Proved,** from the text of the files to the text that's printed or handed over to be saved:
+- The dictionary that `pack` makes accepts exactly the old words and the added ones, less the removed
+  ones, in the same capitalization. So there are no extras, and no relative is lost. Every list and
+  word that's given counts, and the next run can read the result.
+- `expand` prints each word that the dictionary accepts, once, and nothing else.
+- `explain` shows every way in which a word is formed, and no other: the dictionary's line, each step,
+  and the line of the rules file that states its rule. It says that a word isn't in the dictionary
+  only if it isn't, and exits with 0 only if all the words are.
+- Nothing is saved except by `pack`, at `--out`, and the old words are read during that run's turn at
+  the file.
+- The text of a list or a dictionary is refused just when it's malformed. A request that has been read
+  is refused just when it both adds and removes a word.
+
+These claims don't go through the program's own reader of dictionaries. src/meaning.stet says what a
+dictionary's text stands for, and src/promises.stet says what each command does.
+
+**Where the proofs stop:**
+- They take the rules as the program read them. Each rule is proved to have the side, flag, affixes
+  and condition text of its line. That none is missed, what a condition matches, and what `Y`, `FLAG`
+  and `FULLSTRIP` allow are only tested.
+- They start once the command line has been sorted into options, and end where the text is given to
+  Stet's library to print or save.
+- They describe runs that succeed, on files that don't change between two reads. That a valid command
+  does succeed, with no crash or hang, is only tested.
+- The meaning of the two formats is our reading of Hunspell's. The tests compare with two separate
+  models of it, and not with Hunspell itself.
 
 **Checked on every run:** before anything is written, the new dictionary's text is read back and
-expanded. It has to give exactly the old words and the added ones, less the removed ones, in the
-same capitalization. So there are no extras, and no relative is lost. It's proved that a new
-dictionary is only produced if that holds. If it ever didn't, the program would stop with code 101.
+expanded, and has to give the approved words. If it ever didn't, the program would stop with code
+101. It's proved that it always does, and no other proof depends on this check.
 
 **Only tested:**
-- Reading the three kinds of file, and the wording of explanations.
-- That packing always passes its check, and leaves no line or flag that could be dropped.
+- That a crash or a failing disk leaves the old file or the new one, that two updates at once both
+  count, and that `--out` can't overwrite the rules or a list.
+- That each option is read as its name says, and that rules with unsupported features are refused.
+- That the output is sorted, doesn't depend on the order of the words, has one line for each stem,
+  and has no line or flag that could be dropped.
 - That the result is small. It isn't always the smallest: over all 4,096 parts of a family of twelve
   words, it's at most one line above the best possible, and within 1% in total.
-- That the checked text is what's saved, that a crash leaves the old file or the new one, and that
-  two updates at once both count.
-- That the rules mean what they do in Hunspell. The tests compare with two separate models of it,
-  and not with Hunspell itself.
+- The error messages, the warnings and counts that `pack` reports, and that `explain` suggests the
+  spellings that differ only in case.

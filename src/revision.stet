@@ -78,8 +78,8 @@ spec fn holds_exactly(affixes: Affixes, file: Str, approved: Set<Text>) -> Bool 
     and every word: Text { file_accepts(affixes, file, word) == approved.has(word) }
 }
 
-// It's proved that this never panics. It stays as a second line of defense, since a wrong file
-// would replace the writers' only copy.
+// Callers have to prove that this passes. It stays as a second line of defense, since a wrong file
+// could replace the writers' only copy.
 fn check(affixes: Affixes, file: Str, approved: Set<Text>) {
   proved require holds_exactly(affixes, file, approved)
 
