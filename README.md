@@ -68,8 +68,8 @@ A million words pack in 6 to 11 seconds, depending on the machine, with about 40
   only if it isn't, and exits with 0 only if all the words are.
 - Nothing is saved except by `pack`, at `--out`, and the old words are read during that run's turn at
   the file.
-- The text of a list or a dictionary is refused just when it's malformed. A request that has been read
-  is refused just when it both adds and removes a word.
+- No dictionary is made for a request that both adds and removes a word.
+- The readers of lists and dictionaries refuse just the files that are malformed.
 
 These claims don't go through the program's own reader of dictionaries. src/meaning.stet says what a
 dictionary's text stands for, and src/promises.stet says what each command does.

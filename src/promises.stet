@@ -32,7 +32,8 @@ spec fn was_accepted(files: Files, rules: Affixes, dictionary_file: cli.File?, w
   dictionary_file is some(file) and file_accepts(rules, text_of(files, file), word)
 }
 
-// Says whether `output` is a dictionary of the old words and the added ones, less the removed ones.
+// Says whether `output` is a dictionary of the old words and the added ones, less the removed ones,
+// and no word was both added and removed.
 spec fn is_revised(
   files: Files,
   rules: Affixes,
@@ -40,11 +41,13 @@ spec fn is_revised(
   request: Request,
   output: [u8],
 ) -> Bool {
-  is_valid(rules, output) and every word: Text {
-    file_accepts(rules, output, word)
-      == ((was_accepted(files, rules, dictionary_file, word) or request.add.has(word))
-        and not request.remove.has(word))
-  }
+  is_valid(rules, output)
+    and (every word in request.add { not request.remove.has(word) })
+    and every word: Text {
+      file_accepts(rules, output, word)
+        == ((was_accepted(files, rules, dictionary_file, word) or request.add.has(word))
+          and not request.remove.has(word))
+    }
 }
 
 // The same, for the rules and the request that the command line names.
@@ -57,6 +60,10 @@ spec fn is_packed(
 ) -> Bool {
   affixes.parse(text_of(files, rules_file)) returns rules
     and is_valid(rules, output)
+    and (every word: Text {
+      not (is_named(files, options.add, options.add_word, word)
+        and is_named(files, options.remove, options.remove_word, word))
+    })
     and every word: Text {
       file_accepts(rules, output, word)
         == ((was_accepted(files, rules, dictionary_file, word)
