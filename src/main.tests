@@ -150,6 +150,21 @@ test "a refused run leaves the output as it was" with scenarios {
   })
 }
 
+test "pack warns if the dictionary seems to have lost some of its text" with scenarios {
+  with_tool(() => {
+    (file, sign) = each(
+      ("3\nAPI/S\n", "its count is 3, but it has 1 stem"),
+      ("1\nAPI/S", "its last line isn't ended"),
+      ("404\nAPI\nAPIs\n", "its count is 404, but it has 2 stems"),  // This is a plain list.
+    )
+    write_file("old.dic", file)
+    stderr = "affixpack: warning: words may be missing from old.dic, as {sign}\n"
+      + "2 words in 1 stem (0 added, 0 removed)\n"
+    expect run_command("pack en.aff old.dic") == CommandResult { stdout: "1\nAPI/S\n", stderr }
+    expect run_command("pack en.aff old.dic -o old.dic") == CommandResult { stderr }
+  })
+}
+
 table Concurrent | arguments: Str {
   add            | "pack en.aff en.dic --add-word locking -o en.dic"
   remove         | "pack en.aff en.dic --remove-word locks -o en.dic"
