@@ -165,6 +165,21 @@ test "pack warns if the dictionary seems to have lost some of its text" with sce
   })
 }
 
+test "wherever a dictionary is cut, pack doesn't lose words in silence" (job: Job, position: u16)
+    with scenarios {
+  whole = job.plan().dictionary
+  with_tool(() => {
+    write_file("job.aff", job.language.file())
+    write_file("job.dic", whole)
+    intact = run_command("pack job.aff job.dic")
+    expect intact.exit_code == 0 and not intact.stderr.contains("warning")
+
+    write_file("job.dic", damaged(whole, position, none))
+    cut = run_command("pack job.aff job.dic")
+    expect cut.exit_code == 2 or cut.stderr.contains("words may be missing from job.dic")
+  })
+}
+
 table Concurrent | arguments: Str {
   add            | "pack en.aff en.dic --add-word locking -o en.dic"
   remove         | "pack en.aff en.dic --remove-word locks -o en.dic"
