@@ -28,8 +28,9 @@
 - A stem that ends with a backslash gets no flags, since the backslash would escape their slash.
 - A line of nothing but zero-width characters counts as blank. So a stem of those is written with a
   slash after it, even if it has no flags.
-- A dictionary has to begin with a count, so an empty file is refused, but the count may be wrong.
-  A group's count has to be right.
+- A dictionary has to begin with a count, so an empty file is refused. If the count is wrong or the
+  last line isn't ended, `pack` warns that words may be missing, and goes on. A group's count has to
+  be right.
 - A dictionary is refused if a stem has notes after it, such as `po:noun`, or a flag that names no
   group, since packing would drop them.
 - The rules may declare flags for compounds, KEEPCASE and the like, as long as no stem has one and

@@ -61,6 +61,12 @@ PackOptions is cli.Cli {
 // Something in the files or the arguments that the user has to mend.
 data BadInput { message: Text }
 
+// `warning` says why the file may have lost words before it was read.
+data Stems { entries: List<Entry> = [], warning: Text? = none }
+
+// `warning` is about the old dictionary, since the new one won't show that words were lost.
+data Packed { revision: Revision, warning: Text? }
+
 fn parse_file<T: Owned>(file: cli.File, parse: fn([u8]) -> T fails Mistake) -> T {
   contents = io.read(file.path())
   parse(contents) catch mistake {
@@ -76,16 +82,22 @@ fn read_rules(file: cli.File) -> Affixes {
   parse_file(file, affixes.parse)
 }
 
-fn read_entries(rules: Affixes, file: cli.File) -> List<Entry> {
+fn read_stems(rules: Affixes, file: cli.File) -> Stems {
   claim if succeeds {
-    every entry in result { stem_file.can_write(rules, entry) }
+    every entry in result.entries { stem_file.can_write(rules, entry) }
   }
 
   claim every files: Files {
-    if succeeds and reads_agree(files) { meaning.lists(rules.style, text_of(files, file), result) }
+    if succeeds and reads_agree(files) {
+      meaning.lists(rules.style, text_of(files, file), result.entries)
+    }
   }
 
-  parse_file(file, contents => stem_file.parse(rules, contents))
+  parse_file(file, contents => Stems {
+    entries: stem_file.parse(rules, contents),
+    warning: stem_file.sign_of_damage(contents)
+      .map(sign => "words may be missing from {file.text()}, as {sign}"),
+  })
 }
 
 fn check_word(word: Str) {
@@ -129,18 +141,20 @@ fn read_request(options: PackOptions) -> Request {
   )
 }
 
-fn revise(rules: Affixes, dictionary_file: cli.File?, request: Request) -> Revision {
+fn revise(rules: Affixes, dictionary_file: cli.File?, request: Request) -> Packed {
   claim every files: Files {
     if succeeds and reads_agree(files) {
-      is_revised(files, rules, dictionary_file, request, result.file)
+      is_revised(files, rules, dictionary_file, request, result.revision.file)
     }
   }
 
-  existing: List<Entry> = if dictionary_file is some(file) { read_entries(rules, file) } else { [] }
-  revision.revise(rules, existing, request)
+  existing = if dictionary_file is some(file) { read_stems(rules, file) } else { Stems {} }
+  Packed { revision: revision.revise(rules, existing.entries, request), warning: existing.warning }
 }
 
-fn report_revision(revised: Revision) {
+fn report_packing(packed: Packed) {
+  if packed.warning is some(warning) { io.print_error("affixpack: warning: {warning}") }
+  revised = packed.revision
   for word in revised.not_found {
     io.print_error("affixpack: warning: {word} wasn't in the dictionary, so it wasn't removed")
   }
@@ -178,19 +192,19 @@ fn pack(rules_file: cli.File, dictionary_file: cli.File?, options: PackOptions) 
   rules = read_rules(rules_file)
   request = read_request(options)
   some(out) = options.out else {
-    revised = revise(rules, dictionary_file, request)
+    packed = revise(rules, dictionary_file, request)
     prove every files: Files {
       if reads_agree(files) {
-        is_packed(files, rules_file, dictionary_file, options, revised.file)
+        is_packed(files, rules_file, dictionary_file, options, packed.revision.file)
       }
     } by {
       prove are_rules_of(files, rules_file, rules)
       prove is_request_of(files, options, request)
-      prove is_revised(files, rules, dictionary_file, request, revised.file)
+      prove is_revised(files, rules, dictionary_file, request, packed.revision.file)
     }
 
-    io.with_stdout(add => add(revised.file))
-    report_revision(revised)
+    io.with_stdout(add => add(packed.revision.file))
+    report_packing(packed)
     return
   }
 
@@ -200,16 +214,16 @@ fn pack(rules_file: cli.File, dictionary_file: cli.File?, options: PackOptions) 
     }
   }
 
-  report_revision(save(rules, dictionary_file, request, out.path()))
+  report_packing(save(rules, dictionary_file, request, out.path()))
 }
 
 // The dictionary may be the output itself. So it's read during this run's turn at that file, or a
 // word that another run had just added could be lost.
-fn save(rules: Affixes, dictionary_file: cli.File?, request: Request, out: Path) -> Revision {
+fn save(rules: Affixes, dictionary_file: cli.File?, request: Request, out: Path) -> Packed {
   claim before io.update(path) { path == out }
   claim if succeeds { io.update returned _ and io.update.calls.size == 1 }
 
-  var saved: Revision? = none
+  var saved: Packed? = none
   io.update(out, _ => {
     // `result` is what's saved. Only reads during this turn count, so the old words aren't stale.
     claim every files: Files {
@@ -218,9 +232,9 @@ fn save(rules: Affixes, dictionary_file: cli.File?, request: Request, out: Path)
       }
     }
 
-    revised = revise(rules, dictionary_file, request)
-    saved = revised
-    copy revised.file.bytes
+    packed = revise(rules, dictionary_file, request)
+    saved = packed
+    copy packed.revision.file.bytes
   })
 
   saved else panic("an update that succeeds has called its closure")
@@ -234,7 +248,7 @@ fn expand(rules_file: cli.File, dictionary_file: cli.File) {
   }
 
   rules = read_rules(rules_file)
-  accepted = dictionary.expand(rules, read_entries(rules, dictionary_file))
+  accepted = dictionary.expand(rules, read_stems(rules, dictionary_file).entries)
   io.with_stdout(add => add(words.format_list(accepted)))
 }
 
@@ -249,7 +263,7 @@ fn explain(rules_file: cli.File, dictionary_file: cli.File, asked: [Text]) -> Bo
 
   for word in asked { check_word(word) }
   rules = read_rules(rules_file)
-  report = explanation.explain(rules, read_entries(rules, dictionary_file), asked)
+  report = explanation.explain(rules, read_stems(rules, dictionary_file).entries, asked)
   io.with_stdout(add => add(report.text))
   report.accepts_all
 }

@@ -28,6 +28,19 @@ pub fn parse(affixes: Affixes, file: [u8]) -> List<Entry> {
   content[1..].map(line => parse_entry(affixes, line))
 }
 
+// Says why a valid dictionary may not be whole. An edit by hand can leave the same signs as a copy
+// that was cut short, so they're no reason to refuse it.
+pub fn sign_of_damage(file: [u8]) -> Text? {
+  content = lines.read(file)
+  count = content.first() else panic("a valid dictionary has a count")
+  stem_count = content.size - 1
+  if count.text.to_int() != stem_count {
+    return "its count is {count.text}, but it has {stem_count.with_noun("stem", "stems")}"
+  }
+
+  if file.ends_with("\n") { none } else { "its last line isn't ended" }
+}
+
 fn parse_entry(affixes: Affixes, line: Line) -> Entry {
   proved require line.text.size > 0
   claim succeeds == is_valid_line(affixes, line.text)
