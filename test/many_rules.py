@@ -1,0 +1,51 @@
+#!/usr/bin/env python3
+"""Checks that the built program packs quickly with a large rules file. It compares CPU times, so a
+slow or busy machine makes no difference."""
+import os
+import random
+import resource
+import subprocess
+
+
+def letters(count):
+    return "".join(random.choices("абвгдежзиклмнопрстуя", k=count))
+
+
+def write(path, lines):
+    with open(path, "w", encoding="utf-8") as file:
+        file.writelines(line + "\n" for line in lines)
+
+
+def cpu_time():
+    usage = resource.getrusage(resource.RUSAGE_CHILDREN)
+    return usage.ru_utime + usage.ru_stime
+
+
+def run(command, rules, stems):
+    """Returns what the command printed, and the CPU time that it took."""
+    write("rules.aff", ["SET UTF-8", "FLAG num", *rules])
+    write("stems.dic", [str(len(stems)), *stems])
+    start = cpu_time()
+    done = subprocess.run([os.environ["PROGRAM"], command, "rules.aff", "stems.dic"],
+                          stdout=subprocess.PIPE, check=True)
+    return done.stdout, cpu_time() - start
+
+
+def check_inflected_language():
+    """It has 7,200 rules, and each stem has a dozen forms."""
+    endings = [letters(2) for _ in range(12)]
+    rules = []
+    for flag in range(1, 101):
+        rules.append(f"SFX {flag} Y 72")
+        rules += [f"SFX {flag} {random.choice([end, end[1], 0])} {letters(3)} [^{letters(2)}]{end}"
+                  for end in endings * 6]
+
+    stems = [f"{letters(7)}{random.choice(endings)}/{random.randint(1, 50)},{random.randint(51, 100)}"
+             for _ in range(10_000)]
+    _, expanding = run("expand", rules, stems)
+    _, packing = run("pack", rules, stems)
+    assert packing < 30 * expanding + 1, f"{packing:.1f} s to pack, and {expanding:.1f} s to expand"
+
+
+random.seed(1)
+check_inflected_language()
