@@ -1,6 +1,7 @@
 #!/usr/bin/env python3
 """Checks that the built program packs quickly with a large rules file. It compares CPU times, so a
 slow or busy machine makes no difference."""
+import itertools
 import os
 import random
 import resource
@@ -47,5 +48,24 @@ def check_inflected_language():
     assert packing < 30 * expanding + 1, f"{packing:.1f} s to pack, and {expanding:.1f} s to expand"
 
 
+def check_unused_rules(side, group_size, strips):
+    """Rules whose affixes are on no word should cost little more than reading them."""
+    used = ["SFX 1 Y 1", "SFX 1 0 s ."]
+    unused = []
+    for flag in range(2, 2 + 10_000 // group_size):
+        unused.append(f"{side} {flag} Y {group_size}")
+        unused += [f"{side} {flag} {letters(2) if strips else 0} x{letters(random.randint(1, 6))} ."
+                   for _ in range(group_size)]
+
+    stems = [f"{letters(8)}/1" for _ in range(20_000)]
+    plain, few = run("pack", used, stems)
+    packed, many = run("pack", used + unused, stems)
+    assert packed == plain
+    assert many < 5 * few + 0.5, f"{side} in groups of {group_size}: {many:.1f} s, and not {few:.1f} s"
+
+
 random.seed(1)
+for shape in itertools.product(["SFX", "PFX"], [1, 100], [False, True]):
+    check_unused_rules(*shape)
+
 check_inflected_language()
