@@ -54,7 +54,8 @@ Removing `redeploys` splits its family, since R and S on one stem would bring it
 - Words are exact spellings. Your checker may be more lenient by itself, as in accepting `Cache`
   because it has `cache`.
 
-A million words pack in 6 to 11 seconds, depending on the machine, with about 400 MB of memory.
+A million words pack in 5 to 11 seconds, depending on the machine, with under 500 MB of memory, even
+if there are thousands of rules.
 
 ## How sure it is
 

@@ -2,21 +2,20 @@
 import ./affixes { Affixes }
 import ./dictionary { Entry, Form }
 import ./flags { Flag }
-import ./rule { Rule }
 import ./stem_file { has_writable_flags }
 
 part proofs/choices
 
-// Returns at least one entry, and no flag can be added to any of them. There are several if some
-// flags are safe alone but not together: `lock` may take U or S, but not both, unless `unlocks` is
-// approved.
-pub fn for_stem(affixes: Affixes, approved: Set<Text>, stem: Str) -> List<Entry> {
+// `leads` are the flags to choose from. Returns at least one entry, and no lead can be added to any
+// of them. There are several if some flags are safe alone but not together: `lock` may take U or S,
+// but not both, unless `unlocks` is approved.
+pub fn for_stem(affixes: Affixes, approved: Set<Text>, stem: Str, leads: [Flag]) -> List<Entry> {
   proved require approved.has(stem)
   claim result.size > 0
   claim every entry in result { entry.stem == stem and entry.stays_within(affixes, approved) }
   claim every entry in result { has_writable_flags(affixes, entry) }
 
-  flags = useful_flags(affixes, approved, stem)
+  flags = useful_flags(affixes, approved, stem, leads)
   proof safe_in_pairs(affixes, approved, Entry { stem, flags: [] })
   if is_safe(affixes, approved, Entry { stem, flags }) { return [Entry { stem, flags }] }
 
@@ -55,34 +54,16 @@ fn is_safe(affixes: Affixes, approved: Set<Text>, entry: Entry) -> Bool {
   entry.forms(affixes).all(form => approved.has(form.word))
 }
 
-// The flags that are safe alone and form some other word, in order.
-fn useful_flags(affixes: Affixes, approved: Set<Text>, stem: Str) -> List<Flag> {
+// The leads that are safe alone, in order.
+fn useful_flags(affixes: Affixes, approved: Set<Text>, stem: Str, leads: [Flag]) -> List<Flag> {
+  require every flag in leads { affixes.groups.has(flag) }
   claim has_writable_flags(affixes, Entry { stem, flags: result })
   claim every flag in result {
     Entry { stem, flags: [flag] }.stays_within(affixes, approved)
   }
 
   if not stem_file.can_have_flags(stem) { return [] }
-
-  var flags = List<Flag>()
-  for flag, rules in affixes.groups {
-    // Most flags fail at the first rule that applies, so this spares listing all their forms.
-    if first_new_word(rules, stem) is some(word)
-        and approved.has(word)
-        and is_safe(affixes, approved, Entry { stem, flags: [flag] }) {
-      flags.push(flag)
-    }
-  }
-
-  flags.sorted()
-}
-
-fn first_new_word(rules: [Rule], stem: Str) -> Text? {
-  for rule in rules {
-    if rule.apply(stem) is some(word) and word != stem { return word }
-  }
-
-  none
+  leads.filter(flag => is_safe(affixes, approved, Entry { stem, flags: [flag] })).sorted()
 }
 
 spec fn all_agree(agree: [List<Bool>], set: [Int]) -> Bool {

@@ -1,7 +1,9 @@
+import ./leads
 import ./samples { english, rules_of, word_set }
 
 fn lines_for(stem: Str, approved: Str, affixes: Affixes = english()) -> Text {
-  for_stem(affixes, word_set(approved), stem)
+  flags = leads.find(affixes, word_set(approved)).get(stem) else []
+  for_stem(affixes, word_set(approved), stem, flags)
     .map(entry => stem_file.format_entry(:ascii, entry))
     .sorted()
     .join(" ")

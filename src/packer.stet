@@ -3,6 +3,7 @@ import ./affixes { Affixes }
 import ./choices
 import ./cover { Candidate }
 import ./dictionary { Entry, Form, accepts }
+import ./leads
 import ./stem_file { has_writable_flags }
 
 part proofs/packer
@@ -43,7 +44,9 @@ spec fn are_complete(affixes: Affixes, approved: Set<Text>, entries: [Entry]) ->
 fn choose_lines(affixes: Affixes, approved: Set<Text>) -> List<Entry> {
   claim are_safe(affixes, approved, result) and are_complete(affixes, approved, result)
 
-  entries = approved.keys().flat_map(stem => choices.for_stem(affixes, approved, stem))
+  flags_by_stem = leads.find(affixes, approved)
+  entries = approved.keys()
+    .flat_map(stem => choices.for_stem(affixes, approved, stem, flags_by_stem.get(stem) else []))
   prove are_safe(affixes, approved, entries)
   prove every stem in approved.keys() {
     any entry in entries { entry.stem == stem }
