@@ -35,6 +35,13 @@ test "a rule may only strip, or do nothing" {
     """
 }
 
+test "a condition can't send commands to the terminal" {
+  unsafe = each("\u{1b}", "\u{7}", "\u{9b}", "\u{202e}")
+  (keyword, word) = each(("PFX", "sa"), ("SFX", "as"))
+  affixes = rules_of("{keyword} S Y 1\n{keyword} S 0 s [^{unsafe}c]")
+  expect explained("1\na/S", word, affixes).ends_with(" with [^\u{fffd}c] (rules line 2)\n")
+}
+
 test "a word in the wrong case is pointed to the right one" {
   expect explained("2\nApis\nAPI/S", "apis")
     == "apis: not in the dictionary, which has APIs, Apis\n"
