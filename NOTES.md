@@ -37,5 +37,6 @@
   no group shares one. AF, COMPLEXPREFIXES, IGNORE and any SET but UTF-8 are refused. Rules without
   a SET line are read as UTF-8. Other settings, including ICONV and BREAK, are ignored.
 - A condition has no ranges, so `[a-c]` is three characters. A rule without one always applies.
+- `explain` shows a control character or a direction mark in a condition as U+FFFD.
 - When a prefix and a suffix combine, the prefix's condition is tested on the suffixed word.
 - `--out` can't be the rules, one of the lists, a device or a pipe.

@@ -1,4 +1,5 @@
 // Tells the writers how a dictionary forms a word.
+import printf
 import unicode
 import ./affixes { Affixes }
 import ./dictionary { Entry, Form, accepts }
@@ -34,7 +35,7 @@ spec fn wording_of(rule: Rule) -> [u8] {
   reason = if rule.condition.source == "." {
     ""
   } else {
-    ", as the word {end} with {rule.condition.source}"
+    ", as the word {end} with {printf.replace_control_chars(rule.condition.source)}"
   }
 
   side + " {rule.flag} " + change + reason + " (rules line {rule.line_number})"
@@ -92,6 +93,7 @@ spec fn joined(parts: [Text]) -> [u8] { parts.map(part => part.bytes).join("") }
 
 // Says whether the text is a true answer for each word, in order, and nothing else.
 pub spec fn explains(affixes: Affixes, entries: [Entry], asked: [Text], text: [u8]) -> Bool {
+  opaque
   any parts: List<Text> {
     text == joined(parts)
       and parts.size == asked.size
@@ -222,9 +224,10 @@ fn describe_rule(rule: Rule) -> Text {
     (false, false) => "replaces \"{rule.strip}\" with \"{rule.add}\""
   }
 
-  source = rule.condition.source
+  // Unlike words, flags and affixes, a condition may hold any character.
+  source = printf.replace_control_chars(rule.condition.source)
   reason = match rule.side {
-    _ if source == "." => ""
+    _ if rule.condition.source == "." => ""
     :prefix => ", as the word starts with {source}"
     :suffix => ", as the word ends with {source}"
   }
