@@ -1,6 +1,17 @@
 # Notes
 
 ## Open questions
+- **Should `pack` refuse to replace a dictionary that it hasn't read?** Today
+  `pack en.aff --remove-word APIs --out tech.dic`, with DICTIONARY forgotten, empties tech.dic and
+  reports "0 removed". That's how a dictionary is rebuilt from a list, too. The alternative is to
+  refuse unless an option such as `--replace` is given, which scripts that rebuild would then need.
+- **Should a wrong count stop `pack`?** It only warns, since counts are often stale. So a script that
+  ignores warnings can repack a dictionary that was cut short.
+- **Do the rules use ICONV, or lack `SET UTF-8`?** Both are passed over, so `pack` writes `don’t` or
+  `café` as given. As far as we know, Hunspell would never match the first if ICONV changes `’` to
+  `'`, or the second if it reads the files as Latin-1. The alternative is to refuse such words.
+- **Should a word with a zero-width space or a soft hyphen be refused?** It's kept, since some
+  languages need such characters. So a pasted `API` that has one doesn't approve the plain `API`.
 - **Which checker?** SPEC.md describes the two files without naming them. They're taken to be
   Hunspell's .aff and .dic, and rules are applied as Hunspell applies them.
 - **Do the writers use more of Hunspell than prefixes and suffixes?** SPEC.md speaks of nothing
@@ -15,8 +26,8 @@
 3. Removing one form never removes its relatives.
 4. A word keeps the capitalization that we gave it. "API", "Api" and "api" are three words.
 5. An explanation is true: it shows every way in which the dictionary forms the word, and no other.
-6. A run that fails or is cut off leaves our files as they were, and two runs that update the same
-   dictionary don't lose each other's words.
+6. A run that's refused leaves our files as they were, and one that's cut off leaves the old
+   dictionary or the new one. Two runs that update the same dictionary don't lose each other's words.
 
 ## Other rules
 - Words are compared by code point, with no Unicode normalization, and are sorted that way.
@@ -27,7 +38,7 @@
   stem on two lines, their flags don't combine.
 - A stem that ends with a backslash gets no flags, since the backslash would escape their slash.
 - A line of nothing but zero-width characters counts as blank. So a stem of those is written with a
-  slash after it, even if it has no flags.
+  slash after it, even if it has no flags, and only `--add-word` and `--remove-word` can name it.
 - A dictionary has to begin with a count, so an empty file is refused. If the count is wrong or the
   last line isn't ended, `pack` warns that words may be missing, and goes on. A group's count has to
   be right.
@@ -35,8 +46,10 @@
   group, since packing would drop them.
 - The rules may declare flags for compounds, KEEPCASE and the like, as long as no stem has one and
   no group shares one. AF, COMPLEXPREFIXES, IGNORE and any SET but UTF-8 are refused. Rules without
-  a SET line are read as UTF-8. Other settings, including ICONV and BREAK, are ignored.
+  a SET line are read as UTF-8. Other settings, including ICONV and BREAK, are ignored, and so is one
+  whose flag isn't spelled in the file's FLAG style.
 - A condition has no ranges, so `[a-c]` is three characters. A rule without one always applies.
 - `explain` shows a control character or a direction mark in a condition as U+FFFD.
 - When a prefix and a suffix combine, the prefix's condition is tested on the suffixed word.
-- `--out` can't be the rules, one of the lists, a device or a pipe.
+- `--out` can't be the rules, one of the lists, a device or a pipe. If it's given twice, the last
+  one counts.

@@ -45,7 +45,9 @@ Removing `redeploys` splits its family, since R and S on one stem would bring it
 
 - A list has one word on each line. The options that add and remove can be repeated.
 - `pack` starts from DICTIONARY, or from nothing if you name none. It prints the new dictionary, or
-  replaces the file that `--out` names. To update a dictionary, name it in both places.
+  replaces the file that `--out` names. To update a dictionary, name it in both places. **If you
+  name it only after `--out`, its old words are lost.**
+- Write a word that begins with a dash as `--add-word=--force`, or for `explain`, after `--`.
 - The output is sorted, and depends only on the rules and the words, so it suits version control.
 - The exit code is 0 for success, 1 if `explain` is given a word that isn't in the dictionary, and 2
   for a bad file or argument. A mistake in a file is reported with its line.
@@ -67,18 +69,21 @@ if there are thousands of rules.
 - `explain` shows every way in which a word is formed, and no other: the dictionary's line, each step,
   and the line of the rules file that states its rule. It says that a word isn't in the dictionary
   only if it isn't, and exits with 0 only if all the words are.
-- Nothing is saved except by `pack`, at `--out`, and the old words are read during that run's turn at
-  the file.
+- Nothing is saved except by `pack`, at `--out`, and it reads the old words only once it has locked
+  that file.
 - No dictionary is made for a request that both adds and removes a word.
-- The readers of lists and dictionaries refuse just the files that are malformed.
+- The readers of lists and dictionaries refuse just the files that break the format in NOTES.md,
+  which is stricter than Hunspell's.
 
 These claims don't go through the program's own reader of dictionaries. src/meaning.stet says what a
 dictionary's text stands for, and src/promises.stet says what each command does.
 
 **Where the proofs stop:**
+- The old words are those in the DICTIONARY that you name, as it is now. If it was cut short, `pack`
+  warns you, which is only tested.
 - They take the rules as the program read them. Each rule is proved to have the side, flag, affixes
-  and condition text of its line. That none is missed, what a condition matches, and what `Y`, `FLAG`
-  and `FULLSTRIP` allow are only tested.
+  and condition text of its line. That a group has all its rules and no others, what a condition
+  matches, and what `Y`, `FLAG` and `FULLSTRIP` allow are only tested.
 - They start once the command line has been sorted into options, and end where the text is given to
   Stet's library to print or save.
 - They describe runs that succeed, on files that don't change between two reads. That a valid command
@@ -97,6 +102,7 @@ expanded, and has to give the approved words. If it ever didn't, the program wou
 - That the output is sorted, doesn't depend on the order of the words, has one line for each stem,
   and has no line or flag that could be dropped.
 - That the result is small. It isn't always the smallest: over all 4,096 parts of a family of twelve
-  words, it's at most one line above the best possible, and within 1% in total.
+  words, it's at most one line above the best possible, and within 1% in total. Now and then it's
+  longer than the dictionary that it started from.
 - The error messages, the warnings and counts that `pack` reports, and that `explain` suggests the
   spellings that differ only in case.
