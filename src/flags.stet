@@ -78,17 +78,20 @@ pub fn FlagStyle.split(self, run: Str) -> List<Flag>? {
       invariant unread == _rest and (self is :unicode or every byte in unread { byte < 128 })
       invariant flags.map(flag => flag.bytes) + @flags_in(unread) == @flags_in(run)
 
+      // The letter is written as the bytes that it was read from.
       proof first_letter_encodes(unread)
       spec size = utf8_width(unread[0])
       flags.push("{letter}")
       spec unread = unread[size..]
     }
     :long => for at in 0..run.size by 2 {
+      // The flags so far and those of the unread text make up the run's.
       invariant flags.map(flag => flag.bytes) + @flags_in(run.bytes[at..]) == @flags_in(run)
 
       flags.push(try run.slice(at, at + 2))
     }
     :number => for digits in run.split(',') {
+      // The same holds here, for the unread numbers.
       invariant flags.map(flag => flag.bytes)
           + _rest.remaining().map(part => signed_decimal(value_of_digits(part, 10)))
         == @flags_in(run)

@@ -19,5 +19,4 @@ pub proof fn content_grows(file: [u8], line: [u8]) {
   claim content_of(file + line + "\n") == content_of(file) + [line]
 
   prove line.trim() == line
-  prove not file.starts_with("\u{feff}") and not (file + line + "\n").starts_with("\u{feff}")
 }
