@@ -4,7 +4,7 @@ Packs a plain word list into a Hunspell dictionary: stems with flags that accept
 words. It reads the prefix and suffix rules (.aff), and never changes them.
 
     affixpack pack RULES [DICTIONARY] [--add LIST] [--remove LIST]
-                   [--add-word WORD] [--remove-word WORD] [--out FILE]
+                   [--add-word WORD] [--remove-word WORD] [--out FILE [--replace]]
     affixpack expand RULES DICTIONARY
     affixpack explain RULES DICTIONARY WORD...
 

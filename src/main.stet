@@ -46,7 +46,8 @@ data PackOptions {
   add_word: List<Text>,  // add this word
   remove_word: List<Text>,  // remove this word
   out: cli.File?,  // write here, which may be DICTIONARY itself, and not to standard output
-}
+  replace: Bool,  // discard the words of the file at --out, if it isn't DICTIONARY
+} where out is not none or not replace, "--replace needs --out"
 
 Command is cli.Cli
 

@@ -124,13 +124,32 @@ test "--out writes a new file, or updates the dictionary in place" with scenario
   })
 }
 
+test "--replace discards the words at --out, unless that's the dictionary" with scenarios {
+  with_tool(() => {
+    expect run_command("pack en.aff en.dic --add-word key -o en.dic --replace").exit_code == 0
+    expect read_file("en.dic") == "3\nAPI/S\nkey\nlock/DSU\n"
+    out = each("en.dic", "new.dic")
+    expect run_command("pack en.aff --add-word query --add-word queries -o {out} --replace")
+      == CommandResult { stderr: "2 words in 1 stem (2 added, 0 removed)\n" }
+    expect read_file(out) == "1\nquery/S\n"
+  })
+}
+
+test "--replace needs --out" with scenarios {
+  with_tool(() => {
+    outcome = run_command("pack en.aff en.dic --replace")
+    expect outcome is CommandResult { exit_code: 2, stdout: "", .. }
+    expect outcome.stderr.contains("--replace needs --out")
+  })
+}
+
 test "--out never overwrites the rules or a list" with scenarios {
   with_tool(() => {
     write_file("new", "key\n")
     write_file("gone", "API\n")
     input = each("en.aff", "new", "gone")
     before = read_file(input)
-    expect run_command("pack en.aff -a new -r gone -o ./{input}")
+    expect run_command("pack en.aff -a new -r gone -o ./{input}" + each("", " --replace"))
       == refused("the output would overwrite {input}")
     expect read_file(input) == before
   })
