@@ -124,6 +124,22 @@ test "--out writes a new file, or updates the dictionary in place" with scenario
   })
 }
 
+fn not_the_dictionary(out: Str) -> CommandResult {
+  refused(
+    "{out} isn't empty. Name it as DICTIONARY to update it, or give --replace to discard its words"
+  )
+}
+
+test "forgetting DICTIONARY doesn't wipe it" with scenarios {
+  with_tool(() => {
+    write_file("tech.dic", "2\nAPI/S\ncache/S\n")
+    expect run_command("pack en.aff --remove-word APIs --out tech.dic")
+      == not_the_dictionary("tech.dic")
+    expect run_command("expand en.aff tech.dic")
+      == CommandResult { stdout: "API\nAPIs\ncache\ncaches\n" }
+  })
+}
+
 test "--replace discards the words at --out, unless that's the dictionary" with scenarios {
   with_tool(() => {
     expect run_command("pack en.aff en.dic --add-word key -o en.dic --replace").exit_code == 0
