@@ -175,8 +175,9 @@ fn pack(rules_file: cli.File, dictionary_file: cli.File?, options: PackOptions) 
   }
 
   // With --out, it's `save` that reads the dictionary, and its claim takes over from this one.
-  claim before save(rules, dictionary, request, out) {
+  claim before save(rules, dictionary, request, out, may_replace) {
     identical(dictionary, dictionary_file)
+      and may_replace == options.replace
       and options.out is some(file)
       and out == file.path()
       and every files: Files {
@@ -215,17 +216,23 @@ fn pack(rules_file: cli.File, dictionary_file: cli.File?, options: PackOptions) 
     }
   }
 
-  report_packing(save(rules, dictionary_file, request, out.path()))
+  report_packing(save(rules, dictionary_file, request, out.path(), options.replace))
 }
 
 // The dictionary may be the output itself. So it's read during this run's turn at that file, or a
 // word that another run had just added could be lost.
-fn save(rules: Affixes, dictionary_file: cli.File?, request: Request, out: Path) -> Packed {
+fn save(
+  rules: Affixes,
+  dictionary_file: cli.File?,
+  request: Request,
+  out: Path,
+  may_replace: Bool,
+) -> Packed {
   claim before io.update(path) { path == out }
   claim if succeeds { io.update returned _ and io.update.calls.size == 1 }
 
   var saved: Packed? = none
-  io.update(out, _ => {
+  io.update(out, held => {
     // `result` is what's saved. Only reads during this turn count, so the old words aren't stale.
     claim every files: Files {
       if succeeds and reads_agree(files) {
@@ -233,6 +240,12 @@ fn save(rules: Affixes, dictionary_file: cli.File?, request: Request, out: Path)
       }
     }
 
+    // Whatever else was read, no word leaves this file unless the user asked for that.
+    claim if succeeds and not may_replace and held is some(contents) {
+      keeps_words(rules, contents, request, result)
+    }
+
+    _ = may_replace  // A closure's claim can only name what its code uses.
     packed = revise(rules, dictionary_file, request)
     saved = packed
     copy packed.revision.file.bytes

@@ -1,8 +1,9 @@
 // These tests run the real main on a simulated machine.
+import file_details
 import tasks
 import server/scenarios {
-  CommandResult, check_all_or_nothing, check_concurrent, read_file, run_command, start_command,
-  write_file,
+  CommandResult, check_all_or_nothing, check_concurrent, main_host, read_file, run_command,
+  start_command, write_file,
 }
 import ./model { Job }
 import ./samples { english, english_file }
@@ -138,6 +139,59 @@ test "forgetting DICTIONARY doesn't wipe it" with scenarios {
     expect run_command("expand en.aff tech.dic")
       == CommandResult { stdout: "API\nAPIs\ncache\ncaches\n" }
   })
+}
+
+test "a file at --out that isn't DICTIONARY is only overwritten if it's empty" with scenarios {
+  with_tool(() => {
+    held = each("", "\n", "0\n", "1\nquery/S\n", "Some notes", old_dictionary)
+    write_file("other.dic", held)
+    command = "pack en.aff {each("", "en.dic")} --add-word key"
+    outcome = run_command(command + " -o other.dic")
+    if held.is_empty() {
+      expect outcome.exit_code == 0 and read_file("other.dic") == run_command(command).stdout
+    } else {
+      expect outcome == not_the_dictionary("other.dic") and read_file("other.dic") == held
+    }
+  })
+}
+
+fn link_to_dictionary() {
+  main_host().edit_disk(disk => {
+    with Fs, Disk, FileInfo, FileControl = edit disk {
+      file_details.make_symlink("en.dic", "soft.dic")
+      file_details.make_hard_link("en.dic", "hard.dic")
+    }
+  })
+}
+
+test "another path or a link to the dictionary counts as DICTIONARY" with scenarios {
+  with_tool(() => {
+    link_to_dictionary()
+    alias = each("./en.dic", "soft.dic", "hard.dic")
+    (dictionary_file, out) = each((alias, "en.dic"), ("en.dic", alias))
+    expect run_command("pack en.aff {dictionary_file} --remove-word APIs -o {out}").exit_code == 0
+    expect run_command("pack en.aff {out}").stdout == "2\nAPI\nlock/DSU\n"
+  })
+}
+
+// Saving parts a hard link from its twin, and the two names don't share a lock.
+test "a link doesn't lose a word to a run that removes it under another name" with scenarios {
+  with_tool(() => {
+    link_to_dictionary()
+    check_concurrent(
+      "pack en.aff en.dic --add-word key -o {each("soft.dic", "hard.dic")}",
+      "pack en.aff en.dic --remove-word locks -o en.dic",
+    )
+  })
+}
+
+test "of two runs that create the same file at once, the later is refused" with scenarios {
+  with_tool(
+    () => check_concurrent(
+      "pack en.aff --add-word key -o new.dic",
+      "pack en.aff {each("", "en.dic")} --add-word query -o new.dic",
+    )
+  )
 }
 
 test "--replace discards the words at --out, unless that's the dictionary" with scenarios {

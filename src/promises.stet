@@ -72,6 +72,15 @@ spec fn is_packed(
     }
 }
 
+// Says whether `output` still has each word of `held` that the request doesn't remove.
+spec fn keeps_words(rules: Affixes, held: [u8], request: Request, output: [u8]) -> Bool {
+  every word: Text {
+    if file_accepts(rules, held, word) and not request.remove.has(word) {
+      file_accepts(rules, output, word)
+    }
+  }
+}
+
 // Says whether `output` has a line for each word that the dictionary accepts, and no other.
 spec fn is_expanded(
   files: Files,
