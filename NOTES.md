@@ -1,10 +1,6 @@
 # Notes
 
 ## Open questions
-- **Should `pack` refuse to replace a dictionary that it hasn't read?** Today
-  `pack en.aff --remove-word APIs --out tech.dic`, with DICTIONARY forgotten, empties tech.dic and
-  reports "0 removed". That's how a dictionary is rebuilt from a list, too. The alternative is to
-  refuse unless an option such as `--replace` is given, which scripts that rebuild would then need.
 - **Should a wrong count stop `pack`?** It only warns, since counts are often stale. So a script that
   ignores warnings can repack a dictionary that was cut short.
 - **Do the rules use ICONV, or lack `SET UTF-8`?** Both are passed over, so `pack` writes `don’t` or
@@ -28,6 +24,8 @@
 5. An explanation is true: it shows every way in which the dictionary forms the word, and no other.
 6. A run that's refused leaves our files as they were, and one that's cut off leaves the old
    dictionary or the new one. Two runs that update the same dictionary don't lose each other's words.
+7. Without `--replace`, `pack` never takes a word out of the file at `--out` unless we asked to remove
+   that word, even if another run has only just created the file.
 
 ## Other rules
 - Words are compared by code point, with no Unicode normalization, and are sorted that way.
@@ -51,5 +49,8 @@
 - A condition has no ranges, so `[a-c]` is three characters. A rule without one always applies.
 - `explain` shows a control character or a direction mark in a condition as U+FFFD.
 - When a prefix and a suffix combine, the prefix's condition is tested on the suffixed word.
-- `--out` can't be the rules, one of the lists, a device or a pipe. If it's given twice, the last
-  one counts.
+- `--out` can't be the rules, one of the lists, a device or a pipe, even with `--replace`. If it's
+  given twice, the last one counts.
+- `--replace` is refused without `--out`, and changes nothing if `--out` is DICTIONARY.
+- Only a file of no bytes counts as empty at `--out`. A dictionary of no stems doesn't.
+- If `--out` is a hard link to DICTIONARY, only that name gets the new words. It's then another file.

@@ -45,8 +45,10 @@ Removing `redeploys` splits its family, since R and S on one stem would bring it
 
 - A list has one word on each line. The options that add and remove can be repeated.
 - `pack` starts from DICTIONARY, or from nothing if you name none. It prints the new dictionary, or
-  replaces the file that `--out` names. To update a dictionary, name it in both places. **If you
-  name it only after `--out`, its old words are lost.**
+  replaces the file that `--out` names. To update a dictionary, name it in both places. Another
+  path or a link to the same file will do.
+- If `--out` names any other file that isn't empty, `pack` refuses. To discard that file's words, as
+  when you rebuild a dictionary from a list, give `--replace`.
 - Write a word that begins with a dash as `--add-word=--force`, or for `explain`, after `--`.
 - The output is sorted, and depends only on the rules and the words, so it suits version control.
 - The exit code is 0 for success, 1 if `explain` is given a word that isn't in the dictionary, and 2
@@ -71,6 +73,8 @@ if there are thousands of rules.
   only if it isn't, and exits with 0 only if all the words are.
 - Nothing is saved except by `pack`, at `--out`, and it reads the old words only once it has locked
   that file.
+- Without `--replace`, the saved dictionary accepts every word that the file at `--out` did, by these
+  rules, except those that you asked to remove.
 - No dictionary is made for a request that both adds and removes a word.
 - The readers of lists and dictionaries refuse just the files that break the format in NOTES.md,
   which is stricter than Hunspell's.
@@ -98,6 +102,8 @@ expanded, and has to give the approved words. If it ever didn't, the program wou
 **Only tested:**
 - That a crash or a failing disk leaves the old file or the new one, that two updates at once both
   count, and that `--out` can't overwrite the rules or a list.
+- Which paths count as DICTIONARY, that any other file at `--out` is refused even if it has no words
+  to lose, and that of two runs that create one file, the later is refused.
 - That each option is read as its name says, and that rules with unsupported features are refused.
 - That the output is sorted, doesn't depend on the order of the words, has one line for each stem,
   and has no line or flag that could be dropped.

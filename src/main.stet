@@ -69,7 +69,14 @@ data Stems { entries: List<Entry> = [], warning: Text? = none }
 data Packed { revision: Revision, warning: Text? }
 
 fn parse_file<T: Owned>(file: cli.File, parse: fn([u8]) -> T fails Mistake) -> T {
-  contents = io.read(file.path())
+  parse_contents(file, io.read(file.path()), parse)
+}
+
+fn parse_contents<T: Owned>(
+  file: cli.File,
+  contents: [u8],
+  parse: fn([u8]) -> T fails Mistake,
+) -> T {
   parse(contents) catch mistake {
     fail BadInput { message: "{file.text()}:{mistake.line_number}: {mistake.message}" }
   }
@@ -83,18 +90,31 @@ fn read_rules(file: cli.File) -> Affixes {
   parse_file(file, affixes.parse)
 }
 
-fn read_stems(rules: Affixes, file: cli.File) -> Stems {
+// With no dictionary, there are no stems.
+fn read_stems(rules: Affixes, dictionary_file: cli.File?) -> Stems {
   claim if succeeds {
     every entry in result.entries { stem_file.can_write(rules, entry) }
   }
 
   claim every files: Files {
-    if succeeds and reads_agree(files) {
+    if succeeds and reads_agree(files) and dictionary_file is some(file) {
       meaning.lists(rules.style, text_of(files, file), result.entries)
     }
   }
 
-  parse_file(file, contents => Stems {
+  claim if succeeds and dictionary_file is none { result.entries.is_empty() }
+
+  file = dictionary_file else return Stems {}
+  parse_stems(rules, file, io.read(file.path()))
+}
+
+fn parse_stems(rules: Affixes, file: cli.File, contents: [u8]) -> Stems {
+  claim if succeeds {
+    meaning.lists(rules.style, contents, result.entries)
+      and every entry in result.entries { stem_file.can_write(rules, entry) }
+  }
+
+  parse_contents(file, contents, _ => Stems {
     entries: stem_file.parse(rules, contents),
     warning: stem_file.sign_of_damage(contents)
       .map(sign => "words may be missing from {file.text()}, as {sign}"),
@@ -142,14 +162,9 @@ fn read_request(options: PackOptions) -> Request {
   )
 }
 
-fn revise(rules: Affixes, dictionary_file: cli.File?, request: Request) -> Packed {
-  claim every files: Files {
-    if succeeds and reads_agree(files) {
-      is_revised(files, rules, dictionary_file, request, result.revision.file)
-    }
-  }
+fn revise(rules: Affixes, existing: Stems, request: Request) -> Packed {
+  proved require every entry in existing.entries { words.is_word(entry.stem) }
 
-  existing = if dictionary_file is some(file) { read_stems(rules, file) } else { Stems {} }
   Packed { revision: revision.revise(rules, existing.entries, request), warning: existing.warning }
 }
 
@@ -194,7 +209,7 @@ fn pack(rules_file: cli.File, dictionary_file: cli.File?, options: PackOptions) 
   rules = read_rules(rules_file)
   request = read_request(options)
   some(out) = options.out else {
-    packed = revise(rules, dictionary_file, request)
+    packed = revise(rules, read_stems(rules, dictionary_file), request)
     prove every files: Files {
       if reads_agree(files) {
         is_packed(files, rules_file, dictionary_file, options, packed.revision.file)
@@ -234,8 +249,9 @@ fn save(
   var saved: Packed? = none
   io.update(out, held => {
     // `result` is what's saved. Only reads during this turn count, so the old words aren't stale.
+    // If the dictionary is the output, then `held` is one of those reads.
     claim every files: Files {
-      if succeeds and reads_agree(files) {
+      if succeeds and reads_agree(files) and held_agrees(files, out, held) {
         is_revised(files, rules, dictionary_file, request, result)
       }
     }
@@ -245,13 +261,37 @@ fn save(
       keeps_words(rules, contents, request, result)
     }
 
-    _ = may_replace  // A closure's claim can only name what its code uses.
-    packed = revise(rules, dictionary_file, request)
+    packed = revise(rules, read_old_stems(rules, dictionary_file, out, held, may_replace), request)
     saved = packed
     copy packed.revision.file.bytes
   })
 
   saved else panic("an update that succeeds has called its closure")
+}
+
+// `held` is what the output holds now. Fails if that would be discarded, unless `may_replace`.
+fn read_old_stems(
+  rules: Affixes,
+  dictionary_file: cli.File?,
+  out: Path,
+  held: [u8]?,
+  may_replace: Bool,
+) -> Stems {
+  some(contents) = held else return read_stems(rules, dictionary_file)
+  if dictionary_file is some(file) and io.is_same_file(file.path(), out) {
+    // If these are hard links, another run may replace the dictionary, so it isn't read again.
+    return parse_stems(rules, file, contents)
+  }
+
+  stems = read_stems(rules, dictionary_file)
+  if not (contents.is_empty() or may_replace) {
+    fail BadInput {
+      message: "{out.display()} isn't empty. Name it as DICTIONARY to update it, "
+        + "or give --replace to discard its words",
+    }
+  }
+
+  stems
 }
 
 fn expand(rules_file: cli.File, dictionary_file: cli.File) {

@@ -10,6 +10,13 @@ spec fn reads_agree(files: Files) -> Bool {
   every io.read(path, _) returned contents { files.get(path.display()) == contents }
 }
 
+// Says whether `files` has `held` under each name that was found to lead to the output.
+spec fn held_agrees(files: Files, out: Path, held: [u8]?) -> Bool {
+  every io.is_same_file(path, other) returned is_same {
+    if is_same and other == out and held is some(contents) { files.get(path.display()) == contents }
+  }
+}
+
 spec fn text_of(files: Files, file: cli.File) -> [u8] { files.get(file.path().display()) else [] }
 
 spec fn are_rules_of(files: Files, file: cli.File, rules: Affixes) -> Bool {

@@ -28,6 +28,17 @@ printf '2\nlock/S\nunlock\n' | diff - en.dic
 expect_exit 0 "$PROGRAM" explain en.aff en.dic locks
 expect_exit 1 "$PROGRAM" explain en.aff en.dic unlocks
 
+# Of many runs that create one file at once, just one succeeds, and the others leave nothing behind.
+mkdir race
+for word in a b c d e f g h; do
+  { "$PROGRAM" pack en.aff --add-word "$word" -o race/new.dic 2>> race.err && echo "$word"; } &
+done > winners
+wait
+expect_exit 0 "$PROGRAM" expand en.aff race/new.dic
+diff winners out
+[ "$(grep -c -- --replace race.err)" = 7 ]
+[ "$(ls -A race)" = new.dic ]
+
 expect_exit 2 "$PROGRAM" pack en.aff --add-word "$(printf 'caf\351')"
 expect_text err 'a word has to be UTF-8'
 
