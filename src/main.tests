@@ -115,6 +115,56 @@ test "a request that makes no sense is refused" with scenarios {
   })
 }
 
+const iconv_rules =
+  "SET UTF-8\nICONV 1\nICONV ’ '\n\nSFX S Y 2\nSFX S y ies [^aeiou]y\nSFX S 0 s [^y]\n"
+
+test "a word that the checker won't match isn't added, even if it's there already" with scenarios {
+  with_tool(() => {
+    (rules, word, reason) = each(
+      (iconv_rules, "don’t", "ICONV changes ’ to ' before it looks"),
+      ("", "café", "it isn't ASCII, so add SET UTF-8 to the rules"),
+      (iconv_rules, "API\u{200b}", "it has the invisible character U+200B"),
+      (iconv_rules, "\u{2060}API", "it has the invisible character U+2060"),
+      (iconv_rules, "\u{ad}", "it has the invisible character U+00AD"),
+    )
+    old_words = each("0\n", "1\n{word}\n")
+    write_file("my.aff", rules)
+    write_file("my.dic", old_words)
+    write_file("pasted.txt", "cache\n\n{word}\n")
+    message = "the checker won't match \"{word}\": {reason}"
+    command = "pack my.aff my.dic" + each("", " -o my.dic")
+    expect run_command("{command} --add-word {word}") == refused(message)
+    expect run_command("{command} --add pasted.txt") == refused("pasted.txt:3: {message}")
+    expect read_file("my.dic") == old_words
+  })
+}
+
+test "words that the checker will match are added as they are" with scenarios {
+  with_tool(() => {
+    write_file("my.aff", iconv_rules)
+    write_file("my.dic", "1\nquery/S\n")
+    write_file("new.txt", "404\ndon't\ncafé\n")
+    write_file("joiners.txt", "a\u{200c}b\n \u{200b}\u{2060}\na\u{200d}b\nutf16\n")
+    expect run_command("pack my.aff my.dic --add new.txt").stdout
+      == "4\n404\ncafé\ndon't\nquery/S\n"
+    expect run_command("pack my.aff --add joiners.txt").stdout
+      == "3\na\u{200c}b\na\u{200d}b\nutf16\n"
+  })
+}
+
+test "a word that the checker won't match can still be kept, explained and removed" with scenarios {
+  with_tool(() => {
+    word = each("don’t", "café", "API\u{200b}", "a\u{2060}b", "a\u{ad}b")
+    write_file("my.aff", "ICONV 1\nICONV ’ '\n")
+    write_file("my.dic", "1\n{word}\n")
+    write_file("gone", word)
+    expect run_command("pack my.aff my.dic --add-word z").stdout == "2\n{word}\nz\n"
+    expect run_command("explain my.aff my.dic {word}").exit_code == 0
+    expect run_command("pack my.aff my.dic --remove-word {word}").stdout == "0\n"
+    expect run_command("pack my.aff my.dic --remove gone").stdout == "0\n"
+  })
+}
+
 test "--out writes a new file, or updates the dictionary in place" with scenarios {
   with_tool(() => {
     summary = CommandResult { stderr: "7 words in 2 stems (0 added, 1 removed)\n" }
