@@ -189,6 +189,11 @@ fn pack(rules_file: cli.File, dictionary_file: cli.File?, options: PackOptions) 
     }
   }
 
+  // The writers are never told that a word was added when the checker won't match it.
+  claim every files: Files {
+    if succeeds and reads_agree(files) { adds_only_matches(files, rules_file, options) }
+  }
+
   // With --out, it's `save` that reads the dictionary, and its claim takes over from this one.
   claim before save(rules, dictionary, request, out, may_replace) {
     identical(dictionary, dictionary_file)

@@ -5,7 +5,7 @@ import server/scenarios {
   CommandResult, check_all_or_nothing, check_concurrent, main_host, read_file, run_command,
   start_command, write_file,
 }
-import ./model { Job }
+import ./model { Job, Reading, Scraps, pasted }
 import ./samples { english, english_file }
 
 const old_dictionary = "2\nAPI/S\nlock/DSU\n"
@@ -136,6 +136,27 @@ test "a word that the checker won't match isn't added, even if it's there alread
     expect run_command("{command} --add-word {word}") == refused(message)
     expect run_command("{command} --add pasted.txt") == refused("pasted.txt:3: {message}")
     expect read_file("my.dic") == old_words
+  })
+}
+
+test "a word is added if the checker will match it, and refused if not" (
+  reading: Reading,
+  scraps: Scraps,
+) with scenarios {
+  with_tool(() => {
+    write_file("my.aff", reading.file())
+
+    // A drawn word seldom holds what's converted, so try those too.
+    for tried in [copy scraps[..]] + reading.conversions.map(((from, _)) => from + scraps[1..]) {
+      word = pasted(tried)
+      write_file("list", word)
+      outcome = run_command("pack my.aff --add-word {word} --add list -o new.dic --replace")
+      if reading.matches(tried) {
+        expect outcome.exit_code == 0 and run_command("expand my.aff new.dic").stdout == "{word}\n"
+      } else {
+        expect outcome.exit_code == 2 and outcome.stderr.contains("won't match \"{word}\"")
+      }
+    }
   })
 }
 

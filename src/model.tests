@@ -211,6 +211,42 @@ pub fn Language.words_of(self, lines: [ModelLine]) -> Set<Text> {
   }))
 }
 
+// What a word may be pasted from, or an ICONV line made of.
+pub table Scrap | text: Str  | is_unseen: Bool {
+  a             | "a"        | false
+  digit         | "1"        | false
+  underscore    | "_"        | false
+  e             | "é"        | false
+  quote         | "’"        | false
+  non_joiner    | "\u{200c}" | false
+  joiner        | "\u{200d}" | false
+  zero_width    | "\u{200b}" | true
+  word_joiner   | "\u{2060}" | true
+  soft_hyphen   | "\u{ad}"   | true
+}
+
+pub type Scraps = List<Scrap> where 1 <= it.size <= 3
+
+pub fn pasted(scraps: [Scrap]) -> Text { scraps.map(scrap => scrap.text).join("") }
+
+// How a checker reads the words that it's given.
+pub data Reading { has_set: Bool, has_comments: Bool, conversions: List<(Scraps, Scraps)> }
+  where conversions.size <= 4
+
+pub fn Reading.file(self) -> Text {
+  end = if @has_comments { " # a note\n" } else { "\n" }
+  "ICONV {@conversions.size}{end}"
+    + @conversions.map(((from, to)) => "ICONV {pasted(from)} {pasted(to)}{end}").join("")
+    + "OCONV 1\nOCONV a b\n# ICONV a b\n"
+    + if @has_set { "SET UTF-8{end}" } else { "# SET UTF-8\nFLAG UTF-8\n" }
+}
+
+pub fn Reading.matches(self, word: [Scrap]) -> Bool {
+  not word.any(scrap => scrap.is_unseen)
+    and (@has_set or word.all(scrap => scrap.text.size == 1))
+    and @conversions.all(((from, to)) => from == to or not pasted(word).contains(pasted(from)))
+}
+
 // A dictionary, and a request that leaves gaps in its families and in those that it adds.
 pub data Job { language: Language, existing: Families, added: Families, gaps: List<u8> }
   where gaps.size <= 6

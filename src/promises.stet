@@ -35,6 +35,14 @@ spec fn is_request_of(files: Files, options: PackOptions, request: Request) -> B
   }
 }
 
+spec fn adds_only_matches(files: Files, rules_file: cli.File, options: PackOptions) -> Bool {
+  every word: Text {
+    if is_named(files, options.add, options.add_word, word) {
+      meaning.can_match(text_of(files, rules_file), word)
+    }
+  }
+}
+
 spec fn was_accepted(files: Files, rules: Affixes, dictionary_file: cli.File?, word: Text) -> Bool {
   dictionary_file is some(file) and file_accepts(rules, text_of(files, file), word)
 }
