@@ -3,13 +3,6 @@
 ## Open questions
 - **Should a wrong count stop `pack`?** It only warns, since counts are often stale. So a script that
   ignores warnings can repack a dictionary that was cut short.
-- **Do the rules use ICONV, or lack `SET UTF-8`?** Both are passed over, so `pack` writes `don’t` or
-  `café` as given. As far as we know, Hunspell would never match the first if ICONV changes `’` to
-  `'`, or the second if it reads the files as Latin-1. The alternative is to refuse such words.
-- **Should a word with a zero-width space or a soft hyphen be refused?** It's kept, since some
-  languages need such characters. So a pasted `API` that has one doesn't approve the plain `API`.
-- **Which checker?** SPEC.md describes the two files without naming them. They're taken to be
-  Hunspell's .aff and .dic, and rules are applied as Hunspell applies them.
 - **Do the writers use more of Hunspell than prefixes and suffixes?** SPEC.md speaks of nothing
   else. So a file that relies on compounds, affixes of affixes, flag aliases, or stem flags such as
   KEEPCASE and NOSUGGEST is refused, because packing it would silently change what the checker does.
@@ -26,8 +19,11 @@
    dictionary or the new one. Two runs that update the same dictionary don't lose each other's words.
 7. Without `--replace`, `pack` never takes a word out of the file at `--out` unless we asked to remove
    that word, even if another run has only just created the file.
+8. A word isn't added if ICONV, a missing SET line or an invisible character, as README.md lists them,
+   would keep the checker from matching it. No word is changed to make it fit.
 
 ## Other rules
+- The checker is Hunspell, and rules are applied as it applies them.
 - Words are compared by code point, with no Unicode normalization, and are sorted that way.
 - A word or a flag can't hold a space, a control character, a direction mark or a byte order mark.
   Blank lines and the spaces around a word are ignored. Lists and dictionaries have no comments.
@@ -36,7 +32,10 @@
   stem on two lines, their flags don't combine.
 - A stem that ends with a backslash gets no flags, since the backslash would escape their slash.
 - A line of nothing but zero-width characters counts as blank. So a stem of those is written with a
-  slash after it, even if it has no flags, and only `--add-word` and `--remove-word` can name it.
+  slash after it, even if it has no flags, and no list can name it. U+200C and U+200D can be
+  added, but U+200B and U+2060 can't. A soft hyphen isn't blank.
+- A run stops at the first word that the checker won't match, and gives each kind of reason for it.
+- The first ICONV line is a count, and not a conversion, even with a comment, as in `ICONV 1 # quotes`.
 - A dictionary has to begin with a count, so an empty file is refused. If the count is wrong or the
   last line isn't ended, `pack` warns that words may be missing, and goes on. A group's count has to
   be right.
@@ -44,8 +43,8 @@
   group, since packing would drop them.
 - The rules may declare flags for compounds, KEEPCASE and the like, as long as no stem has one and
   no group shares one. AF, COMPLEXPREFIXES, IGNORE and any SET but UTF-8 are refused. Rules without
-  a SET line are read as UTF-8. Other settings, including ICONV and BREAK, are ignored, and so is one
-  whose flag isn't spelled in the file's FLAG style.
+  a SET line are read as UTF-8. ICONV only limits what can be added. Other settings, including BREAK,
+  are ignored, and so is one whose flag isn't spelled in the file's FLAG style.
 - A condition has no ranges, so `[a-c]` is three characters. A rule without one always applies.
 - `explain` shows a control character or a direction mark in a condition as U+FFFD.
 - When a prefix and a suffix combine, the prefix's condition is tested on the suffixed word.

@@ -49,6 +49,12 @@ Removing `redeploys` splits its family, since R and S on one stem would bring it
   path or a link to the same file will do.
 - If `--out` names any other file that isn't empty, `pack` refuses. To discard that file's words, as
   when you rebuild a dictionary from a list, give `--replace`.
+- `pack` refuses to add a word that Hunspell would never match, and never changes one to make it fit.
+  A dictionary that already has such words keeps them, and you can explain and remove them. They are:
+  - A word that contains FROM, taken literally, if the rules have `ICONV FROM TO` and the two differ.
+    With `ICONV ’ '`, add `don't` and not `don’t`.
+  - A word that isn't all ASCII, if the rules have no SET line. Add `SET UTF-8` to them.
+  - A word with a zero-width space (U+200B), a word joiner (U+2060) or a soft hyphen (U+00AD).
 - Write a word that begins with a dash as `--add-word=--force`, or for `explain`, after `--`.
 - The output is sorted, and depends only on the rules and the words, so it suits version control.
 - The exit code is 0 for success, 1 if `explain` is given a word that isn't in the dictionary, and 2
@@ -75,9 +81,10 @@ if there are thousands of rules.
   that file.
 - Without `--replace`, the saved dictionary accepts every word that the file at `--out` did, by these
   rules, except those that you asked to remove.
-- No dictionary is made for a request that both adds and removes a word.
+- No dictionary is made for a request that both adds and removes a word, or that adds a word of the
+  three kinds above that Hunspell would never match.
 - The readers of lists and dictionaries refuse just the files that break the format in NOTES.md,
-  which is stricter than Hunspell's.
+  which is stricter than Hunspell's, and the lists to add that have such a word.
 
 These claims don't go through the program's own reader of dictionaries. src/meaning.stet says what a
 dictionary's text stands for, and src/promises.stet says what each command does.
@@ -88,6 +95,7 @@ dictionary's text stands for, and src/promises.stet says what each command does.
 - They take the rules as the program read them. Each rule is proved to have the side, flag, affixes
   and condition text of its line. That a group has all its rules and no others, what a condition
   matches, and what `Y`, `FLAG` and `FULLSTRIP` allow are only tested.
+- Only the words that you add are checked against ICONV and SET, and not those that are there already.
 - They start once the command line has been sorted into options, and end where the text is given to
   Stet's library to print or save.
 - They describe runs that succeed, on files that don't change between two reads. That a valid command

@@ -3,14 +3,20 @@
 //     SFX S Y 2               side, flag, whether it combines, and the count
 //     SFX S y ies [^aeiou]y   side, flag, what to strip, what to add, and the condition
 //     SFX S 0 s   [^y]
+import ./checker { Checker }
 import ./condition { Condition }
 import ./flags { Flag, FlagStyle, style_named }
 import ./lines { Line, line_at }
+import ./meaning
 import ./rule { Rule, Side }
 import ./words
 
 // A flag has the rules of every group that names it, so it may have both prefixes and suffixes.
-pub type Affixes { pub readonly style: FlagStyle, pub readonly groups: Map<Flag, List<Rule>> }
+pub type Affixes {
+  pub readonly style: FlagStyle,
+  pub readonly groups: Map<Flag, List<Rule>>,
+  pub readonly checker: Checker,
+}
   // Each flag, and whatever a rule adds, can be written in a dictionary.
   claim every flag, rules in @groups {
     @style.is_flag(flag)
@@ -61,6 +67,11 @@ spec fn Affixes.are_stated_in(self, file: [u8]) -> Bool {
 pub fn parse(file: [u8]) -> Affixes {
   // The line that an explanation names for a rule is the one that states it.
   claim if succeeds { result.are_stated_in(file) }
+  claim if succeeds {
+    every word: Text {
+      result.checker.matches(word) == meaning.can_match(file, word)
+    }
+  }
 
   content = lines.read(file).filter(line => not line.text.starts_with("#"))
 
@@ -70,7 +81,7 @@ pub fn parse(file: [u8]) -> Affixes {
   }
 
   may_strip_all = content.any(line => line.text.words().first() == "FULLSTRIP")
-  var affixes = Affixes { style: :ascii, groups: Map() }, at = 0
+  var affixes = Affixes { style: :ascii, groups: Map(), checker: checker.parse(file) }, at = 0
   while content.get(at) is some(line) {
     invariant affixes.are_stated_in(file)
 

@@ -3,6 +3,7 @@ import cli
 import io
 import system
 import ./affixes { Affixes }
+import ./checker { Checker }
 import ./dictionary { Entry }
 import ./explanation
 import ./lines { Mistake, content_of }
@@ -87,6 +88,14 @@ fn read_rules(file: cli.File) -> Affixes {
     if succeeds and reads_agree(files) { are_rules_of(files, file, result) }
   }
 
+  claim every files: Files {
+    if succeeds and reads_agree(files) {
+      every word: Text {
+        result.checker.matches(word) == meaning.can_match(text_of(files, file), word)
+      }
+    }
+  }
+
   parse_file(file, affixes.parse)
 }
 
@@ -132,9 +141,14 @@ fn check_word(word: Str) {
   if words.refusal(word) is some(reason) { fail BadInput { message: "\"{word}\": {reason}" } }
 }
 
-fn gather_words(lists: [cli.File], single_words: [Text]) -> Set<Text> {
+// If a checker is given, it has to match every word.
+fn gather_words(
+  lists: [cli.File],
+  single_words: [Text],
+  checker: read Checker? = none,
+) -> Set<Text> {
   claim if succeeds {
-    every word in result { words.is_word(word) }
+    every word in result { words.is_word(word) and words.suits(checker, word) }
   }
 
   claim every files: Files {
@@ -145,19 +159,30 @@ fn gather_words(lists: [cli.File], single_words: [Text]) -> Set<Text> {
     }
   }
 
-  for word in single_words { check_word(word) }
+  for word in single_words {
+    check_word(word)
+    if checker?.refusal(word) is some(message) { fail BadInput { message } }
+  }
+
   var gathered = Set.of(single_words)
-  for list in lists { gathered.add_all(parse_file(list, words.parse_list)) }
+  for list in lists {
+    gathered.add_all(parse_file(list, contents => words.parse_list(contents, checker)))
+  }
+
   gathered
 }
 
-fn read_request(options: PackOptions) -> Request {
+fn read_request(rules: Affixes, options: PackOptions) -> Request {
+  claim if succeeds {
+    every word in result.add { rules.checker.matches(word) }
+  }
+
   claim every files: Files {
     if succeeds and reads_agree(files) { is_request_of(files, options, result) }
   }
 
   Request(
-    add: gather_words(options.add, options.add_word),
+    add: gather_words(options.add, options.add_word, rules.checker),
     remove: gather_words(options.remove, options.remove_word),
   )
 }
@@ -212,7 +237,16 @@ fn pack(rules_file: cli.File, dictionary_file: cli.File?, options: PackOptions) 
   }
 
   rules = read_rules(rules_file)
-  request = read_request(options)
+  request = read_request(rules, options)
+  prove every files: Files {
+    if reads_agree(files) { adds_only_matches(files, rules_file, options) }
+  } by {
+    prove is_request_of(files, options, request)
+    prove every word: Text {
+      rules.checker.matches(word) == meaning.can_match(text_of(files, rules_file), word)
+    }
+  }
+
   some(out) = options.out else {
     packed = revise(rules, read_stems(rules, dictionary_file), request)
     prove every files: Files {

@@ -91,14 +91,26 @@ test "pack prints and saves the words that were asked for, and expand lists them
   with_tool(() => {
     write_file("job.aff", language.file())
     write_file("job.dic", plan.dictionary)
-    command = "pack job.aff job.dic" + scattered("add", plan.add) + scattered("remove", plan.remove)
+    start = "pack job.aff job.dic" + scattered("remove", plan.remove)
+
+    // A word with a zero-width space can be kept or removed, but not added.
+    barred = plan.add.filter(word => word.contains("\u{200b}"))
+    if not barred.is_empty() {
+      outcome = run_command(start + scattered("add", plan.add) + " -o job.dic")
+      expect outcome.exit_code == 2 and outcome.stderr.contains("U+200B")
+      expect read_file("job.dic") == plan.dictionary
+    }
+
+    old_words = language.words_of(language.read(plan.dictionary))
+    approved = plan.approved.difference(barred.difference(old_words))
+    command = start + scattered("add", plan.add.difference(barred))
     printed = run_command(command)
     expect printed.exit_code == 0
-    expect language.words_of(language.read(printed.stdout)) == plan.approved
+    expect language.words_of(language.read(printed.stdout)) == approved
     expect run_command(command + " -o job.dic") == CommandResult { stderr: printed.stderr }
     expect read_file("job.dic") == printed.stdout
     expect run_command("expand job.aff job.dic")
-      == CommandResult { stdout: plan.approved.keys().sorted().map(word => word + "\n").join("") }
+      == CommandResult { stdout: approved.keys().sorted().map(word => word + "\n").join("") }
   })
 }
 

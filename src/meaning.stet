@@ -68,16 +68,18 @@ pub spec fn file_accepts(affixes: Affixes, file: [u8], word: Text) -> Bool {
   }
 }
 
-// The fields of each line of the rules that begins with this keyword.
-pub spec fn settings_in(rules_file: [u8], keyword: [u8]) -> List<List<List<u8>>> {
-  content_of(rules_file)
-    .map(line => line.word_list())
-    .filter(fields => fields.size > 0 and fields[0] == keyword)
+pub spec fn begins_with(line: [u8], keyword: [u8]) -> Bool {
+  line.word_list().size > 0 and line.word_list()[0] == keyword
+}
+
+pub spec fn settings_in(rules_file: [u8], keyword: [u8]) -> List<[u8]> {
+  content_of(rules_file).filter(line => begins_with(line, keyword))
 }
 
 // Says whether the ICONV line at this position changes one text to another. The first may be a
 // count with a comment after it.
-pub spec fn is_conversion(position: Int, fields: [List<u8>]) -> Bool {
+pub spec fn is_conversion(position: Int, line: [u8]) -> Bool {
+  fields = line.word_list()
   fields.size >= 3
     and fields[1] != fields[2]
     and not (position == 0
@@ -87,10 +89,11 @@ pub spec fn is_conversion(position: Int, fields: [List<u8>]) -> Bool {
 
 // Says whether a checker with these rules could find the word, as it's spelled, in a dictionary.
 pub spec fn can_match(rules_file: [u8], word: [u8]) -> Bool {
+  opaque
   not (word.contains("\u{200b}") or word.contains("\u{2060}") or word.contains("\u{ad}"))
     and (settings_in(rules_file, "SET").size > 0 or every byte in word { byte < 128 })
-    and every position, fields in settings_in(rules_file, "ICONV") {
-      not (is_conversion(position, fields) and word.contains(fields[1]))
+    and every position, line in settings_in(rules_file, "ICONV") {
+      not (is_conversion(position, line) and word.contains(line.word_list()[1]))
     }
 }
 

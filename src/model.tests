@@ -12,9 +12,9 @@ pub table Piece | text: Str {
 
 // `fits` lists all the endings, or beginnings, that the condition matches.
 pub table Pattern | text: Str | fits: Str {
-  anything        | "."       | "a é / \\ # 1 \u{200b}"
+  anything        | "."       | "a é / \\ # 1 \u{200b} \u{200c}"
   a               | "a"       | "a"
-  not_a           | "[^a]"    | "é / \\ # 1 \u{200b}"
+  not_a           | "[^a]"    | "é / \\ # 1 \u{200b} \u{200c}"
   two             | "[aé]é"   | "aé éé"
 }
 
@@ -128,6 +128,7 @@ pub table Mark | text: Str {
   hash         | "#"
   digit        | "1"
   zero_width   | "\u{200b}"
+  non_joiner   | "\u{200c}"
 }
 
 pub data Family { marks: List<Mark>, flags: List<Letter> } where 1 <= marks.size <= 4

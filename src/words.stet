@@ -1,4 +1,5 @@
 // What can be a word, and the plain list that has one on each line.
+import ./checker { Checker }
 import ./lines
 
 part proofs/words
@@ -31,9 +32,16 @@ pub fn refusal(text: Str) -> Text? {
   none
 }
 
-// There are no comments, since `#include` is a word.
-pub fn parse_list(file: [u8]) -> Set<Text> {
-  claim succeeds == (is_utf8(file) and every line in lines.content_of(file) { is_clean(line) })
+pub spec fn suits(checker: read Checker?, word: [u8]) -> Bool {
+  if checker is some(given) { given.matches(word) }
+}
+
+// There are no comments, since `#include` is a word. If a checker is given, it has to match every
+// word.
+pub fn parse_list(file: [u8], checker: read Checker? = none) -> Set<Text> {
+  claim succeeds
+    == (is_utf8(file)
+      and every line in lines.content_of(file) { is_clean(line) and suits(checker, line) })
   claim if succeeds {
     every word in result { is_word(word) }
   }
@@ -45,6 +53,7 @@ pub fn parse_list(file: [u8]) -> Set<Text> {
   var words = Set<Text>()
   for line in lines.read(file) {
     if refusal(line.text) is some(reason) { fail line.mistake(reason) }
+    if checker?.refusal(line.text) is some(reason) { fail line.mistake(reason) }
     words.add(line.text)
   }
 

@@ -22,12 +22,12 @@ def cpu_time():
     return usage.ru_utime + usage.ru_stime
 
 
-def run(command, rules, stems):
+def run(command, rules, stems, *options):
     """Returns what the command printed, and the CPU time that it took."""
     write("rules.aff", ["SET UTF-8", "FLAG num", *rules])
     write("stems.dic", [str(len(stems)), *stems])
     start = cpu_time()
-    done = subprocess.run([os.environ["PROGRAM"], command, "rules.aff", "stems.dic"],
+    done = subprocess.run([os.environ["PROGRAM"], command, "rules.aff", "stems.dic", *options],
                           stdout=subprocess.PIPE, check=True)
     return done.stdout, cpu_time() - start
 
@@ -64,8 +64,19 @@ def check_unused_rules(side, group_size, strips):
     assert many < 5 * few + 0.5, f"{side} in groups of {group_size}: {many:.1f} s, and not {few:.1f} s"
 
 
+def check_conversions():
+    """Korean rules have an ICONV line for each of 11,172 syllables."""
+    table = ["ICONV 11172", *(f"ICONV {chr(0xAC00 + index)} x" for index in range(11_172))]
+    write("words.txt", [letters(8) for _ in range(50_000)])
+    plain, few = run("pack", [], [], "--add", "words.txt")
+    packed, many = run("pack", table, [], "--add", "words.txt")
+    assert packed == plain
+    assert many < 5 * few + 0.5, f"with ICONV: {many:.1f} s, and not {few:.1f} s"
+
+
 random.seed(1)
 for shape in itertools.product(["SFX", "PFX"], [1, 100], [False, True]):
     check_unused_rules(*shape)
 
 check_inflected_language()
+check_conversions()
