@@ -127,6 +127,19 @@ test "a request that makes no sense is refused" with scenarios {
   })
 }
 
+test "a dictionary isn't taken for a list" with scenarios {
+  with_tool(() => {
+    write_file("other.dic", "2\nAPI/S\ncache/S\n")
+    expect run_command(
+      "pack en.aff {each("", "en.dic -o en.dic")} {each("--add", "--remove")} other.dic"
+    )
+      == refused(
+        "other.dic:1: this looks like a dictionary. Use `expand` to make a list of its words"
+      )
+    expect read_file("en.dic") == old_dictionary
+  })
+}
+
 const iconv_rules =
   "SET UTF-8\nICONV 1\nICONV ’ '\n\nSFX S Y 2\nSFX S y ies [^aeiou]y\nSFX S 0 s [^y]\n"
 
