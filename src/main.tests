@@ -140,6 +140,41 @@ test "a dictionary isn't taken for a list" with scenarios {
   })
 }
 
+test "no dictionary passes as a list, but its other lines do, under any other number" (job: Job)
+    with scenarios {
+  whole = job.plan().dictionary
+  (count, some(stems)) = whole.cut('\n') else panic("the model writes a count")
+  with_tool(() => {
+    write_file("job.aff", job.language.file())
+    write_file("job.dic", whole)
+    packed = run_command("pack job.aff job.dic").stdout
+    for file in [
+      whole,
+      packed,
+      "\u{feff}\n 00{count}\n{stems}".replace("\n", " \r\n\u{200b}\r\n"),
+    ] {
+      write_file("list", file)
+      for option in ["--add", "--remove"] {
+        outcome = run_command("pack en.aff {option} list")
+        expect outcome.exit_code == 2 and outcome.stderr.contains("looks like a dictionary")
+      }
+    }
+
+    size = stems.lines().size
+    for first in [
+      "{size + 1}",
+      "{size - 1}",
+      "+{size}",
+      "{size}x",
+      "1844674407370955161{size + 6}",
+    ] {
+      write_file("list", "{first}\n{stems}")
+      write_file("one.dic", "1\n{first}\n")
+      expect run_command("pack en.aff one.dic --remove list").stdout == "0\n"
+    }
+  })
+}
+
 const iconv_rules =
   "SET UTF-8\nICONV 1\nICONV ’ '\n\nSFX S Y 2\nSFX S y ies [^aeiou]y\nSFX S 0 s [^y]\n"
 

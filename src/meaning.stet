@@ -52,6 +52,14 @@ pub spec fn is_valid(affixes: Affixes, file: [u8]) -> Bool {
     and every line in content[1..] { is_valid_line(affixes, line) }
 }
 
+// Says whether the file begins with the number of its other lines, as a dictionary does.
+pub spec fn counts_itself(file: [u8]) -> Bool {
+  content = content_of(file)
+  content.size > 0
+    and (every digit in content[0] { '0' <= digit <= '9' })
+    and value_of_digits(content[0], 10) == content.size - 1
+}
+
 // Says whether the lines after the count stand for these entries.
 pub spec fn lists(style: FlagStyle, file: [u8], entries: [Entry]) -> Bool {
   content = content_of(file)

@@ -1,6 +1,7 @@
 // What can be a word, and the plain list that has one on each line.
 import ./checker { Checker }
 import ./lines
+import ./meaning
 
 part proofs/words
 
@@ -41,6 +42,7 @@ pub spec fn suits(checker: read Checker?, word: [u8]) -> Bool {
 pub fn parse_list(file: [u8], checker: read Checker? = none) -> Set<Text> {
   claim succeeds
     == (is_utf8(file)
+      and not meaning.counts_itself(file)
       and every line in lines.content_of(file) { is_clean(line) and suits(checker, line) })
   claim if succeeds {
     every word in result { is_word(word) }
