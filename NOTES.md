@@ -1,12 +1,7 @@
 # Notes
 
 ## Open questions
-- **Should a wrong count stop `pack`?** It only warns, since counts are often stale. So a script that
-  ignores warnings can repack a dictionary that was cut short.
-- **Do the writers use more of Hunspell than prefixes and suffixes?** SPEC.md speaks of nothing
-  else. So a file that relies on compounds, affixes of affixes, flag aliases, or stem flags such as
-  KEEPCASE and NOSUGGEST is refused, because packing it would silently change what the checker does.
-- **What if one word is both added and removed?** The request is refused, and nothing is written.
+None.
 
 ## Rules that must always hold
 1. The new dictionary accepts every approved word: the old ones and the added ones, less the
@@ -21,12 +16,14 @@
    that word, even if another run has only just created the file.
 8. A word isn't added if ICONV, a missing SET line or an invisible character, as README.md lists them,
    would keep the checker from matching it. No word is changed to make it fit.
+9. A file that begins with the count of its other lines, as a dictionary does, is never read as a list.
 
 ## Other rules
 - The checker is Hunspell, and rules are applied as it applies them.
 - Words are compared by code point, with no Unicode normalization, and are sorted that way.
 - A word or a flag can't hold a space, a control character, a direction mark or a byte order mark.
   Blank lines and the spaces around a word are ignored. Lists and dictionaries have no comments.
+- A request that both adds and removes a word is refused.
 - Removing a word that isn't there gives a warning, and isn't an error, so a run can be repeated.
 - Each stem that's written is itself an approved word, and has one line. If an old dictionary has a
   stem on two lines, their flags don't combine.
@@ -39,6 +36,7 @@
 - A dictionary has to begin with a count, so an empty file is refused. If the count is wrong or the
   last line isn't ended, `pack` warns that words may be missing, and goes on. A group's count has to
   be right.
+- A list's first line counts its others even with leading zeros, as in `002`, but not with a sign.
 - A dictionary is refused if a stem has notes after it, such as `po:noun`, or a flag that names no
   group, since packing would drop them.
 - The rules may declare flags for compounds, KEEPCASE and the like, as long as no stem has one and

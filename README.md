@@ -44,6 +44,11 @@ Removing `redeploys` splits its family, since R and S on one stem would bring it
 ## Using it
 
 - A list has one word on each line. The options that add and remove can be repeated.
+- A list is refused as a dictionary if its first line is a number in digits that equals the count of
+  its other lines, blank ones aside. To merge two dictionaries, `expand` one and add that list.
+  This rule can't always tell them apart. A dictionary with a wrong count still passes as a list,
+  so its count and lines such as `API/S` become words. A real list that fits the rule, such as `1` and
+  `API`, or `0` alone, is refused: move the number down, or give it by `--add-word` or `--remove-word`.
 - `pack` starts from DICTIONARY, or from nothing if you name none. It prints the new dictionary, or
   replaces the file that `--out` names. To update a dictionary, name it in both places. Another
   path or a link to the same file will do.
@@ -84,7 +89,8 @@ if there are thousands of rules.
 - No dictionary is made for a request that both adds and removes a word, or that adds a word of the
   three kinds above that Hunspell would never match.
 - The readers of lists and dictionaries refuse just the files that break the format in NOTES.md,
-  which is stricter than Hunspell's, and the lists to add that have such a word.
+  which is stricter than Hunspell's, the lists that count their own lines, and the lists to add that
+  have such a word.
 
 These claims don't go through the program's own reader of dictionaries. src/meaning.stet says what a
 dictionary's text stands for, and src/promises.stet says what each command does.

@@ -66,7 +66,7 @@ test "pack takes any number of lists and single words" with scenarios {
 }
 
 // Puts the words on the command line and in two lists by turns, and returns the arguments. A word
-// that looks blank can't go in a list.
+// that looks blank can't go in a list, and a list that would count its own lines has them twice.
 fn scattered(option: Str, words: Set<Text>) -> Text {
   var arguments = "", lists: List<Text> = ["", ""]
   for index, word in words.keys() {
@@ -78,7 +78,8 @@ fn scattered(option: Str, words: Set<Text>) -> Text {
   }
 
   for index, list in lists {
-    write_file("{option}{index}", list)
+    is_counted = list.starts_with("{list.lines().size - 1}\n")
+    write_file("{option}{index}", list.repeat(if is_counted { 2 } else { 1 }))
     arguments.add(" --{option} {option}{index}")
   }
 

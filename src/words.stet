@@ -52,8 +52,13 @@ pub fn parse_list(file: [u8], checker: read Checker? = none) -> Set<Text> {
     every word: Text { result.has(word) == lines.content_of(file).has(word.bytes) }
   }
 
+  content = lines.read(file)
+  if content.first() is some(first) and first.text.bytes.parse_digits(10) == content.size - 1 {
+    fail first.mistake("this looks like a dictionary. Use `expand` to make a list of its words")
+  }
+
   var words = Set<Text>()
-  for line in lines.read(file) {
+  for line in content {
     if refusal(line.text) is some(reason) { fail line.mistake(reason) }
     if checker?.refusal(line.text) is some(reason) { fail line.mistake(reason) }
     words.add(line.text)
