@@ -141,8 +141,6 @@ fn count_lines(affixes: Affixes, approved: Set<Text>, entries: [Entry]) -> List<
 
   var counts = List.filled(approved.size, 0)
   for done, entry in entries {
-    invariant counts.size == approved.size
-
     // The counts are right for the lines so far.
     invariant every number, count in counts {
       count == line_count(affixes, approved, entries[..done], number)
