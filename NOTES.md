@@ -29,8 +29,8 @@ None.
   stem on two lines, their flags don't combine.
 - A stem that ends with a backslash gets no flags, since the backslash would escape their slash.
 - A line of nothing but zero-width characters counts as blank. So a stem of those is written with a
-  slash after it, even if it has no flags, and no list can name it. U+200C and U+200D can be
-  added, but U+200B and U+2060 can't. A soft hyphen isn't blank.
+  slash after it, even if it has no flags, and no list can name it. `--remove-word` can, and so can
+  `--add-word` if it has only U+200C and U+200D. A soft hyphen isn't blank.
 - A run stops at the first word that the checker won't match, and gives each kind of reason for it.
 - The first ICONV line is a count, and not a conversion, even with a comment, as in `ICONV 1 # quotes`.
 - A dictionary has to begin with a count, so an empty file is refused. If the count is wrong or the

@@ -69,7 +69,7 @@ Removing `redeploys` splits its family, since R and S on one stem would bring it
 - Words are exact spellings. Your checker may be more lenient by itself, as in accepting `Cache`
   because it has `cache`.
 
-A million words pack in 5 to 11 seconds, depending on the machine, with under 500 MB of memory, even
+A million words pack in 5 to 11 seconds, depending on the machine, with about 500 MB of memory, even
 if there are thousands of rules.
 
 ## How sure it is
@@ -97,7 +97,8 @@ dictionary's text stands for, and src/promises.stet says what each command does.
 
 **Where the proofs stop:**
 - The old words are those in the DICTIONARY that you name, as it is now. If it was cut short, `pack`
-  warns you, which is only tested.
+  warns you, which is only tested. Its first line is its count and never a word, so a plain list that
+  begins with `404` loses that word, with the same warning, if you name it as DICTIONARY.
 - They take the rules as the program read them. Each rule is proved to have the side, flag, affixes
   and condition text of its line. That a group has all its rules and no others, what a condition
   matches, and what `Y`, `FLAG` and `FULLSTRIP` allow are only tested.
