@@ -5,7 +5,7 @@ None.
 
 ## Rules that must always hold
 1. The new dictionary accepts every approved word: the old ones and the added ones, less the
-   removed ones.
+   removed ones. `--keepcase` and `--nosuggest` count as adding, and `--forbid` as removing.
 2. It accepts no other word, not even one made by combining a prefix and a suffix.
 3. Removing one form never removes its relatives.
 4. A word keeps the capitalization that we gave it. "API", "Api" and "api" are three words.
@@ -14,20 +14,29 @@ None.
    dictionary or the new one. Two runs that update the same dictionary don't lose each other's words.
 7. Without `--replace`, `pack` never takes a word out of the file at `--out` unless we asked to remove
    that word, even if another run has only just created the file.
-8. A word isn't added if ICONV, a missing SET line or an invisible character, as README.md lists them,
-   would keep the checker from matching it. No word is changed to make it fit.
+8. A word isn't added or given a mark if ICONV, a missing SET line or an invisible character, as
+   README.md lists them, would keep the checker from matching it. No word is changed to make it fit.
 9. A file that begins with the count of its other lines, as a dictionary does, is never read as a list.
+10. Packing never changes a word's marks unless we named that word, whatever happens to its relatives.
+11. A forbidden word isn't accepted, and stays forbidden until `--unmark` names it.
+12. A compound line is kept with its flags as they are, and no other line forms its stem.
 
 ## Other rules
 - The checker is Hunspell, and rules are applied as it applies them.
 - Words are compared by code point, with no Unicode normalization, and are sorted that way.
 - A word or a flag can't hold a space, a control character, a direction mark or a byte order mark.
   Blank lines and the spaces around a word are ignored. Lists and dictionaries have no comments.
-- A request that both adds and removes a word is refused.
-- Removing a word that isn't there gives a warning, and isn't an error, so a run can be repeated.
-- Each stem that's written is itself an approved word, and has one line. If an old dictionary has a
-  stem on two lines, their flags don't combine.
-- A stem that ends with a backslash gets no flags, since the backslash would escape their slash.
+- A request that both adds and removes a word is refused, whichever options name it.
+- Removing a word that isn't accepted gives a warning, and isn't an error, so a run can be repeated.
+  `--remove` warns of a forbidden word too, and even if `--forbid` also names the word.
+- Each stem that's written is an approved word, a forbidden one or a compound line's, and has one
+  line. If an old dictionary has a stem on two lines, their affix flags don't combine.
+- A stem that ends with a backslash gets no flags, since the backslash would escape their slash. So
+  such a word can't be given a mark. If it has one through an affix, and would need a line of its
+  own, `pack` refuses until we unmark it, since it would lose the mark.
+- A compound line that's there twice is refused, as each is another line that forms the stem.
+- "Only in compounds" isn't a mark, so `--unmark` warns of a compound line's stem, and leaves it.
+- The summary's stems count every line, including the forbidden and compound ones.
 - A line of nothing but zero-width characters counts as blank. So a stem of those is written with a
   slash after it, even if it has no flags, and no list can name it. `--remove-word` can, and so can
   `--add-word` if it has only U+200C and U+200D. A soft hyphen isn't blank.
@@ -37,12 +46,15 @@ None.
   last line isn't ended, `pack` warns that words may be missing, and goes on. A group's count has to
   be right.
 - A list's first line counts its others even with leading zeros, as in `002`, but not with a sign.
-- A dictionary is refused if a stem has notes after it, such as `po:noun`, or a flag that names no
-  group, since packing would drop them.
-- The rules may declare flags for compounds, KEEPCASE and the like, as long as no stem has one and
-  no group shares one. AF, COMPLEXPREFIXES, IGNORE and any SET but UTF-8 are refused. Rules without
-  a SET line are read as UTF-8. ICONV only limits what can be added. Other settings, including BREAK,
-  are ignored, and so is one whose flag isn't spelled in the file's FLAG style.
+- A dictionary is refused if a stem has notes after it, such as `po:noun`, or a flag that isn't a
+  group's, a mark's, COMPOUNDRULE's or ONLYINCOMPOUND's, since packing would drop them.
+- A flag that two settings declare, even COMPOUNDRULE and ONLYINCOMPOUND, is refused on a line, and
+  its mark can't be given. A setting that's repeated is still one: each of its flags is read as the
+  mark, and the first that no other setting shares is written. `KEEPCASE KL` declares no mark.
+- The rules may declare flags for NEEDAFFIX and the like, as long as no stem has one. No group may
+  share any setting's flag. AF, COMPLEXPREFIXES, IGNORE and any SET but UTF-8 are refused. Rules
+  without a SET line are read as UTF-8. ICONV only limits what can be added or marked. Other settings,
+  including BREAK, are ignored, and so is one whose flag isn't spelled in the file's FLAG style.
 - A condition has no ranges, so `[a-c]` is three characters. A rule without one always applies.
 - `explain` shows a control character or a direction mark in a condition as U+FFFD.
 - When a prefix and a suffix combine, the prefix's condition is tested on the suffixed word.
