@@ -8,6 +8,7 @@ import ./condition { Condition }
 import ./flags { Flag, FlagStyle, style_named }
 import ./lines { Line, line_at }
 import ./meaning
+import ./roles { Mark, Role }
 import ./rule { Rule, Side }
 import ./words
 
@@ -15,6 +16,7 @@ import ./words
 pub type Affixes {
   pub readonly style: FlagStyle,
   pub readonly groups: Map<Flag, List<Rule>>,
+  pub readonly roles: Map<Flag, Role>,
   pub readonly checker: Checker,
 }
   // Each flag, and whatever a rule adds, can be written in a dictionary.
@@ -23,6 +25,27 @@ pub type Affixes {
       and words.is_clean(flag)
       and every rule in rules { words.is_clean(rule.add) }
   }
+
+  // So can a flag that has a role, and it forms no word.
+  claim every flag, _ in @roles {
+    @style.is_flag(flag) and words.is_clean(flag) and not @groups.has(flag)
+  }
+
+// The flag to write for a mark, or none if the rules have no flag that means just that.
+pub fn Affixes.flag_for(self, mark: Mark) -> Flag? {
+  claim (result is not none) == @declares(mark)
+  claim if result is some(flag) { @roles.get(flag) == :mark(mark) }
+
+  for flag, role in @roles {
+    if role == :mark(mark) { return flag }
+  }
+
+  none
+}
+
+pub spec fn Affixes.declares(self, mark: Mark) -> Bool {
+  any _, role in @roles { role == :mark(mark) }
+}
 
 data Header { side: Side, flag: Flag, combines: Bool, count: u64 }
 
@@ -81,9 +104,10 @@ pub fn parse(file: [u8]) -> Affixes {
   }
 
   may_strip_all = content.any(line => line.text.words().first() == "FULLSTRIP")
-  var affixes = Affixes { style: :ascii, groups: Map(), checker: checker.parse(file) }, at = 0
+  var affixes = Affixes { style: :ascii, groups: Map(), roles: Map(), checker: checker.parse(file) }
+  var at = 0
   while content.get(at) is some(line) {
-    invariant affixes.are_stated_in(file)
+    invariant affixes.are_stated_in(file) and affixes.roles.is_empty()
 
     at += 1
     fields = line.text.words().list()
@@ -107,13 +131,20 @@ pub fn parse(file: [u8]) -> Affixes {
     }
   }
 
-  affixes.refuse_double_meanings(content)
+  affixes.roles = affixes.read_roles(content)
   affixes
 }
 
 // If a group's flag also allowed compounds, say, then a stem that was given it would accept words
-// that no rule forms.
-fn Affixes.refuse_double_meanings(self, content: [Line]) {
+// that no rule forms. So that's refused.
+fn Affixes.read_roles(self, content: [Line]) -> Map<Flag, Role> {
+  claim if succeeds {
+    every flag, _ in result {
+      @style.is_flag(flag) and words.is_clean(flag) and not @groups.has(flag)
+    }
+  }
+
+  var found = Map<Flag, Role>()
   first_compound_rule = content.find_where(line => line.text.words().first() == "COMPOUNDRULE")
   for index, line in content {
     [setting, value, ..] = line.text.words().list() else continue
@@ -128,15 +159,26 @@ fn Affixes.refuse_double_meanings(self, content: [Line]) {
 
     for run in runs {
       some(flags) = @style.split(run) else continue
-      if flags.first_where(flag => @groups.has(flag)) is some(flag) {
-        fail line.mistake("{setting} uses flag {flag}, which also names a group of affixes")
+      role = roles.declared_by(setting, flags.size)
+      for flag in flags {
+        if @groups.has(flag) {
+          fail line.mistake("{setting} uses flag {flag}, which also names a group of affixes")
+        }
+
+        // No dictionary could hold an invisible flag.
+        if words.refusal(flag) is not none { continue }
+        is_shared = found.get(flag) is some(earlier) and earlier != role
+        found[flag] = if is_shared { :shared } else { role }
       }
     }
   }
+
+  found
 }
 
 // Most settings, such as TRY and REP, only shape the checker's suggestions.
 fn Affixes.read_setting(edit self, line: Line, fields: [Str]) {
+  proved require @roles.is_empty()
   claim identical(@groups, old @groups) and (@groups.is_empty() or @style == old @style)
 
   match fields {

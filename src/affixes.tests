@@ -82,3 +82,36 @@ test "other flags may have other meanings, as they do in the usual English rules
   file = "NOSUGGEST !\nCOMPOUNDRULE 2\nCOMPOUNDRULE n*1t\nCOMPOUNDRULE n*mp\nSFX 2 Y 1\nSFX 2 0 s ."
   expect mistake_in(file) == "none"
 }
+
+fn roles_in(file: Str) -> Text {
+  parse(file.bytes).roles.map((flag, role) => "{flag}={role}").join(" ")
+}
+
+test "each setting gives its flags a role, and the count of compound rules isn't a flag" {
+  expect roles_in("KEEPCASE K # a note\nNOSUGGEST !\nFORBIDDENWORD F\nNEEDAFFIX N\n# WARN W")
+    == "K=mark(keepcase) !=mark(nosuggest) F=mark(forbidden) N=unsupported"
+  expect roles_in("ONLYINCOMPOUND c\nCOMPOUNDRULE 2\nCOMPOUNDRULE n*1t\nCOMPOUNDRULE n*m?")
+    == "c=only_in_compounds n=compound 1=compound t=compound m=compound"
+  expect roles_in("KEEPCASE 007\nFLAG num\nCOMPOUNDRULE 1\nCOMPOUNDRULE (1)*(20)")
+    == "7=mark(keepcase) 1=compound 20=compound"
+}
+
+test "a mark is written with the first flag that means nothing else" {
+  expect parse("KEEPCASE K\nKEEPCASE K\nKEEPCASE L".bytes).flag_for(:keepcase) == "K"
+  expect parse("KEEPCASE K\nKEEPCASE L\nWARN K".bytes).flag_for(:keepcase) == "L"
+}
+
+test "rules with no usable flag for a mark are still read" {
+  file = each(
+    "NOSUGGEST K",
+    "KEEPCASE",
+    "KEEPCASE KL",
+    "KEEPCASE é",
+    "KEEPCASE \u{1}",
+    "FLAG long\nKEEPCASE K",
+    "KEEPCASE K\nNOSUGGEST K\nKEEPCASE K",
+    "NEEDAFFIX K\nKEEPCASE K",
+    "KEEPCASE K\nCOMPOUNDRULE 1\nCOMPOUNDRULE nK",
+  )
+  expect parse(file.bytes).flag_for(:keepcase) is none
+}
