@@ -1,6 +1,7 @@
 // What a dictionary means: the words that its stems and flags form.
 import ./affixes { Affixes }
 import ./flags { Flag }
+import ./roles { Role }
 import ./rule { Rule, Side }
 import ./words { is_clean, is_word, joins_cleanly }
 
@@ -8,6 +9,10 @@ part proofs/dictionary
 
 // One line of a dictionary.
 pub data Entry { stem: Text, flags: List<Flag> }
+
+pub fn Entry.has_role(self, affixes: Affixes, role: Role) -> Bool {
+  @flags.any(flag => affixes.roles.get(flag) == role)
+}
 
 // A word, and the rules that made it from a stem. The suffix goes on first.
 pub data Form { word: Text, suffix: read Rule?, prefix: read Rule? }
@@ -33,7 +38,7 @@ pub spec fn Entry.makes(self, affixes: Affixes, word: Text) -> Bool {
   any form: Form { form.word == word and form.comes_from(affixes, self) }
 }
 
-pub spec fn accepts(affixes: Affixes, entries: [Entry], word: Text) -> Bool {
+pub spec fn is_formed(affixes: Affixes, entries: [Entry], word: Text) -> Bool {
   any entry in entries { entry.makes(affixes, word) }
 }
 
@@ -130,13 +135,14 @@ fn with_prefixes(affixes: Affixes, flags: [Flag], suffix: Rule, suffixed: Str) -
     .map(step => Form { word: step.word, suffix, prefix: step.rule })
 }
 
+// Every word that the lines form, whatever its marks.
 pub fn expand(affixes: Affixes, entries: [Entry]) -> Set<Text> {
-  claim every word: Text { result.has(word) == accepts(affixes, entries, word) }
+  claim every word: Text { result.has(word) == is_formed(affixes, entries, word) }
 
-  var accepted = Set<Text>()
+  var formed = Set<Text>()
   for entry in entries {
-    for form in entry.forms(affixes) { accepted.add(form.word) }
+    for form in entry.forms(affixes) { formed.add(form.word) }
   }
 
-  accepted
+  formed
 }

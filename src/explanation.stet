@@ -2,7 +2,7 @@
 import printf
 import unicode
 import ./affixes { Affixes }
-import ./dictionary { Entry, Form, accepts }
+import ./dictionary { Entry, Form, is_formed }
 import ./flags { FlagStyle }
 import ./meaning { spells }
 import ./rule { Rule }
@@ -74,7 +74,7 @@ spec fn show_all_ways(affixes: Affixes, entries: [Entry], word: Text, paragraphs
 }
 
 spec fn answers(affixes: Affixes, entries: [Entry], word: Text, answer: [u8]) -> Bool {
-  if accepts(affixes, entries, word) {
+  if is_formed(affixes, entries, word) {
     any paragraphs: List<Text> {
       answer == joined(paragraphs) and show_all_ways(affixes, entries, word, paragraphs)
     }
@@ -84,7 +84,7 @@ spec fn answers(affixes: Affixes, entries: [Entry], word: Text, answer: [u8]) ->
           == "{word}: not in the dictionary, which has "
             + others.map(other => other.bytes).join(", ")
             + "\n"
-        and every other in others { accepts(affixes, entries, other) }
+        and every other in others { is_formed(affixes, entries, other) }
     }
   }
 }
@@ -103,7 +103,7 @@ pub spec fn explains(affixes: Affixes, entries: [Entry], asked: [Text], text: [u
 
 pub fn explain(affixes: Affixes, entries: [Entry], asked: [Text]) -> Report {
   proved require every entry in entries { can_write(affixes, entry) }
-  claim result.accepts_all == every word in asked { accepts(affixes, entries, word) }
+  claim result.accepts_all == every word in asked { is_formed(affixes, entries, word) }
   claim explains(affixes, entries, asked, result.text)
 
   found = ways_by_word(affixes, entries, asked)
@@ -125,7 +125,7 @@ pub fn explain(affixes: Affixes, entries: [Entry], asked: [Text]) -> Report {
       parts.push(paragraphs.join(""))
     } else if spellings.get(unicode.fold_full(word)) is some(others) {
       sorted = others.sorted()
-      prove every other in sorted { accepts(affixes, entries, other) }
+      prove every other in sorted { is_formed(affixes, entries, other) }
       parts.push("{word}: not in the dictionary, which has {sorted.join(", ")}\n")
     } else {
       parts.push("{word}: not in the dictionary\n")
@@ -138,7 +138,7 @@ pub fn explain(affixes: Affixes, entries: [Entry], asked: [Text]) -> Report {
 // Groups the accepted words that differ only in case.
 fn spellings_of(affixes: Affixes, entries: [Entry]) -> Map<Text, List<Text>> {
   claim every _, group in result {
-    every word in group { accepts(affixes, entries, word) }
+    every word in group { is_formed(affixes, entries, word) }
   }
 
   dictionary.expand(affixes, entries).keys().group_by(word => unicode.fold_full(word))
@@ -146,7 +146,7 @@ fn spellings_of(affixes: Affixes, entries: [Entry]) -> Map<Text, List<Text>> {
 
 fn ways_by_word(affixes: Affixes, entries: [Entry], asked: [Text]) -> Map<Text, List<Derivation>> {
   from affixes, entries
-  claim every word in asked { result.has(word) == accepts(affixes, entries, word) }
+  claim every word in asked { result.has(word) == is_formed(affixes, entries, word) }
   claim every word, ways in result {
     every way: Derivation { ways.has(way) == way.is_for(affixes, entries, word) }
   }

@@ -1,7 +1,7 @@
 // What a dictionary's text means to the checker. Only claims use this. It calls none of the code
 // that reads or writes a file, so a slip there can't change it too.
 import ./affixes { Affixes }
-import ./dictionary { Entry, accepts }
+import ./dictionary { Entry, is_formed }
 import ./flags { FlagStyle }
 import ./lines { content_of }
 import ./words
@@ -111,6 +111,6 @@ pub proof fn accepts_as_listed(affixes: Affixes, file: [u8], entries: [Entry]) {
   require lists(affixes.style, file, entries)
 
   claim every word: Text {
-    file_accepts(affixes, file, word) == accepts(affixes, entries, word)
+    file_accepts(affixes, file, word) == is_formed(affixes, entries, word)
   }
 }

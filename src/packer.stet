@@ -2,7 +2,7 @@
 import ./affixes { Affixes }
 import ./choices
 import ./cover { Candidate }
-import ./dictionary { Entry, Form, accepts }
+import ./dictionary { Entry, Form, is_formed }
 import ./leads
 import ./stem_file { has_writable_flags }
 
@@ -11,7 +11,7 @@ part proofs/packer
 // Returns one entry for each chosen stem, in order. They depend only on the rules and the words,
 // and not on the order in which the words came.
 pub fn pack(affixes: Affixes, words: Set<Text>) -> List<Entry> {
-  claim every word: Text { accepts(affixes, result, word) == words.has(word) }
+  claim every word: Text { is_formed(affixes, result, word) == words.has(word) }
   claim every entry in result { words.has(entry.stem) and has_writable_flags(affixes, entry) }
 
   // A word's number is its position here.
@@ -118,7 +118,7 @@ spec fn are_counted(
 // Drops each line, and then each flag, that only forms words which are formed some other way too.
 fn trim(affixes: Affixes, approved: Set<Text>, take entries: List<Entry>) -> List<Entry> {
   proved require are_safe(affixes, approved, entries) and are_complete(affixes, approved, entries)
-  claim every word: Text { accepts(affixes, result, word) == approved.has(word) }
+  claim every word: Text { is_formed(affixes, result, word) == approved.has(word) }
   claim are_safe(affixes, approved, result)
 
   var line_counts = count_lines(affixes, approved, entries)
@@ -130,7 +130,7 @@ fn trim(affixes: Affixes, approved: Set<Text>, take entries: List<Entry>) -> Lis
     drop_flags(affixes, approved, edit line_counts, edit kept[at])
   }
 
-  prove every number in 0..approved.size { accepts(affixes, kept, approved.keys()[number]) }
+  prove every number in 0..approved.size { is_formed(affixes, kept, approved.keys()[number]) }
   kept
 }
 

@@ -1,6 +1,6 @@
 // Applies the writers' request to a dictionary, and checks the new file before anyone can save it.
 import ./affixes { Affixes }
-import ./dictionary { Entry, accepts }
+import ./dictionary { Entry, is_formed }
 import ./meaning { accepts_as_listed, file_accepts, is_valid }
 import ./packer
 import ./stem_file
@@ -34,7 +34,7 @@ pub fn revise(affixes: Affixes, existing: [Entry], request: Request) -> Revision
   claim if succeeds {
     every word: Text {
       file_accepts(affixes, result.file, word)
-        == ((accepts(affixes, existing, word) or request.add.has(word))
+        == ((is_formed(affixes, existing, word) or request.add.has(word))
           and not request.remove.has(word))
     }
   }
@@ -47,7 +47,7 @@ pub fn revise(affixes: Affixes, existing: [Entry], request: Request) -> Revision
     every word: Text {
       request.add.has(word)
         or request.remove.has(word)
-        or file_accepts(affixes, result.file, word) == accepts(affixes, existing, word)
+        or file_accepts(affixes, result.file, word) == is_formed(affixes, existing, word)
     }
   }
 

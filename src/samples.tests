@@ -1,5 +1,6 @@
 // Rules that the tests share.
 import ./affixes { Affixes }
+import ./dictionary { Entry }
 
 pub const english_file = """
   SET UTF-8
@@ -28,5 +29,17 @@ pub fn rules_of(file: Str) -> Affixes {
 }
 
 pub fn english() -> Affixes { rules_of(english_file) }
+
+pub fn marked_english() -> Affixes {
+  rules_of(english_file + "\nKEEPCASE K\nNOSUGGEST !\nFORBIDDENWORD F\n")
+}
+
+// Reads lines such as `lock/DS key`, without checking them.
+pub fn entries_of(lines: Str) -> List<Entry> {
+  lines.words().map(line => {
+    (stem, run) = line.cut('/')
+    Entry { stem, flags: (run else "").char_list().map(flag => "{flag}") }
+  })
+}
 
 pub fn word_set(words: Str) -> Set<Text> { Set.of(words.words().map(word => "{word}")) }

@@ -15,7 +15,7 @@ proof fn turns_into_word(rule: Rule, base: Text, word: Text) {
 // No rule brings in a character that a word can't hold.
 pub proof fn forms_only_words(affixes: Affixes, entries: [Entry]) {
   require every entry in entries { is_word(entry.stem) }
-  claim every word: Text { not accepts(affixes, entries, word) or is_word(word) }
+  claim every word: Text { not is_formed(affixes, entries, word) or is_word(word) }
 
   prove every entry in entries {
     every form: Form {

@@ -1,0 +1,68 @@
+// Which marks each word takes from a dictionary's lines, and so which words are accepted.
+import ./affixes { Affixes }
+import ./dictionary { Entry, is_formed }
+import ./roles { Mark, Role }
+
+// The words that have each mark.
+pub data Marks { keepcase: Set<Text>, nosuggest: Set<Text>, forbidden: Set<Text> }
+
+pub fn Marks.words_with(self, mark: Mark) -> read Set<Text> {
+  match mark {
+    :keepcase => @keepcase
+    :nosuggest => @nosuggest
+    :forbidden => @forbidden
+  }
+}
+
+// A word takes the roles of the lines whose stem it is, or else of the lines that form it.
+pub spec fn takes(affixes: Affixes, entries: [Entry], word: Text, role: Role) -> Bool {
+  is_stem = any entry in entries { entry.stem == word }
+  any entry in entries {
+    entry.has_role(affixes, role)
+      and (entry.stem == word or (not is_stem and entry.makes(affixes, word)))
+  }
+}
+
+pub spec fn has_mark(affixes: Affixes, entries: [Entry], word: Text, mark: Mark) -> Bool {
+  takes(affixes, entries, word, :mark(mark))
+    and (mark is :forbidden or not takes(affixes, entries, word, :mark(:forbidden)))
+}
+
+pub spec fn accepts(affixes: Affixes, entries: [Entry], word: Text) -> Bool {
+  is_formed(affixes, entries, word) and not takes(affixes, entries, word, :mark(:forbidden))
+}
+
+pub fn words_taking(affixes: Affixes, entries: [Entry], role: Role) -> Set<Text> {
+  claim every word: Text { result.has(word) == takes(affixes, entries, word, role) }
+
+  flagged = entries.filter(entry => entry.has_role(affixes, role))
+  if flagged.is_empty() { return Set() }
+
+  var words = dictionary.expand(affixes, flagged)
+  for entry in entries { words.swap_remove(entry.stem) }
+  for entry in flagged { words.add(entry.stem) }
+  words
+}
+
+pub fn find(affixes: Affixes, entries: [Entry]) -> Marks {
+  claim every word: Text {
+    every mark: Mark {
+      result.words_with(mark).has(word) == has_mark(affixes, entries, word, mark)
+    }
+  }
+
+  forbidden = words_taking(affixes, entries, :mark(:forbidden))
+  Marks {
+    keepcase: words_taking(affixes, entries, :mark(:keepcase)).difference(forbidden),
+    nosuggest: words_taking(affixes, entries, :mark(:nosuggest)).difference(forbidden),
+    forbidden,
+  }
+}
+
+pub fn accepted_words(affixes: Affixes, entries: [Entry]) -> Set<Text> {
+  claim every word: Text { result.has(word) == accepts(affixes, entries, word) }
+
+  var words = dictionary.expand(affixes, entries)
+  words.remove_all(words_taking(affixes, entries, :mark(:forbidden)))
+  words
+}
