@@ -66,3 +66,10 @@ pub fn accepted_words(affixes: Affixes, entries: [Entry]) -> Set<Text> {
   words.remove_all(words_taking(affixes, entries, :mark(:forbidden)))
   words
 }
+
+// All that a dictionary says of single words.
+pub data Lexicon { accepted: Set<Text>, marks: Marks }
+
+pub fn Lexicon.of(affixes: Affixes, entries: [Entry]) -> Lexicon {
+  Lexicon { accepted: accepted_words(affixes, entries), marks: find(affixes, entries) }
+}
