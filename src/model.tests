@@ -120,24 +120,24 @@ pub fn Language.accepted(self, entries: [ModelEntry]) -> Set<Text> {
 
 // The rest is the model's own reader and writer of dictionaries, and stems that are hard to write.
 
-pub table Mark | text: Str {
-  a            | "a"
-  e            | "é"
-  slash        | "/"
-  backslash    | "\\"
-  hash         | "#"
-  digit        | "1"
-  zero_width   | "\u{200b}"
-  non_joiner   | "\u{200c}"
+pub table Glyph | text: Str {
+  a             | "a"
+  e             | "é"
+  slash         | "/"
+  backslash     | "\\"
+  hash          | "#"
+  digit         | "1"
+  zero_width    | "\u{200b}"
+  non_joiner    | "\u{200c}"
 }
 
-pub data Family { marks: List<Mark>, flags: List<Letter> } where 1 <= marks.size <= 4
+pub data Family { glyphs: List<Glyph>, flags: List<Letter> } where 1 <= glyphs.size <= 4
 pub type Families = List<Family> where it.size <= 4
 pub data ModelLine { stem: Text, flags: List<Text> }
 
 pub fn Language.line_of(self, family: Family) -> ModelLine {
   flags = family.flags.filter(flag => @rules.any(rule => rule.flag == flag))
-  ModelLine { stem: family.marks.map(mark => mark.text).join(""), flags: @names(flags) }
+  ModelLine { stem: family.glyphs.map(glyph => glyph.text).join(""), flags: @names(flags) }
 }
 
 // There's no way to write a flag after a backslash.

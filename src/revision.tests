@@ -1,4 +1,4 @@
-import ./model { Family, Job, Language, Mark, ModelRule, Spelling }
+import ./model { Family, Glyph, Job, Language, ModelRule, Spelling }
 import ./samples { english, rules_of, word_set }
 
 fn revised(existing: Str, add: Str = "", remove: Str = "") -> Revision {
@@ -82,11 +82,11 @@ test "every stem of up to three marks is packed exactly, in every style of flag"
     ModelRule { ..suffix, flag: :d, strip: :e, add: :empty },
   ]
   language = Language { rules, full_strip: false, spelling: each(Spelling.all) }
-  var stems: List<List<Mark>> = [[]]
+  var stems: List<List<Glyph>> = [[]]
   for _ in 0..3 {
-    stems = stems.flat_map(marks => Mark.all.map(mark => marks + [mark]))
-    for marks in stems {
-      families: List<Family> = [Family { marks, flags: [:a, :b, :c, :d] }]
+    stems = stems.flat_map(glyphs => Glyph.all.map(glyph => glyphs + [glyph]))
+    for glyphs in stems {
+      families: List<Family> = [Family { glyphs, flags: [:a, :b, :c, :d] }]
       expect_exact(Job { language, existing: [], added: families, gaps: [] })
       expect_exact(Job { language, existing: families, added: [], gaps: [1] })
     }
