@@ -7,8 +7,9 @@ import ./checker { Checker }
 import ./dictionary { Entry }
 import ./explanation
 import ./lines { Mistake, content_of }
+import ./marks
 import ./meaning { file_accepts, is_valid }
-import ./revision { Contradiction, Request, Revision }
+import ./revision { Contradiction, Refusal, Request, Revision }
 import ./stem_file
 import ./words
 
@@ -341,7 +342,7 @@ fn expand(rules_file: cli.File, dictionary_file: cli.File) {
   }
 
   rules = read_rules(rules_file)
-  accepted = dictionary.expand(rules, read_stems(rules, dictionary_file).entries)
+  accepted = marks.accepted_words(rules, read_stems(rules, dictionary_file).entries)
   io.with_stdout(add => add(words.format_list(accepted)))
 }
 
@@ -398,6 +399,7 @@ fn main() -> u8 {
     message = match failure {
       BadInput(bad) => bad.message
       Contradiction(both) => "can't both add and remove {both.words.join(", ")}"
+      Refusal(refusal) => refusal.message
       io.Error(error) => "{error.unquoted()}"
     }
 

@@ -401,6 +401,39 @@ test "wherever a dictionary is cut, pack doesn't lose words in silence" (job: Jo
   })
 }
 
+const marked_rules = "SET UTF-8\nKEEPCASE K\nNOSUGGEST !\nFORBIDDENWORD F\n"
+  + "ONLYINCOMPOUND c\nCOMPOUNDRULE 2\nCOMPOUNDRULE n*1t\nCOMPOUNDRULE n*mp\n\n"
+  + "PFX R Y 1\nPFX R 0 re .\n\nSFX S Y 1\nSFX S 0 s .\n\nSFX D Y 1\nSFX D 0 ed .\n"
+
+const tech_dictionary = "4\ndamn/!DS\ndeploy/DRS\nkubectl/K\nwhitelist/SF\n"
+const mixed_dictionary = "6\ncache/S\ncaches/F\nkubectl/!K\npod/SF\npods\nnode/S\n"
+
+fn with_marks(scene: fn()) {
+  files: List<(Str, [u8])> = [
+    ("en.aff", marked_rules),
+    ("tech.dic", tech_dictionary),
+    ("mixed.dic", mixed_dictionary),
+  ]
+  scenarios.run(main, autostart: false, files: files, scene)
+}
+
+test "pack keeps the marks that are there" with scenarios {
+  with_marks(() => {
+    expect run_command("pack en.aff tech.dic --add-word kubectls --add-word damn")
+      == CommandResult {
+        stdout: "6\ndamn/DS!\ndeploy/DRS\nkubectl/K\nkubectls\nwhitelist/F\nwhitelists/F\n",
+        stderr: "11 words in 6 stems (1 added, 0 removed)\n",
+      }
+  })
+}
+
+test "expand leaves out the forbidden words" with scenarios {
+  with_marks(() => {
+    expect run_command("expand en.aff mixed.dic")
+      == CommandResult { stdout: "cache\nkubectl\nnode\nnodes\npods\n" }
+  })
+}
+
 table Concurrent | arguments: Str {
   add            | "pack en.aff en.dic --add-word locking -o en.dic"
   remove         | "pack en.aff en.dic --remove-word locks -o en.dic"

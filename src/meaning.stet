@@ -1,9 +1,11 @@
 // What a dictionary's text means to the checker. Only claims use this. It calls none of the code
 // that reads or writes a file, so a slip there can't change it too.
 import ./affixes { Affixes }
-import ./dictionary { Entry, is_formed }
+import ./dictionary { Entry }
 import ./flags { FlagStyle }
 import ./lines { content_of }
+import ./marks
+import ./roles { Mark, Role }
 import ./words
 
 // The stem ends at a slash, but `\/` stands for a slash inside it.
@@ -39,7 +41,8 @@ pub spec fn is_valid_line(affixes: Affixes, line: [u8]) -> Bool {
   words.is_clean(line)
     and (run.size == 0 or affixes.style.is_run(run))
     and every flag in affixes.style.flags_in(run) {
-      any name in affixes.groups.keys() { name.bytes == flag }
+      (any name in affixes.groups.keys() { name.bytes == flag })
+        or any name, role in affixes.roles { name.bytes == flag and role is :mark(_) }
     }
 }
 
@@ -67,13 +70,34 @@ pub spec fn lists(style: FlagStyle, file: [u8], entries: [Entry]) -> Bool {
     and every i, entry in entries { spells(style, content[i + 1], entry) }
 }
 
+pub spec fn has_line(style: FlagStyle, file: [u8], entry: Entry) -> Bool {
+  any i, line in content_of(file) { i > 0 and spells(style, line, entry) }
+}
+
+// Says whether the word takes this role from the lines whose stem it is, or if there are none, from
+// the lines that form it.
+spec fn file_gives(affixes: Affixes, file: [u8], word: Text, role: Role) -> Bool {
+  is_stem = any entry: Entry { has_line(affixes.style, file, entry) and entry.stem == word }
+  any entry: Entry {
+    has_line(affixes.style, file, entry)
+      and (any flag in entry.flags { affixes.roles.get(flag) == role })
+      and if is_stem { entry.stem == word } else { entry.makes(affixes, word) }
+  }
+}
+
+// A forbidden word has no other mark.
+pub spec fn file_marks(affixes: Affixes, file: [u8], word: Text, mark: Mark) -> Bool {
+  opaque
+  file_gives(affixes, file, word, :mark(mark))
+    and (mark is :forbidden or not file_gives(affixes, file, word, :mark(:forbidden)))
+}
+
 // Says whether a checker that's given this dictionary accepts the word.
 pub spec fn file_accepts(affixes: Affixes, file: [u8], word: Text) -> Bool {
-  any i, line in content_of(file) {
-    i > 0 and any entry: Entry {
-      spells(affixes.style, line, entry) and entry.makes(affixes, word)
-    }
-  }
+  opaque
+  (any entry: Entry {
+    has_line(affixes.style, file, entry) and entry.makes(affixes, word)
+  }) and not file_gives(affixes, file, word, :mark(:forbidden))
 }
 
 pub spec fn begins_with(line: [u8], keyword: [u8]) -> Bool {
@@ -111,6 +135,12 @@ pub proof fn accepts_as_listed(affixes: Affixes, file: [u8], entries: [Entry]) {
   require lists(affixes.style, file, entries)
 
   claim every word: Text {
-    file_accepts(affixes, file, word) == is_formed(affixes, entries, word)
+    file_accepts(affixes, file, word) == marks.accepts(affixes, entries, word)
+  }
+
+  claim every word: Text {
+    every mark: Mark {
+      file_marks(affixes, file, word, mark) == marks.has_mark(affixes, entries, word, mark)
+    }
   }
 }

@@ -1,9 +1,9 @@
 import ./model { Family, Glyph, Job, Language, ModelRule, Spelling }
-import ./samples { english, rules_of, word_set }
+import ./samples { english, entries_of, marked_english, rules_of, word_set }
 
 fn revised(existing: Str, add: Str = "", remove: Str = "") -> Revision {
-  entries = stem_file.parse(english(), existing.bytes)
-  revise(english(), entries, Request { add: word_set(add), remove: word_set(remove) })
+  entries = stem_file.parse(marked_english(), existing.bytes)
+  revise(marked_english(), entries, Request { add: word_set(add), remove: word_set(remove) })
 }
 
 test "added words join their families" {
@@ -44,10 +44,31 @@ test "a word can't be both added and removed" {
 }
 
 test "the check rejects an extra word, a missing one, another case and a broken file" {
-  approved = word_set("lock locks unlock")
+  approved = Lexicon.of(english(), entries_of("lock locks unlock"))
   expect is_exact(english(), "2\nlock/S\nunlock\n", approved)
   wrong = each("1\nlock/SU\n", "1\nlock/S\n", "2\nlock/S\nUnlock\n", "lock/S\nunlock\n")
   expect not is_exact(english(), wrong, approved)
+}
+
+test "the check rejects a mark that's lost, gained or spread to a relative" {
+  approved = Lexicon.of(marked_english(), entries_of("pod/K pods key/F"))
+  expect is_exact(marked_english(), "3\nkey/F\npod/K\npods\n", approved)
+  wrong = each("2\npod/K\npods\n", "3\nkey/F\npod/K!\npods\n", "2\nkey/F\npod/SK\n")
+  expect not is_exact(marked_english(), wrong, approved)
+}
+
+test "adding leaves a word's marks alone, and a new word has none" {
+  expect revised("1\npod/K", add: "pod pods").file == "2\npod/K\npods\n"
+}
+
+test "removing takes a word's marks away, but not its relatives', and a forbidden word stays" {
+  revision = revised("2\ndamn/!DS\nkey/F", remove: "damn key")
+  expect revision.file == "3\ndamned/!\ndamns/!\nkey/F\n" and revision.not_found is ["key"]
+  expect revision is Revision { word_count: 2, stem_count: 3, removed_count: 1, .. }
+}
+
+test "a forbidden word can't be added" {
+  expect revised("1\nkey/FS", add: "keys") fails Refusal { .. }
 }
 
 // Reads the new file with the model's reader, and not with the program's.

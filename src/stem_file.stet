@@ -2,7 +2,7 @@
 // each stem. A slash in a stem is written `\/`.
 import ./affixes { Affixes }
 import ./dictionary { Entry }
-import ./flags { FlagStyle }
+import ./flags { Flag, FlagStyle }
 import ./lines { Line, Mistake }
 import ./meaning { is_valid, is_valid_line, lists, run_in, run_of, spells, stem_in, stem_of }
 import ./words
@@ -75,11 +75,31 @@ fn parse_entry(affixes: Affixes, line: Line) -> Entry {
 
   flags = affixes.style.split(run)
     else fail line.mistake("each flag has to be {affixes.style.description}")
-  if flags.first_where(flag => not affixes.groups.has(flag)) is some(flag) {
-    fail line.mistake("flag {flag} doesn't name a group of prefixes or suffixes")
-  }
+  if flags_refusal(affixes, flags) is some(reason) { fail line.mistake(reason) }
 
   Entry { stem, flags }
+}
+
+pub spec fn are_supported(affixes: Affixes, flags: [Flag]) -> Bool {
+  every flag in flags {
+    affixes.groups.has(flag) or affixes.roles.get(flag) is some(:mark(_))
+  }
+}
+
+// Says why a line can't have these flags, or returns none if it can.
+fn flags_refusal(affixes: Affixes, flags: [Flag]) -> Text? {
+  claim (result is none) == are_supported(affixes, flags)
+
+  for flag in flags {
+    if affixes.groups.has(flag) { continue }
+    match affixes.roles.get(flag) {
+      some(:mark(_)) => {}
+      some(:shared) => return "flag {flag} is declared by more than one setting"
+      else => return "flag {flag} doesn't name a group of prefixes or suffixes"
+    }
+  }
+
+  none
 }
 
 // Finds the slash before the flags. As in Hunspell, one that begins the line is part of the stem.
@@ -102,7 +122,9 @@ pub spec fn has_writable_flags(affixes: Affixes, entry: Entry) -> Bool {
 }
 
 pub spec fn can_write(affixes: Affixes, entry: Entry) -> Bool {
-  words.is_word(entry.stem) and has_writable_flags(affixes, entry)
+  words.is_word(entry.stem)
+    and are_supported(affixes, entry.flags)
+    and (entry.flags.size == 0 or not entry.stem.bytes.ends_with("\\"))
 }
 
 pub fn format_entry(style: FlagStyle, entry: Entry) -> Text {

@@ -19,8 +19,8 @@ test "flags are read and written in the style of the rules" {
   expect format(affixes, parse(affixes, "5\nlock/01,20".bytes)) == "1\nlock/1,20\n"
 }
 
-fn mistake_in(file: Str) -> Text {
-  _ = parse(english(), file.bytes) catch Mistake(mistake) {
+fn mistake_in(file: Str, affixes: Affixes = english()) -> Text {
+  _ = parse(affixes, file.bytes) catch Mistake(mistake) {
     return "{mistake.line_number}: {mistake.message}"
   }
 
@@ -32,6 +32,15 @@ test "each mistake is named, with its line" {
   expect mistake_in("1\nlock/SZ") == "2: flag Z doesn't name a group of prefixes or suffixes"
   expect mistake_in("1\nlock/é") == "2: each flag has to be one ASCII character"
   expect mistake_in("1\n\nlock/S po:verb") == "3: a word can't contain a space or a tab"
+}
+
+test "a line may have marks, but no flag of another kind or of two settings" {
+  affixes =
+    rules_of("KEEPCASE K\nNEEDAFFIX N\nNOSUGGEST !\nFORBIDDENWORD !\nSFX S Y 1\nSFX S 0 s .")
+  expect parse(affixes, "1\npod/KS".bytes) == [Entry { stem: "pod", flags: ["K", "S"] }]
+  expect mistake_in("1\npod/KN", affixes)
+    == "2: flag N doesn't name a group of prefixes or suffixes"
+  expect mistake_in("1\npod/S!", affixes) == "2: flag ! is declared by more than one setting"
 }
 
 table Awkward | text: Str {
