@@ -4,7 +4,9 @@ import unicode
 import ./affixes { Affixes }
 import ./dictionary { Entry, Form, is_formed }
 import ./flags { FlagStyle }
+import ./marks { Marks, accepts, has_mark }
 import ./meaning { spells }
+import ./roles { Mark }
 import ./rule { Rule }
 import ./stem_file { can_write }
 
@@ -73,10 +75,21 @@ spec fn show_all_ways(affixes: Affixes, entries: [Entry], word: Text, paragraphs
     }
 }
 
+// The line that follows the ways in which a word is formed, if there's more to say.
+spec fn last_line(affixes: Affixes, entries: [Entry], word: Text) -> [u8] {
+  is_keepcase = has_mark(affixes, entries, word, :keepcase)
+  is_nosuggest = has_mark(affixes, entries, word, :nosuggest)
+  if has_mark(affixes, entries, word, :forbidden) { return "{word}: forbidden\n" }
+  if is_keepcase and is_nosuggest { return "{word}: keepcase, nosuggest\n" }
+  if is_keepcase { return "{word}: keepcase\n" }
+  if is_nosuggest { "{word}: nosuggest\n" } else { [] }
+}
+
 spec fn answers(affixes: Affixes, entries: [Entry], word: Text, answer: [u8]) -> Bool {
   if is_formed(affixes, entries, word) {
     any paragraphs: List<Text> {
-      answer == joined(paragraphs) and show_all_ways(affixes, entries, word, paragraphs)
+      answer == joined(paragraphs) + last_line(affixes, entries, word)
+        and show_all_ways(affixes, entries, word, paragraphs)
     }
   } else {
     answer == "{word}: not in the dictionary\n" or any others: List<Text> {
@@ -84,7 +97,7 @@ spec fn answers(affixes: Affixes, entries: [Entry], word: Text, answer: [u8]) ->
           == "{word}: not in the dictionary, which has "
             + others.map(other => other.bytes).join(", ")
             + "\n"
-        and every other in others { is_formed(affixes, entries, other) }
+        and every other in others { accepts(affixes, entries, other) }
     }
   }
 }
@@ -103,11 +116,12 @@ pub spec fn explains(affixes: Affixes, entries: [Entry], asked: [Text], text: [u
 
 pub fn explain(affixes: Affixes, entries: [Entry], asked: [Text]) -> Report {
   proved require every entry in entries { can_write(affixes, entry) }
-  claim result.accepts_all == every word in asked { is_formed(affixes, entries, word) }
+  claim result.accepts_all == every word in asked { accepts(affixes, entries, word) }
   claim explains(affixes, entries, asked, result.text)
 
   found = ways_by_word(affixes, entries, asked)
-  accepts_all = asked.all(word => found.has(word))
+  marked = marks.find(affixes, entries)
+  accepts_all = asked.all(word => found.has(word) and not marked.forbidden.has(word))
   spellings: Map<Text, List<Text>> = if accepts_all {
     Map()
   } else {
@@ -122,10 +136,10 @@ pub fn explain(affixes: Affixes, entries: [Entry], asked: [Text]) -> Report {
     if found.get(word) is some(ways) {
       paragraphs = describe_all(affixes, ways)
       prove show_all_ways(affixes, entries, word, paragraphs)
-      parts.push(paragraphs.join(""))
+      parts.push(paragraphs.join("") + describe_marks(marked, word))
     } else if spellings.get(unicode.fold_full(word)) is some(others) {
       sorted = others.sorted()
-      prove every other in sorted { is_formed(affixes, entries, other) }
+      prove every other in sorted { accepts(affixes, entries, other) }
       parts.push("{word}: not in the dictionary, which has {sorted.join(", ")}\n")
     } else {
       parts.push("{word}: not in the dictionary\n")
@@ -135,13 +149,19 @@ pub fn explain(affixes: Affixes, entries: [Entry], asked: [Text]) -> Report {
   Report { text: parts.join(""), accepts_all }
 }
 
+// A word with no marks gets no line.
+fn describe_marks(marked: Marks, word: Text) -> Text {
+  names = Mark.all.filter(mark => marked.words_with(mark).has(word)).map(mark => mark.name)
+  if names.is_empty() { "" } else { "{word}: {names.join(", ")}\n" }
+}
+
 // Groups the accepted words that differ only in case.
 fn spellings_of(affixes: Affixes, entries: [Entry]) -> Map<Text, List<Text>> {
   claim every _, group in result {
-    every word in group { is_formed(affixes, entries, word) }
+    every word in group { accepts(affixes, entries, word) }
   }
 
-  dictionary.expand(affixes, entries).keys().group_by(word => unicode.fold_full(word))
+  marks.accepted_words(affixes, entries).keys().group_by(word => unicode.fold_full(word))
 }
 
 fn ways_by_word(affixes: Affixes, entries: [Entry], asked: [Text]) -> Map<Text, List<Derivation>> {

@@ -1,5 +1,5 @@
 import ./model { Families, Language, ModelEntry, ModelLine, words_up_to }
-import ./samples { english, rules_of }
+import ./samples { english, marked_english, rules_of }
 
 fn explained(file: Str, word: Str, affixes: Affixes = english()) -> Text {
   explain(affixes, stem_file.parse(affixes, file.bytes), [word]).text
@@ -46,6 +46,24 @@ test "a word in the wrong case is pointed to the right one" {
   expect explained("2\nApis\nAPI/S", "apis")
     == "apis: not in the dictionary, which has APIs, Apis\n"
   expect explained("1\nAPI", "APIs") == "APIs: not in the dictionary\n"
+}
+
+test "a word's marks follow all the ways in which it's formed" {
+  file = "5\npod/SF\npods\nkey/!KS\nAPI/K\ndamn/!"
+  (word, ending) = each(
+    ("pod", "pod: the stem of pod/SF\npod: forbidden\n"),
+    ("pods", "(rules line 11)\npods: the stem of pods\n"),
+    ("keys", "(rules line 10)\nkeys: keepcase, nosuggest\n"),
+    ("API", "API: the stem of API/K\nAPI: keepcase\n"),
+    ("damn", "damn: the stem of damn/!\ndamn: nosuggest\n"),
+  )
+  expect explained(file, word, marked_english()).ends_with(ending)
+}
+
+test "a forbidden word isn't offered as another spelling" {
+  expect explained("2\nApi/F\nAPI/K", "api", marked_english())
+    == "api: not in the dictionary, which has API\n"
+  expect explained("1\nApi/F", "api", marked_english()) == "api: not in the dictionary\n"
 }
 
 test "a word has as many explanations as the model has ways" (

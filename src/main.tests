@@ -434,6 +434,20 @@ test "expand leaves out the forbidden words" with scenarios {
   })
 }
 
+test "explain shows a word's marks, and exits with 1 for a forbidden one" with scenarios {
+  with_marks(() => {
+    kubectl = "kubectl: the stem of kubectl/!K\nkubectl: keepcase, nosuggest\n"
+    expect run_command("explain en.aff mixed.dic kubectl") == CommandResult { stdout: kubectl }
+    expect run_command("explain en.aff mixed.dic kubectl caches node") == CommandResult {
+      exit_code: 1,
+      stdout: kubectl
+        + "caches: formed from cache/S\n  cache -> caches: suffix S adds \"s\" (rules line 14)\n"
+        + "caches: the stem of caches/F\ncaches: forbidden\n"
+        + "node: the stem of node/S\n",
+    }
+  })
+}
+
 table Concurrent | arguments: Str {
   add            | "pack en.aff en.dic --add-word locking -o en.dic"
   remove         | "pack en.aff en.dic --remove-word locks -o en.dic"
