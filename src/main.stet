@@ -8,8 +8,9 @@ import ./dictionary { Entry }
 import ./explanation
 import ./lines { Mistake, content_of }
 import ./marks
-import ./meaning { file_accepts, is_valid }
+import ./meaning { file_accepts, file_marks, is_valid }
 import ./revision { Contradiction, Refusal, Request, Revision }
+import ./roles { Mark }
 import ./stem_file
 import ./words
 
@@ -37,7 +38,7 @@ claim before run(command) {
 // Packs a word list into the flagged stems of a Hunspell dictionary.
 type Command =
   | pack(rules: cli.File, dictionary: cli.File?, PackOptions)  // add and remove words, and repack
-  | expand(rules: cli.File, dictionary: cli.File)  // print every word that a dictionary accepts
+  | expand(rules: cli.File, dictionary: cli.File, ExpandOptions)  // print every accepted word
   | explain(rules: cli.File, dictionary: cli.File, words: Words)  // show how each word is formed
 
 type Words = List<Text> where it.size > 0
@@ -51,7 +52,12 @@ data PackOptions {
   replace: Bool,  // discard the words of the file at --out, if it isn't DICTIONARY
 } where out is not none or not replace, "--replace needs --out"
 
+data ExpandOptions {
+  only: Mark?,  // print the words that have this mark instead
+}
+
 Command is cli.Cli
+ExpandOptions is cli.Cli { only as "--only MARK" }
 
 PackOptions is cli.Cli {
   add as "-a --add LIST",
@@ -334,16 +340,21 @@ fn read_old_stems(
   stems
 }
 
-fn expand(rules_file: cli.File, dictionary_file: cli.File) {
+fn expand(rules_file: cli.File, dictionary_file: cli.File, only: Mark?) {
   claim every files: Files {
     if succeeds and reads_agree(files) {
-      io.printed() is some(output) and is_expanded(files, rules_file, dictionary_file, output)
+      io.printed() is some(output) and is_expanded(files, rules_file, dictionary_file, only, output)
     }
   }
 
   rules = read_rules(rules_file)
-  accepted = marks.accepted_words(rules, read_stems(rules, dictionary_file).entries)
-  io.with_stdout(add => add(words.format_list(accepted)))
+  entries = read_stems(rules, dictionary_file).entries
+  listed = match only {
+    some(mark) => marks.marked_words(rules, entries, mark)
+    none => marks.accepted_words(rules, entries)
+  }
+
+  io.with_stdout(add => add(words.format_list(listed)))
 }
 
 // Returns true if the dictionary accepts all the words.
@@ -380,7 +391,8 @@ fn run(command: Command) -> u8 {
 
   match command {
     :pack(rules_file, dictionary_file, options) => pack(rules_file, dictionary_file, options)
-    :expand(rules_file, dictionary_file) => expand(rules_file, dictionary_file)
+    :expand(rules_file, dictionary_file, options) =>
+      expand(rules_file, dictionary_file, options.only)
     :explain(rules_file, dictionary_file, asked) => {
       if not explain(rules_file, dictionary_file, asked) { return 1 }
     }

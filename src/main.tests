@@ -434,6 +434,25 @@ test "expand leaves out the forbidden words" with scenarios {
   })
 }
 
+test "expand --only lists the words that have a mark" with scenarios {
+  with_marks(() => {
+    (arguments, stdout) = each(
+      ("mixed.dic --only forbidden", "caches\npod\n"),
+      ("tech.dic --only keepcase", "kubectl\n"),
+      ("tech.dic --only nosuggest", "damn\ndamned\ndamns\n"),
+    )
+    expect run_command("expand en.aff {arguments}") == CommandResult { stdout }
+  })
+}
+
+test "expand --only refuses an unknown mark, but not one that the rules lack" with scenarios {
+  with_tool(() => {
+    outcome = run_command("expand en.aff en.dic --only {each("forbid", "KEEPCASE", "''")}")
+    expect outcome is CommandResult { exit_code: 2, stdout: "", .. }
+    expect run_command("expand en.aff en.dic --only keepcase") == CommandResult {}
+  })
+}
+
 test "explain shows a word's marks, and exits with 1 for a forbidden one" with scenarios {
   with_marks(() => {
     kubectl = "kubectl: the stem of kubectl/!K\nkubectl: keepcase, nosuggest\n"

@@ -44,6 +44,14 @@ pub fn words_taking(affixes: Affixes, entries: [Entry], role: Role) -> Set<Text>
   words
 }
 
+pub fn marked_words(affixes: Affixes, entries: [Entry], mark: Mark) -> Set<Text> {
+  claim every word: Text { result.has(word) == has_mark(affixes, entries, word, mark) }
+
+  words = words_taking(affixes, entries, :mark(mark))
+  if mark is :forbidden { return words }
+  words.difference(words_taking(affixes, entries, :mark(:forbidden)))
+}
+
 pub fn find(affixes: Affixes, entries: [Entry]) -> Marks {
   claim every word: Text {
     every mark: Mark {
@@ -51,11 +59,10 @@ pub fn find(affixes: Affixes, entries: [Entry]) -> Marks {
     }
   }
 
-  forbidden = words_taking(affixes, entries, :mark(:forbidden))
   Marks {
-    keepcase: words_taking(affixes, entries, :mark(:keepcase)).difference(forbidden),
-    nosuggest: words_taking(affixes, entries, :mark(:nosuggest)).difference(forbidden),
-    forbidden,
+    keepcase: marked_words(affixes, entries, :keepcase),
+    nosuggest: marked_words(affixes, entries, :nosuggest),
+    forbidden: marked_words(affixes, entries, :forbidden),
   }
 }
 

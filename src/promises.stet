@@ -96,18 +96,24 @@ spec fn keeps_words(rules: Affixes, held: [u8], request: Request, output: [u8]) 
   }
 }
 
-// Says whether `output` has a line for each word that the dictionary accepts, and no other.
+// Says whether `output` has a line for each word that has the mark, or with no mark given, that the
+// dictionary accepts, and no other.
 spec fn is_expanded(
   files: Files,
   rules_file: cli.File,
   dictionary_file: cli.File,
+  only: Mark?,
   output: [u8],
 ) -> Bool {
+  text = text_of(files, dictionary_file)
   affixes.parse(text_of(files, rules_file)) returns rules and any listed: List<Text> {
     output == words.one_per_line(listed)
       and listed.all_distinct(word => word)
       and every word: Text {
-        listed.has(word) == file_accepts(rules, text_of(files, dictionary_file), word)
+        listed.has(word) == match only {
+          some(mark) => file_marks(rules, text, word, mark)
+          none => file_accepts(rules, text, word)
+        }
       }
   }
 }
@@ -138,7 +144,8 @@ spec fn is_answer(files: Files, command: Command, output: [u8], code: u8) -> Boo
       } else {
         output.size == 0
       }
-    :expand(rules, dictionary) => code == 0 and is_expanded(files, rules, dictionary, output)
+    :expand(rules, dictionary, options) =>
+      code == 0 and is_expanded(files, rules, dictionary, options.only, output)
     :explain(rules, dictionary, asked) =>
       code <= 1 and is_explained(files, rules, dictionary, asked, output, code == 0)
   }
