@@ -28,7 +28,7 @@ None.
   Blank lines and the spaces around a word are ignored. Lists and dictionaries have no comments.
 - A request that both adds and removes a word is refused, whichever options name it.
 - Removing a word that isn't accepted gives a warning, and isn't an error, so a run can be repeated.
-  `--remove` warns of a forbidden word too, and even if `--forbid` also names the word.
+  `--remove` warns of a forbidden word too, but never of one that `--forbid` also names.
 - Each stem that's written is an approved word, a forbidden one or a compound line's, and has one
   line. If an old dictionary has a stem on two lines, their affix flags don't combine.
 - A stem that ends with a backslash gets no flags, since the backslash would escape their slash. So

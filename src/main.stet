@@ -7,7 +7,7 @@ import ./checker { Checker }
 import ./dictionary { Entry }
 import ./explanation
 import ./lines { Mistake, content_of }
-import ./marks
+import ./marks { Marks }
 import ./meaning { file_accepts, file_marks, is_valid }
 import ./revision { Contradiction, Refusal, Request, Revision }
 import ./roles { Mark }
@@ -191,6 +191,8 @@ fn read_request(rules: Affixes, options: PackOptions) -> Request {
   Request(
     add: gather_words(options.add, options.add_word, rules.checker),
     remove: gather_words(options.remove, options.remove_word),
+    give: Marks {},
+    unmark: Set(),
   )
 }
 

@@ -4,7 +4,11 @@ import ./dictionary { Entry, is_formed }
 import ./roles { Mark, Role }
 
 // The words that have each mark.
-pub data Marks { keepcase: Set<Text>, nosuggest: Set<Text>, forbidden: Set<Text> }
+pub data Marks {
+  keepcase: Set<Text> = Set(),
+  nosuggest: Set<Text> = Set(),
+  forbidden: Set<Text> = Set(),
+}
 
 pub fn Marks.words_with(self, mark: Mark) -> read Set<Text> {
   match mark {
@@ -12,6 +16,10 @@ pub fn Marks.words_with(self, mark: Mark) -> read Set<Text> {
     :nosuggest => @nosuggest
     :forbidden => @forbidden
   }
+}
+
+pub fn Marks.has_word(self, word: Str) -> Bool {
+  @keepcase.has(word) or @nosuggest.has(word) or @forbidden.has(word)
 }
 
 // A word takes the roles of the lines whose stem it is, or else of the lines that form it.

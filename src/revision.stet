@@ -8,13 +8,56 @@ import ./roles { Mark }
 import ./stem_file
 import ./words { is_word }
 
-pub type Request { pub readonly add: Set<Text>, pub readonly remove: Set<Text> }
+// `give` has the words to mark. Those to forbid are in `remove` too, and the others in `add`.
+pub type Request {
+  pub readonly add: Set<Text>,
+  pub readonly remove: Set<Text>,
+  pub readonly give: Marks = Marks {},
+  pub readonly unmark: Set<Text> = Set(),
+}
   claim every word in @add { is_word(word) }
+  claim every word in @give.keepcase { @add.has(word) }
+  claim every word in @give.nosuggest { @add.has(word) }
+  claim every word in @give.forbidden { @remove.has(word) and is_word(word) }
 
-pub fn Request.new(take add: Set<Text>, take remove: Set<Text>) -> Request {
-  proved require every word in add { is_word(word) }
+pub fn Request.new(
+  take add: Set<Text>,
+  take remove: Set<Text>,
+  take give: Marks,
+  take unmark: Set<Text>,
+) -> Request {
+  proved require every word: Text {
+    if add.has(word) or give.has_word(word) { is_word(word) }
+  }
 
-  Request { add, remove }
+  Request {
+    add: add.union(give.keepcase).union(give.nosuggest),
+    remove: remove.union(give.forbidden),
+    give,
+    unmark,
+  }
+}
+
+// Says whether the word should have the mark afterward, given whether it had it before.
+pub spec fn Request.leaves_marked(self, word: Text, mark: Mark, had_it: Bool) -> Bool {
+  @give.words_with(mark).has(word)
+    or (had_it and not @unmark.has(word) and (mark is :forbidden or not @remove.has(word)))
+}
+
+spec fn Request.names(self, word: Text) -> Bool {
+  @add.has(word) or @remove.has(word) or @unmark.has(word)
+}
+
+// Says whether each mark that's given can be written, and no word that stays forbidden is added.
+spec fn Request.is_allowed(self, affixes: Affixes, existing: [Entry]) -> Bool {
+  (every word in @add {
+    @unmark.has(word) or not has_mark(affixes, existing, word, :forbidden)
+  })
+    and every mark: Mark {
+      every word in @give.words_with(mark) {
+        affixes.declares(mark) and not word.bytes.ends_with("\\")
+      }
+    }
 }
 
 // Words that the request both adds and removes.
@@ -31,16 +74,39 @@ pub data Revision {
   removed_count: Size,
   // Words that were to be removed but weren't there, which may be typos.
   not_found: List<Text>,
+  // The same, for words that were to be unmarked but had no marks.
+  not_marked: List<Text>,
 }
 
 pub fn revise(affixes: Affixes, existing: [Entry], request: Request) -> Revision {
   proved require every entry in existing { is_word(entry.stem) }
-  claim if any word in request.add { request.remove.has(word) } { fails }
+  spec is_sound = request.is_allowed(affixes, existing)
+    and every word in request.add { not request.remove.has(word) }
+  claim if succeeds { is_sound }
+
+  // A sound request is only refused if a word that can't carry a flag has a mark to keep.
+  claim if fails and is_sound {
+    any word: Text {
+      word.bytes.ends_with("\\") and any mark: Mark {
+        request.leaves_marked(word, mark, has_mark(affixes, existing, word, mark))
+      }
+    }
+  }
+
   claim if succeeds {
     every word: Text {
       file_accepts(affixes, result.file, word)
         == ((accepts(affixes, existing, word) or request.add.has(word))
           and not request.remove.has(word))
+    }
+  }
+
+  claim if succeeds {
+    every word: Text {
+      every mark: Mark {
+        file_marks(affixes, result.file, word, mark)
+          == request.leaves_marked(word, mark, has_mark(affixes, existing, word, mark))
+      }
     }
   }
 
@@ -50,12 +116,21 @@ pub fn revise(affixes: Affixes, existing: [Entry], request: Request) -> Revision
   // A word that the request doesn't name keeps its standing, whatever happens to its relatives.
   claim if succeeds {
     every word: Text {
-      request.add.has(word)
-        or request.remove.has(word)
+      request.names(word)
         or (file_accepts(affixes, result.file, word) == accepts(affixes, existing, word)
           and every mark: Mark {
             file_marks(affixes, result.file, word, mark) == has_mark(affixes, existing, word, mark)
           })
+    }
+  }
+
+  // A forbidden word is never approved again by accident.
+  claim if succeeds {
+    every word: Text {
+      if has_mark(affixes, existing, word, :forbidden) and not request.unmark.has(word) {
+        file_marks(affixes, result.file, word, :forbidden)
+          and not file_accepts(affixes, result.file, word)
+      }
     }
   }
 
@@ -64,15 +139,14 @@ pub fn revise(affixes: Affixes, existing: [Entry], request: Request) -> Revision
   }
 
   before = Lexicon.of(affixes, existing)
-  if request.add.intersection(before.marks.forbidden).keys().first() is some(word) {
-    fail Refusal { message: "can't add {word}, as it's forbidden" }
-  }
+  if request.refusal(affixes, before) is some(message) { fail Refusal { message } }
 
   after = request.applied_to(before)
   proof dictionary.forms_only_words(affixes, existing)
   entries = layout.arrange(affixes, after) catch stuck {
     fail Refusal {
-      message: "{stuck.word} would lose its marks, as it needs a line and can't carry a flag",
+      message: "{stuck.word} would lose its marks, as it needs a line but can't carry a flag. "
+        + "Use --unmark to clear them",
     }
   }
 
@@ -86,17 +160,42 @@ pub fn revise(affixes: Affixes, existing: [Entry], request: Request) -> Revision
     stem_count: entries.size,
     added_count: request.add.count(word => not before.accepted.has(word)),
     removed_count: request.remove.count(word => before.accepted.has(word)),
-    not_found: request.remove.difference(before.accepted).keys(),
+    not_found: request.remove.difference(before.accepted).difference(request.give.forbidden).keys(),
+    not_marked: request.unmark.keys().filter(word => not before.marks.has_word(word)),
   }
 }
 
+// Says why the request can't be met, or returns none if it can.
+fn Request.refusal(self, affixes: Affixes, before: Lexicon) -> Text? {
+  for word in before.marks.forbidden {
+    if @add.has(word) and not @unmark.has(word) {
+      return "can't add {word}, as it's forbidden. Use --unmark to allow it again"
+    }
+  }
+
+  for mark in Mark.all {
+    for word in @give.words_with(mark) {
+      if affixes.flag_for(mark) is none {
+        return "can't mark {word}, as the rules have no {mark.setting} line with a flag of its own"
+      }
+
+      if not stem_file.can_have_flags(word) {
+        return "can't mark {word}, as a word that ends with a backslash can't carry a flag"
+      }
+    }
+  }
+
+  none
+}
+
 fn Request.applied_to(self, before: Lexicon) -> Lexicon {
+  (had, give) = (before.marks, @give)
   Lexicon {
     accepted: before.accepted.union(@add).difference(@remove),
     marks: Marks {
-      keepcase: before.marks.keepcase.difference(@remove),
-      nosuggest: before.marks.nosuggest.difference(@remove),
-      forbidden: before.marks.forbidden,
+      keepcase: had.keepcase.difference(@unmark).difference(@remove).union(give.keepcase),
+      nosuggest: had.nosuggest.difference(@unmark).difference(@remove).union(give.nosuggest),
+      forbidden: had.forbidden.difference(@unmark).union(give.forbidden),
     },
   }
 }

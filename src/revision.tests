@@ -1,9 +1,24 @@
 import ./model { Family, Glyph, Job, Language, ModelRule, Spelling }
 import ./samples { english, entries_of, marked_english, rules_of, word_set }
 
-fn revised(existing: Str, add: Str = "", remove: Str = "") -> Revision {
-  entries = stem_file.parse(marked_english(), existing.bytes)
-  revise(marked_english(), entries, Request { add: word_set(add), remove: word_set(remove) })
+fn revised(
+  existing: Str,
+  add: Str = "",
+  remove: Str = "",
+  keepcase: Str = "",
+  nosuggest: Str = "",
+  forbid: Str = "",
+  unmark: Str = "",
+  affixes: Affixes = marked_english(),
+) -> Revision {
+  give = Marks {
+    keepcase: word_set(keepcase),
+    nosuggest: word_set(nosuggest),
+    forbidden: word_set(forbid),
+  }
+
+  request = Request(word_set(add), word_set(remove), give, word_set(unmark))
+  revise(affixes, stem_file.parse(affixes, existing.bytes), request)
 }
 
 test "added words join their families" {
@@ -67,8 +82,53 @@ test "removing takes a word's marks away, but not its relatives', and a forbidde
   expect revision is Revision { word_count: 2, stem_count: 3, removed_count: 1, .. }
 }
 
-test "a forbidden word can't be added" {
-  expect revised("1\nkey/FS", add: "keys") fails Refusal { .. }
+test "a forbidden word can only be added once it's unmarked" {
+  message = "can't add keys, as it's forbidden. Use --unmark to allow it again"
+  expect revised("1\nkey/FS", add: "keys") fails Refusal { message }
+  expect revised("1\nkey/FS", nosuggest: "keys", unmark: "key") fails Refusal { message }
+  expect revised("1\nkey/FS", add: "keys", unmark: "keys").file == "2\nkey/F\nkeys\n"
+}
+
+test "a mark is given beside those that a word has, and adds the word" {
+  revision = revised("1\ndamn/S!", keepcase: "damn pod", nosuggest: "pod")
+  expect revision.file == "3\ndamn/K!\ndamns/!\npod/K!\n" and revision.added_count == 1
+}
+
+test "forbidding removes a word and its marks, and needs no warning if it wasn't there" {
+  revision = revised("1\npod/SK", remove: each("", "key pods"), forbid: "pods key")
+  expect revision.file == "3\nkey/F\npod/K\npods/F\n" and revision.not_found.is_empty()
+  expect revision is Revision { word_count: 1, added_count: 0, removed_count: 1, .. }
+}
+
+test "unmarking comes first, and leaves a forbidden word absent" {
+  revision =
+    revised("3\ncache/S\ncaches/F\npod/K!", nosuggest: "pod", unmark: "caches cache pod key")
+  expect revision.file == "2\ncache\npod/!\n" and revision.not_marked is ["cache", "key"]
+  expect revision is Revision { word_count: 2, added_count: 0, removed_count: 0, .. }
+  expect revised("1\nkey/F", forbid: "key", unmark: "key").file == "1\nkey/F\n"
+}
+
+test "marking counts as adding or removing, so it can contradict" {
+  expect revised("0", remove: "a", keepcase: "a") fails Contradiction { words: ["a"] }
+  expect revised("0", nosuggest: "a", forbid: "a") fails Contradiction { words: ["a"] }
+  expect revised("0", add: "a", forbid: "a", unmark: "a") fails Contradiction { words: ["a"] }
+}
+
+test "a mark isn't given if it can't be written" {
+  shared = rules_of("FORBIDDENWORD F\nWARN F")
+  expect revised("0", forbid: "key", affixes: each(english(), shared)) fails Refusal {
+    message: "can't mark key, as the rules have no FORBIDDENWORD line with a flag of its own",
+  }
+
+  expect revised("0", keepcase: "C:\\") fails Refusal {
+    message: "can't mark C:\\, as a word that ends with a backslash can't carry a flag",
+  }
+}
+
+test "a word that can't carry a flag doesn't lose its mark along with its stem" {
+  affixes = rules_of("KEEPCASE K\nSFX X Y 1\nSFX X 0 \\ .")
+  expect revised("1\ndir/XK", remove: "dir", affixes: affixes) fails Refusal { .. }
+  expect revised("1\ndir/XK", remove: "dir", unmark: "dir\\", affixes: affixes).file == "1\ndir\\\n"
 }
 
 // Reads the new file with the model's reader, and not with the program's.
