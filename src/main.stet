@@ -48,6 +48,14 @@ data PackOptions {
   remove: List<cli.File>,  // remove the words of this list
   add_word: List<Text>,  // add this word
   remove_word: List<Text>,  // remove this word
+  keepcase: List<cli.File>,  // add the words of this list, to be accepted only in their own case
+  nosuggest: List<cli.File>,  // add the words of this list, never to be suggested
+  forbid: List<cli.File>,  // remove the words of this list, and mark them forbidden
+  unmark: List<cli.File>,  // first clear the marks of the words of this list
+  keepcase_word: List<Text>,  // add this word as keepcase
+  nosuggest_word: List<Text>,  // add this word as nosuggest
+  forbid_word: List<Text>,  // remove this word, and mark it forbidden
+  unmark_word: List<Text>,  // first clear this word's marks
   out: cli.File?,  // write here, which may be DICTIONARY itself, and not to standard output
   replace: Bool,  // discard the words of the file at --out, if it isn't DICTIONARY
 } where out is not none or not replace, "--replace needs --out"
@@ -64,6 +72,14 @@ PackOptions is cli.Cli {
   remove as "-r --remove LIST",
   add_word as "--add-word WORD",
   remove_word as "--remove-word WORD",
+  keepcase as "--keepcase LIST",
+  nosuggest as "--nosuggest LIST",
+  forbid as "--forbid LIST",
+  unmark as "--unmark LIST",
+  keepcase_word as "--keepcase-word WORD",
+  nosuggest_word as "--nosuggest-word WORD",
+  forbid_word as "--forbid-word WORD",
+  unmark_word as "--unmark-word WORD",
   out as "-o --out FILE"
 }
 
@@ -181,7 +197,8 @@ fn gather_words(
 
 fn read_request(rules: Affixes, options: PackOptions) -> Request {
   claim if succeeds {
-    every word in result.add { rules.checker.matches(word) }
+    (every word in result.add { rules.checker.matches(word) })
+      and every word in result.give.forbidden { rules.checker.matches(word) }
   }
 
   claim every files: Files {
@@ -191,8 +208,12 @@ fn read_request(rules: Affixes, options: PackOptions) -> Request {
   Request(
     add: gather_words(options.add, options.add_word, rules.checker),
     remove: gather_words(options.remove, options.remove_word),
-    give: Marks {},
-    unmark: Set(),
+    give: Marks {
+      keepcase: gather_words(options.keepcase, options.keepcase_word, rules.checker),
+      nosuggest: gather_words(options.nosuggest, options.nosuggest_word, rules.checker),
+      forbidden: gather_words(options.forbid, options.forbid_word, rules.checker),
+    },
+    unmark: gather_words(options.unmark, options.unmark_word),
   )
 }
 
@@ -209,6 +230,10 @@ fn report_packing(packed: Packed) {
     io.print_error("affixpack: warning: {word} wasn't in the dictionary, so it wasn't removed")
   }
 
+  for word in revised.not_marked {
+    io.print_error("affixpack: warning: {word} had no marks, so it wasn't unmarked")
+  }
+
   size = "{revised.word_count.with_noun("word", "words")} in {revised.stem_count.with_noun("stem", "stems")}"
   io.print_error(
     "{size} ({revised.added_count.with_commas()} added, {revised.removed_count.with_commas()} removed)"
@@ -223,7 +248,7 @@ fn pack(rules_file: cli.File, dictionary_file: cli.File?, options: PackOptions) 
     }
   }
 
-  // The writers are never told that a word was added when the checker won't match it.
+  // The writers are never told that a word was added or marked when the checker won't match it.
   claim every files: Files {
     if succeeds and reads_agree(files) { adds_only_matches(files, rules_file, options) }
   }
@@ -273,7 +298,8 @@ fn pack(rules_file: cli.File, dictionary_file: cli.File?, options: PackOptions) 
     return
   }
 
-  for input in [rules_file] + options.add + options.remove {
+  mark_lists = options.keepcase + options.nosuggest + options.forbid + options.unmark
+  for input in [rules_file] + options.add + options.remove + mark_lists {
     if io.is_same_file(input.path(), out.path()) {
       fail BadInput { message: "the output would overwrite {input.text()}" }
     }

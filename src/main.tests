@@ -427,6 +427,92 @@ test "pack keeps the marks that are there" with scenarios {
   })
 }
 
+const mark_options: List<Text> = ["keepcase", "nosuggest", "forbid", "unmark"]
+
+test "pack gives marks, from lists and single words" with scenarios {
+  with_marks(() => {
+    write_file("names.txt", "pod\npods\ndamns\n")
+    expect run_command(
+      "pack en.aff tech.dic --keepcase names.txt --nosuggest-word kubectl"
+        + " --forbid-word deployed --forbid-word redeployed"
+    )
+      == CommandResult {
+        stdout: "9\ndamn/D!\ndamns/K!\ndeploy/RS\ndeployed/F\nkubectl/K!\npod/SK\n"
+          + "redeployed/F\nwhitelist/F\nwhitelists/F\n",
+        stderr: "10 words in 9 stems (2 added, 2 removed)\n",
+      }
+  })
+}
+
+test "a forbidden word is only added along with --unmark" with scenarios {
+  with_marks(() => {
+    command = "pack en.aff tech.dic --add-word whitelist"
+    expect run_command(command)
+      == refused("can't add whitelist, as it's forbidden. Use --unmark to allow it again")
+    expect run_command(
+      command
+        + " --unmark-word whitelist --remove-word whitelists --unmark-word kubectl"
+        + " --remove-word damn"
+    )
+      == CommandResult {
+        stdout: "6\ndamned/!\ndamns/!\ndeploy/DRS\nkubectl\nwhitelist\nwhitelists/F\n",
+        stderr: "affixpack: warning: whitelists wasn't in the dictionary, so it wasn't removed\n"
+          + "10 words in 6 stems (1 added, 1 removed)\n",
+      }
+  })
+}
+
+test "unmarking a word that has no marks is a warning" with scenarios {
+  with_tool(() => {
+    expect run_command("pack en.aff en.dic --unmark-word API") == CommandResult {
+      stdout: old_dictionary,
+      stderr: "affixpack: warning: API had no marks, so it wasn't unmarked\n"
+        + "8 words in 2 stems (0 added, 0 removed)\n",
+    }
+  })
+}
+
+test "a mark that the rules don't declare is refused, with its setting" with scenarios {
+  with_tool(() => {
+    (option, setting) =
+      each(("keepcase", "KEEPCASE"), ("nosuggest", "NOSUGGEST"), ("forbid", "FORBIDDENWORD"))
+    expect run_command("pack en.aff --{option}-word kubectl")
+      == refused("can't mark kubectl, as the rules have no {setting} line with a flag of its own")
+  })
+}
+
+test "a word that the checker won't match can be unmarked, but not marked" with scenarios {
+  with_marks(() => {
+    write_file("en.aff", marked_rules + "ICONV 1\nICONV ’ '\n")
+    write_file("my.dic", "1\ndon’t/K\n")
+    write_file("list", "don’t\n")
+    option = each(mark_options)
+    outcome = run_command("pack en.aff my.dic --{option}" + each("-word don’t", " list"))
+    if option == "unmark" {
+      expect outcome.stdout == "1\ndon’t\n"
+    } else {
+      expect outcome is CommandResult { exit_code: 2, stdout: "", .. }
+      expect outcome.stderr.contains("won't match \"don’t\"")
+    }
+  })
+}
+
+test "a list of marks can't be a dictionary, or be overwritten" with scenarios {
+  with_marks(() => {
+    option = each(mark_options)
+    expect run_command("pack en.aff --{option} tech.dic").stderr.contains("looks like a dictionary")
+    write_file("list", "key\n")
+    expect run_command("pack en.aff --{option} list -o list --replace")
+      == refused("the output would overwrite list")
+  })
+}
+
+test "a run that forbids a word doesn't race with one that adds or marks it" with scenarios {
+  start = "pack en.aff tech.dic -o tech.dic"
+  other = each("--add-word pod", "--keepcase-word deploy", "--unmark-word pod")
+  with_marks(() => check_concurrent("{start} --forbid-word pod", "{start} {other}"))
+}
+
 test "expand leaves out the forbidden words" with scenarios {
   with_marks(() => {
     expect run_command("expand en.aff mixed.dic")

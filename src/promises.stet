@@ -27,17 +27,40 @@ spec fn is_named(files: Files, lists: [cli.File], single_words: [Text], word: Te
   single_words.has(word) or any list in lists { content_of(text_of(files, list)).has(word.bytes) }
 }
 
+spec fn is_given(files: Files, options: PackOptions, word: Text, mark: Mark) -> Bool {
+  match mark {
+    :keepcase => is_named(files, options.keepcase, options.keepcase_word, word)
+    :nosuggest => is_named(files, options.nosuggest, options.nosuggest_word, word)
+    :forbidden => is_named(files, options.forbid, options.forbid_word, word)
+  }
+}
+
+spec fn is_added(files: Files, options: PackOptions, word: Text) -> Bool {
+  is_named(files, options.add, options.add_word, word)
+    or is_given(files, options, word, :keepcase)
+    or is_given(files, options, word, :nosuggest)
+}
+
+spec fn is_removed(files: Files, options: PackOptions, word: Text) -> Bool {
+  is_named(files, options.remove, options.remove_word, word)
+    or is_given(files, options, word, :forbidden)
+}
+
 spec fn is_request_of(files: Files, options: PackOptions, request: Request) -> Bool {
   opaque
   every word: Text {
-    request.add.has(word) == is_named(files, options.add, options.add_word, word)
-      and request.remove.has(word) == is_named(files, options.remove, options.remove_word, word)
+    request.add.has(word) == is_added(files, options, word)
+      and request.remove.has(word) == is_removed(files, options, word)
+      and request.give.keepcase.has(word) == is_given(files, options, word, :keepcase)
+      and request.give.nosuggest.has(word) == is_given(files, options, word, :nosuggest)
+      and request.give.forbidden.has(word) == is_given(files, options, word, :forbidden)
+      and request.unmark.has(word) == is_named(files, options.unmark, options.unmark_word, word)
   }
 }
 
 spec fn adds_only_matches(files: Files, rules_file: cli.File, options: PackOptions) -> Bool {
   every word: Text {
-    if is_named(files, options.add, options.add_word, word) {
+    if is_added(files, options, word) or is_given(files, options, word, :forbidden) {
       meaning.can_match(text_of(files, rules_file), word)
     }
   }
@@ -47,8 +70,18 @@ spec fn was_accepted(files: Files, rules: Affixes, dictionary_file: cli.File?, w
   dictionary_file is some(file) and file_accepts(rules, text_of(files, file), word)
 }
 
+spec fn was_marked(
+  files: Files,
+  rules: Affixes,
+  dictionary_file: cli.File?,
+  word: Text,
+  mark: Mark,
+) -> Bool {
+  dictionary_file is some(file) and file_marks(rules, text_of(files, file), word, mark)
+}
+
 // Says whether `output` is a dictionary of the old words and the added ones, less the removed ones,
-// and no word was both added and removed.
+// with the marks that the request leaves them, and no word was both added and removed.
 spec fn is_revised(
   files: Files,
   rules: Affixes,
@@ -58,10 +91,19 @@ spec fn is_revised(
 ) -> Bool {
   is_valid(rules, output)
     and (every word in request.add { not request.remove.has(word) })
-    and every word: Text {
+    and (every word: Text {
       file_accepts(rules, output, word)
         == ((was_accepted(files, rules, dictionary_file, word) or request.add.has(word))
           and not request.remove.has(word))
+    })
+    and every word: Text {
+      every mark: Mark {
+        file_marks(rules, output, word, mark) == request.leaves_marked(
+          word,
+          mark,
+          was_marked(files, rules, dictionary_file, word, mark),
+        )
+      }
     }
 }
 
@@ -73,18 +115,10 @@ spec fn is_packed(
   options: PackOptions,
   output: [u8],
 ) -> Bool {
-  affixes.parse(text_of(files, rules_file)) returns rules
-    and is_valid(rules, output)
-    and (every word: Text {
-      not (is_named(files, options.add, options.add_word, word)
-        and is_named(files, options.remove, options.remove_word, word))
-    })
-    and every word: Text {
-      file_accepts(rules, output, word)
-        == ((was_accepted(files, rules, dictionary_file, word)
-            or is_named(files, options.add, options.add_word, word))
-          and not is_named(files, options.remove, options.remove_word, word))
-    }
+  affixes.parse(text_of(files, rules_file)) returns rules and any request: Request {
+    is_request_of(files, options, request)
+      and is_revised(files, rules, dictionary_file, request, output)
+  }
 }
 
 // Says whether `output` still has each word of `held` that the request doesn't remove.
