@@ -14,6 +14,10 @@ pub fn Entry.has_role(self, affixes: Affixes, role: Role) -> Bool {
   @flags.any(flag => affixes.roles.get(flag) == role)
 }
 
+pub fn Entry.is_compound(self, affixes: Affixes) -> Bool {
+  @has_role(affixes, :compound) or @has_role(affixes, :only_in_compounds)
+}
+
 // A word, and the rules that made it from a stem. The suffix goes on first.
 pub data Form { word: Text, suffix: read Rule?, prefix: read Rule? }
 
@@ -145,4 +149,35 @@ pub fn expand(affixes: Affixes, entries: [Entry]) -> Set<Text> {
   }
 
   formed
+}
+
+// Says whether each compound line's stem is formed by that line alone.
+pub spec fn compounds_stand_alone(affixes: Affixes, entries: [Entry]) -> Bool {
+  every i, entry in entries {
+    every j, other in entries {
+      if i != j and entry.is_compound(affixes) { not other.makes(affixes, entry.stem) }
+    }
+  }
+}
+
+// The positions of a compound line, and of another line that forms its stem.
+pub data Clash { compound: Size, other: Size }
+
+pub fn find_clash(affixes: Affixes, entries: [Entry]) -> Clash? {
+  claim (result is none) == compounds_stand_alone(affixes, entries)
+
+  var positions = Map<Text, Size>()
+  for at, entry in entries {
+    if entry.is_compound(affixes) { positions[entry.stem] = at }
+  }
+
+  if positions.is_empty() { return none }
+  for other, entry in entries {
+    for form in entry.forms(affixes) {
+      compound = positions.get(form.word) else continue
+      if compound != other { return Clash { compound, other } }
+    }
+  }
+
+  none
 }

@@ -79,6 +79,10 @@ spec fn show_all_ways(affixes: Affixes, entries: [Entry], word: Text, paragraphs
 spec fn last_line(affixes: Affixes, entries: [Entry], word: Text) -> [u8] {
   is_keepcase = has_mark(affixes, entries, word, :keepcase)
   is_nosuggest = has_mark(affixes, entries, word, :nosuggest)
+  if marks.takes(affixes, entries, word, :only_in_compounds) {
+    return "{word}: only in compounds\n"
+  }
+
   if has_mark(affixes, entries, word, :forbidden) { return "{word}: forbidden\n" }
   if is_keepcase and is_nosuggest { return "{word}: keepcase, nosuggest\n" }
   if is_keepcase { return "{word}: keepcase\n" }
@@ -121,7 +125,9 @@ pub fn explain(affixes: Affixes, entries: [Entry], asked: [Text]) -> Report {
 
   found = ways_by_word(affixes, entries, asked)
   marked = marks.find(affixes, entries)
-  accepts_all = asked.all(word => found.has(word) and not marked.forbidden.has(word))
+  fragments = marks.words_taking(affixes, entries, :only_in_compounds)
+  accepts_all =
+    asked.all(word => found.has(word) and not (marked.forbidden.has(word) or fragments.has(word)))
   spellings: Map<Text, List<Text>> = if accepts_all {
     Map()
   } else {
@@ -136,7 +142,13 @@ pub fn explain(affixes: Affixes, entries: [Entry], asked: [Text]) -> Report {
     if found.get(word) is some(ways) {
       paragraphs = describe_all(affixes, ways)
       prove show_all_ways(affixes, entries, word, paragraphs)
-      parts.push(paragraphs.join("") + describe_marks(marked, word))
+      last = if fragments.has(word) {
+        "{word}: only in compounds\n"
+      } else {
+        describe_marks(marked, word)
+      }
+
+      parts.push(paragraphs.join("") + last)
     } else if spellings.get(unicode.fold_full(word)) is some(others) {
       sorted = others.sorted()
       prove every other in sorted { accepts(affixes, entries, other) }

@@ -60,10 +60,11 @@ test "a word's marks follow all the ways in which it's formed" {
   expect explained(file, word, marked_english()).ends_with(ending)
 }
 
-test "a forbidden word isn't offered as another spelling" {
+test "a word that isn't accepted isn't offered as another spelling" {
   expect explained("2\nApi/F\nAPI/K", "api", marked_english())
     == "api: not in the dictionary, which has API\n"
-  expect explained("1\nApi/F", "api", marked_english()) == "api: not in the dictionary\n"
+  expect explained("1\nApi/{each("F", "tc")}", "api", marked_english())
+    == "api: not in the dictionary\n"
 }
 
 test "a word has as many explanations as the model has ways" (

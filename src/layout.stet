@@ -13,6 +13,7 @@ pub data Unmarkable { word: Text }
 pub fn arrange(affixes: Affixes, lexicon: Lexicon) -> List<Entry> {
   var entries = lexicon.marks.forbidden.keys()
     .map(stem => with_marks(affixes, Entry { stem, flags: [] }, [:forbidden]))
+  entries += lexicon.compounds.map((stem, flags) => Entry { stem, flags })
   entries += pack_marked(affixes, lexicon, [])
   entries += pack_marked(affixes, lexicon, [:keepcase])
   entries += pack_marked(affixes, lexicon, [:nosuggest])
@@ -21,11 +22,13 @@ pub fn arrange(affixes: Affixes, lexicon: Lexicon) -> List<Entry> {
   entries
 }
 
-// Packs the accepted words that have just these marks, as if there were no others.
+// Packs the accepted words that have just these marks, as if there were no others. A compound
+// line's stem is left out, so that no other line forms it.
 fn pack_marked(affixes: Affixes, lexicon: Lexicon, wanted: [Mark]) -> List<Entry> {
   words = lexicon.accepted.filter(word => {
     lexicon.marks.keepcase.has(word) == wanted.has(:keepcase)
       and lexicon.marks.nosuggest.has(word) == wanted.has(:nosuggest)
+      and not lexicon.compounds.has(word)
   })
 
   packer.pack(affixes, words).map(entry => with_marks(affixes, entry, wanted))

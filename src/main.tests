@@ -405,8 +405,8 @@ const marked_rules = "SET UTF-8\nKEEPCASE K\nNOSUGGEST !\nFORBIDDENWORD F\n"
   + "ONLYINCOMPOUND c\nCOMPOUNDRULE 2\nCOMPOUNDRULE n*1t\nCOMPOUNDRULE n*mp\n\n"
   + "PFX R Y 1\nPFX R 0 re .\n\nSFX S Y 1\nSFX S 0 s .\n\nSFX D Y 1\nSFX D 0 ed .\n"
 
-const tech_dictionary = "4\ndamn/!DS\ndeploy/DRS\nkubectl/K\nwhitelist/SF\n"
-const mixed_dictionary = "6\ncache/S\ncaches/F\nkubectl/!K\npod/SF\npods\nnode/S\n"
+const tech_dictionary = "6\n1/n1\n1th/tc\ndamn/!DS\ndeploy/DRS\nkubectl/K\nwhitelist/SF\n"
+const mixed_dictionary = "8\n1/n1\n1th/tc\ncache/S\ncaches/F\nkubectl/!K\npod/SF\npods\nnode/S\n"
 
 fn with_marks(scene: fn()) {
   files: List<(Str, [u8])> = [
@@ -421,8 +421,8 @@ test "pack keeps the marks that are there" with scenarios {
   with_marks(() => {
     expect run_command("pack en.aff tech.dic --add-word kubectls --add-word damn")
       == CommandResult {
-        stdout: "6\ndamn/DS!\ndeploy/DRS\nkubectl/K\nkubectls\nwhitelist/F\nwhitelists/F\n",
-        stderr: "11 words in 6 stems (1 added, 0 removed)\n",
+        stdout: "8\n1/n1\n1th/tc\ndamn/DS!\ndeploy/DRS\nkubectl/K\nkubectls\nwhitelist/F\nwhitelists/F\n",
+        stderr: "12 words in 8 stems (1 added, 0 removed)\n",
       }
   })
 }
@@ -437,9 +437,9 @@ test "pack gives marks, from lists and single words" with scenarios {
         + " --forbid-word deployed --forbid-word redeployed"
     )
       == CommandResult {
-        stdout: "9\ndamn/D!\ndamns/K!\ndeploy/RS\ndeployed/F\nkubectl/K!\npod/SK\n"
+        stdout: "11\n1/n1\n1th/tc\ndamn/D!\ndamns/K!\ndeploy/RS\ndeployed/F\nkubectl/K!\npod/SK\n"
           + "redeployed/F\nwhitelist/F\nwhitelists/F\n",
-        stderr: "10 words in 9 stems (2 added, 2 removed)\n",
+        stderr: "11 words in 11 stems (2 added, 2 removed)\n",
       }
   })
 }
@@ -455,9 +455,9 @@ test "a forbidden word is only added along with --unmark" with scenarios {
         + " --remove-word damn"
     )
       == CommandResult {
-        stdout: "6\ndamned/!\ndamns/!\ndeploy/DRS\nkubectl\nwhitelist\nwhitelists/F\n",
+        stdout: "8\n1/n1\n1th/tc\ndamned/!\ndamns/!\ndeploy/DRS\nkubectl\nwhitelist\nwhitelists/F\n",
         stderr: "affixpack: warning: whitelists wasn't in the dictionary, so it wasn't removed\n"
-          + "10 words in 6 stems (1 added, 1 removed)\n",
+          + "11 words in 8 stems (1 added, 1 removed)\n",
       }
   })
 }
@@ -513,10 +513,10 @@ test "a run that forbids a word doesn't race with one that adds or marks it" wit
   with_marks(() => check_concurrent("{start} --forbid-word pod", "{start} {other}"))
 }
 
-test "expand leaves out the forbidden words" with scenarios {
+test "expand leaves out the words that are forbidden or only in compounds" with scenarios {
   with_marks(() => {
     expect run_command("expand en.aff mixed.dic")
-      == CommandResult { stdout: "cache\nkubectl\nnode\nnodes\npods\n" }
+      == CommandResult { stdout: "1\ncache\nkubectl\nnode\nnodes\npods\n" }
   })
 }
 
@@ -539,15 +539,21 @@ test "expand --only refuses an unknown mark, but not one that the rules lack" wi
   })
 }
 
-test "explain shows a word's marks, and exits with 1 for a forbidden one" with scenarios {
+test "explain shows a word's marks, and exits with 1 if it isn't accepted" with scenarios {
   with_marks(() => {
     kubectl = "kubectl: the stem of kubectl/!K\nkubectl: keepcase, nosuggest\n"
     expect run_command("explain en.aff mixed.dic kubectl") == CommandResult { stdout: kubectl }
-    expect run_command("explain en.aff mixed.dic kubectl caches node") == CommandResult {
+    expect run_command("explain en.aff mixed.dic 1").exit_code == 0
+    for word in ["caches", "1th", "11th"] {
+      expect run_command("explain en.aff mixed.dic {word}").exit_code == 1
+    }
+
+    expect run_command("explain en.aff mixed.dic kubectl caches 1th node") == CommandResult {
       exit_code: 1,
       stdout: kubectl
         + "caches: formed from cache/S\n  cache -> caches: suffix S adds \"s\" (rules line 14)\n"
         + "caches: the stem of caches/F\ncaches: forbidden\n"
+        + "1th: the stem of 1th/tc\n1th: only in compounds\n"
         + "node: the stem of node/S\n",
     }
   })

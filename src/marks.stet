@@ -1,6 +1,7 @@
 // Which marks each word takes from a dictionary's lines, and so which words are accepted.
 import ./affixes { Affixes }
 import ./dictionary { Entry, is_formed }
+import ./flags { Flag }
 import ./roles { Mark, Role }
 
 // The words that have each mark.
@@ -37,7 +38,9 @@ pub spec fn has_mark(affixes: Affixes, entries: [Entry], word: Text, mark: Mark)
 }
 
 pub spec fn accepts(affixes: Affixes, entries: [Entry], word: Text) -> Bool {
-  is_formed(affixes, entries, word) and not takes(affixes, entries, word, :mark(:forbidden))
+  is_formed(affixes, entries, word)
+    and not takes(affixes, entries, word, :mark(:forbidden))
+    and not takes(affixes, entries, word, :only_in_compounds)
 }
 
 pub fn words_taking(affixes: Affixes, entries: [Entry], role: Role) -> Set<Text> {
@@ -79,12 +82,18 @@ pub fn accepted_words(affixes: Affixes, entries: [Entry]) -> Set<Text> {
 
   var words = dictionary.expand(affixes, entries)
   words.remove_all(words_taking(affixes, entries, :mark(:forbidden)))
+  words.remove_all(words_taking(affixes, entries, :only_in_compounds))
   words
 }
 
-// All that a dictionary says of single words.
-pub data Lexicon { accepted: Set<Text>, marks: Marks }
+// All that a dictionary says. `compounds` has the stem and the flags of each compound line.
+pub data Lexicon { accepted: Set<Text>, marks: Marks, compounds: Map<Text, List<Flag>> }
 
 pub fn Lexicon.of(affixes: Affixes, entries: [Entry]) -> Lexicon {
-  Lexicon { accepted: accepted_words(affixes, entries), marks: find(affixes, entries) }
+  var compounds = Map<Text, List<Flag>>()
+  for entry in entries {
+    if entry.is_compound(affixes) { compounds[entry.stem] = entry.flags }
+  }
+
+  Lexicon { accepted: accepted_words(affixes, entries), marks: find(affixes, entries), compounds }
 }

@@ -36,23 +36,41 @@ pub spec fn spells(style: FlagStyle, line: [u8], entry: Entry) -> Bool {
     and entry.flags.map(flag => flag.bytes) == style.flags_in(run_of(line))
 }
 
-pub spec fn is_valid_line(affixes: Affixes, line: [u8]) -> Bool {
-  run = run_of(line)
-  words.is_clean(line)
-    and (run.size == 0 or affixes.style.is_run(run))
-    and every flag in affixes.style.flags_in(run) {
-      (any name in affixes.groups.keys() { name.bytes == flag })
-        or any name, role in affixes.roles { name.bytes == flag and role is :mark(_) }
-    }
+spec fn is_affix_or_mark(affixes: Affixes, flag: [u8]) -> Bool {
+  (any name in affixes.groups.keys() { name.bytes == flag })
+    or any name, role in affixes.roles { name.bytes == flag and role is :mark(_) }
 }
 
-// Says whether the file is a dictionary for these rules: a count, and then valid lines.
-pub spec fn is_valid(affixes: Affixes, file: [u8]) -> Bool {
+spec fn is_for_compounds(affixes: Affixes, flag: [u8]) -> Bool {
+  any name, role in affixes.roles {
+    name.bytes == flag and role is :compound | :only_in_compounds
+  }
+}
+
+pub spec fn is_valid_line(affixes: Affixes, line: [u8]) -> Bool {
+  run = run_of(line)
+  flags = affixes.style.flags_in(run)
+  words.is_clean(line)
+    and (run.size == 0 or affixes.style.is_run(run))
+    and ((every flag in flags { is_affix_or_mark(affixes, flag) })
+      or every flag in flags { is_for_compounds(affixes, flag) })
+}
+
+// Says whether the file has a count, and then valid lines.
+pub spec fn is_well_formed(affixes: Affixes, file: [u8]) -> Bool {
   content = content_of(file)
   is_utf8(file)
     and content.size > 0
     and (every digit in content[0] { '0' <= digit <= '9' })
     and every line in content[1..] { is_valid_line(affixes, line) }
+}
+
+// Says whether the file is a dictionary for these rules.
+pub spec fn is_valid(affixes: Affixes, file: [u8]) -> Bool {
+  opaque
+  is_well_formed(affixes, file) and every entries: List<Entry> {
+    if lists(affixes.style, file, entries) { dictionary.compounds_stand_alone(affixes, entries) }
+  }
 }
 
 // Says whether the file begins with the number of its other lines, as a dictionary does.
@@ -97,7 +115,9 @@ pub spec fn file_accepts(affixes: Affixes, file: [u8], word: Text) -> Bool {
   opaque
   (any entry: Entry {
     has_line(affixes.style, file, entry) and entry.makes(affixes, word)
-  }) and not file_gives(affixes, file, word, :mark(:forbidden))
+  })
+    and not file_gives(affixes, file, word, :mark(:forbidden))
+    and not file_gives(affixes, file, word, :only_in_compounds)
 }
 
 pub spec fn begins_with(line: [u8], keyword: [u8]) -> Bool {

@@ -3,7 +3,7 @@ import ./affixes { Affixes }
 import ./dictionary { Entry }
 import ./layout
 import ./marks { Lexicon, Marks, accepts, has_mark }
-import ./meaning { accepts_as_listed, file_accepts, file_marks, is_valid }
+import ./meaning { accepts_as_listed, file_accepts, file_marks, has_line, is_valid }
 import ./roles { Mark }
 import ./stem_file
 import ./words { is_word }
@@ -48,11 +48,18 @@ spec fn Request.names(self, word: Text) -> Bool {
   @add.has(word) or @remove.has(word) or @unmark.has(word)
 }
 
-// Says whether each mark that's given can be written, and no word that stays forbidden is added.
+// Says whether no word that stays forbidden is added, each compound line can stay as it is, and
+// each mark that's given can be written.
 spec fn Request.is_allowed(self, affixes: Affixes, existing: [Entry]) -> Bool {
   (every word in @add {
     @unmark.has(word) or not has_mark(affixes, existing, word, :forbidden)
   })
+    and (every entry in existing {
+      if entry.is_compound(affixes) {
+        not (@remove.has(entry.stem) or @give.has_word(entry.stem))
+          and (accepts(affixes, existing, entry.stem) or not @add.has(entry.stem))
+      }
+    })
     and every mark: Mark {
       every word in @give.words_with(mark) {
         affixes.declares(mark) and not word.bytes.ends_with("\\")
@@ -106,6 +113,15 @@ pub fn revise(affixes: Affixes, existing: [Entry], request: Request) -> Revision
       every mark: Mark {
         file_marks(affixes, result.file, word, mark)
           == request.leaves_marked(word, mark, has_mark(affixes, existing, word, mark))
+      }
+    }
+  }
+
+  // The compound lines are the old ones, flag for flag.
+  claim if succeeds {
+    every entry: Entry {
+      if entry.is_compound(affixes) {
+        has_line(affixes.style, result.file, entry) == existing.has(entry)
       }
     }
   }
@@ -173,6 +189,16 @@ fn Request.refusal(self, affixes: Affixes, before: Lexicon) -> Text? {
     }
   }
 
+  for stem, _ in before.compounds {
+    if @remove.has(stem) or @give.has_word(stem) {
+      return "can't remove or mark {stem}, as it has compound flags"
+    }
+
+    if @add.has(stem) and not before.accepted.has(stem) {
+      return "can't add {stem}, as it's only allowed in compounds"
+    }
+  }
+
   for mark in Mark.all {
     for word in @give.words_with(mark) {
       if affixes.flag_for(mark) is none {
@@ -197,6 +223,7 @@ fn Request.applied_to(self, before: Lexicon) -> Lexicon {
       nosuggest: had.nosuggest.difference(@unmark).difference(@remove).union(give.nosuggest),
       forbidden: had.forbidden.difference(@unmark).union(give.forbidden),
     },
+    compounds: before.compounds,
   }
 }
 

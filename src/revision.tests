@@ -131,6 +131,24 @@ test "a word that can't carry a flag doesn't lose its mark along with its stem" 
   expect revised("1\ndir/XK", remove: "dir", unmark: "dir\\", affixes: affixes).file == "1\ndir\\\n"
 }
 
+test "a compound line is kept as it is, and its stem doesn't join a family" {
+  revision = revised("3\n1/n1n\n1th/tc\n2s/p", add: "1 1s 2", unmark: "1th")
+  expect revision.file == "5\n1/n1n\n1s\n1th/tc\n2\n2s/p\n" and revision.not_marked is ["1th"]
+  expect revision is Revision { word_count: 4, stem_count: 5, added_count: 2, .. }
+}
+
+test "a compound line's stem can't be removed or marked, or added if it isn't accepted" {
+  (file, stem) = ("2\n1/n1\n1th/tc", each("1", "1th"))
+  message = "can't remove or mark {stem}, as it has compound flags"
+  expect revised(file, remove: stem) fails Refusal { message }
+  expect revised(file, keepcase: stem) fails Refusal { message }
+  expect revised(file, nosuggest: stem) fails Refusal { message }
+  expect revised(file, forbid: stem, unmark: stem) fails Refusal { message }
+  expect revised(file, add: "1th", unmark: "1th") fails Refusal {
+    message: "can't add 1th, as it's only allowed in compounds",
+  }
+}
+
 // Reads the new file with the model's reader, and not with the program's.
 fn expect_exact(job: Job) {
   (language, plan) = (job.language, job.plan())

@@ -31,7 +31,11 @@ pub fn rules_of(file: Str) -> Affixes {
 pub fn english() -> Affixes { rules_of(english_file) }
 
 pub fn marked_english() -> Affixes {
-  rules_of(english_file + "\nKEEPCASE K\nNOSUGGEST !\nFORBIDDENWORD F\n")
+  rules_of(
+    english_file
+      + "\nKEEPCASE K\nNOSUGGEST !\nFORBIDDENWORD F\n"
+      + "ONLYINCOMPOUND c\nCOMPOUNDRULE 2\nCOMPOUNDRULE n*1t\nCOMPOUNDRULE n*mp\n"
+  )
 }
 
 // Reads lines such as `lock/DS key`, without checking them.

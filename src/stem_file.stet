@@ -4,7 +4,9 @@ import ./affixes { Affixes }
 import ./dictionary { Entry }
 import ./flags { Flag, FlagStyle }
 import ./lines { Line, Mistake }
-import ./meaning { is_valid, is_valid_line, lists, run_in, run_of, spells, stem_in, stem_of }
+import ./meaning {
+  is_valid, is_valid_line, is_well_formed, lists, run_in, run_of, spells, stem_in, stem_of,
+}
 import ./words
 
 part proofs/stem_file
@@ -12,6 +14,26 @@ part proofs/stem_file
 // The count only sizes the checker's table, and is often stale, so it needn't be right.
 pub fn parse(affixes: Affixes, file: [u8]) -> List<Entry> {
   claim succeeds == is_valid(affixes, file)
+  claim if succeeds {
+    lists(affixes.style, file, result)
+      and dictionary.compounds_stand_alone(affixes, result)
+      and every entry in result { can_write(affixes, entry) }
+  }
+
+  entries = parse_lines(affixes, file)
+  if dictionary.find_clash(affixes, entries) is some(clash) {
+    stems = lines.read(file)[1..]
+    fail stems[clash.other].mistake(
+      "this line forms {entries[clash.compound].stem}, "
+        + "which has compound flags on line {stems[clash.compound].number}"
+    )
+  }
+
+  entries
+}
+
+fn parse_lines(affixes: Affixes, file: [u8]) -> List<Entry> {
+  claim succeeds == is_well_formed(affixes, file)
   claim if succeeds { lists(affixes.style, file, result) }
   claim if succeeds {
     every entry in result { can_write(affixes, entry) }
@@ -81,25 +103,30 @@ fn parse_entry(affixes: Affixes, line: Line) -> Entry {
 }
 
 pub spec fn are_supported(affixes: Affixes, flags: [Flag]) -> Bool {
-  every flag in flags {
+  (every flag in flags {
     affixes.groups.has(flag) or affixes.roles.get(flag) is some(:mark(_))
-  }
+  })
+    or every flag in flags {
+      affixes.roles.get(flag) is some(:compound | :only_in_compounds)
+    }
 }
 
 // Says why a line can't have these flags, or returns none if it can.
 fn flags_refusal(affixes: Affixes, flags: [Flag]) -> Text? {
   claim (result is none) == are_supported(affixes, flags)
 
+  var has_compound = false, has_other = false
   for flag in flags {
-    if affixes.groups.has(flag) { continue }
     match affixes.roles.get(flag) {
-      some(:mark(_)) => {}
+      some(:compound | :only_in_compounds) => has_compound = true
+      some(:mark(_)) => has_other = true
+      none if affixes.groups.has(flag) => has_other = true
       some(:shared) => return "flag {flag} is declared by more than one setting"
       else => return "flag {flag} doesn't name a group of prefixes or suffixes"
     }
   }
 
-  none
+  if has_compound and has_other { "a stem with compound flags can't have others" } else { none }
 }
 
 // Finds the slash before the flags. As in Hunspell, one that begins the line is part of the stem.
@@ -149,7 +176,7 @@ pub fn format_entry(style: FlagStyle, entry: Entry) -> Text {
 
 pub fn format(affixes: Affixes, entries: [Entry]) -> Text {
   proved require every entry in entries { can_write(affixes, entry) }
-  claim is_valid(affixes, result) and lists(affixes.style, result, entries)
+  claim is_well_formed(affixes, result) and lists(affixes.style, result, entries)
   claim lines.content_of(result)[0] == signed_decimal(entries.size)
 
   var file = "{entries.size}\n"

@@ -1,4 +1,4 @@
-import ./samples { english, rules_of }
+import ./samples { english, marked_english, rules_of }
 
 test "stems and flags are read, whatever the count says" {
   expect parse(english(), "9\r\nlock/DS\n\n404\nAPI/\n".bytes) == [
@@ -41,6 +41,21 @@ test "a line may have marks, but no flag of another kind or of two settings" {
   expect mistake_in("1\npod/KN", affixes)
     == "2: flag N doesn't name a group of prefixes or suffixes"
   expect mistake_in("1\npod/S!", affixes) == "2: flag ! is declared by more than one setting"
+}
+
+test "compound flags can't stand beside others" {
+  expect mistake_in("1\n1/{each("nS", "Kn", "cF")}", marked_english())
+    == "2: a stem with compound flags can't have others"
+  expect mistake_in("1\n1/n2", marked_english()).starts_with("2: flag 2 doesn't name")
+  expect mistake_in("1\n1/n", rules_of("COMPOUNDRULE 1\nCOMPOUNDRULE nn\nONLYINCOMPOUND n"))
+    == "2: flag n is declared by more than one setting"
+}
+
+test "no other line may form a compound line's stem" {
+  other = each("1/S", "1/SF", "1s", "1s/F", "1s/m", "1s/tc")
+  expect mistake_in("2\n{other}\n\n1s/tc", marked_english())
+    == "2: this line forms 1s, which has compound flags on line 4"
+  expect mistake_in("2\n1s/n\n{other}", marked_english()).contains("this line forms 1s")
 }
 
 table Awkward | text: Str {
