@@ -25,7 +25,7 @@ pub fn arrange(affixes: Affixes, lexicon: Lexicon) -> List<Entry> {
 // Packs the accepted words that have just these marks, as if there were no others. A compound
 // line's stem is left out, so that no other line forms it.
 fn pack_marked(affixes: Affixes, lexicon: Lexicon, wanted: [Mark]) -> List<Entry> {
-  words = lexicon.accepted.filter(word => {
+  words = lexicon.accepted.keys().filter(word => {
     lexicon.marks.keepcase.has(word) == wanted.has(:keepcase)
       and lexicon.marks.nosuggest.has(word) == wanted.has(:nosuggest)
       and not lexicon.compounds.has(word)

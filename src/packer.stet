@@ -10,14 +10,22 @@ part proofs/packer
 
 // Returns one entry for each chosen stem, in order. They depend only on the rules and the words,
 // and not on the order in which the words came.
-pub fn pack(affixes: Affixes, words: Set<Text>) -> List<Entry> {
-  claim every word: Text { is_formed(affixes, result, word) == words.has(word) }
-  claim every entry in result { words.has(entry.stem) and has_writable_flags(affixes, entry) }
+pub fn pack(affixes: Affixes, take words: List<Text>) -> List<Entry> {
+  claim every word: Text { is_formed(affixes, result, word) == (old words).has(word) }
+  claim every entry in result {
+    (old words).has(entry.stem) and has_writable_flags(affixes, entry)
+  }
 
-  // A word's number is its position here.
-  approved = Set.of(words.keys().sorted())
-  prove every word: Text { approved.has(word) == words.has(word) }
+  approved = numbered(words)
   trim(affixes, approved, choose_lines(affixes, approved))
+}
+
+// A word's number is its position in the result.
+fn numbered(take words: List<Text>) -> Set<Text> {
+  claim every word: Text { result.has(word) == (old words).has(word) }
+
+  words.sort()
+  Set.of(words)
 }
 
 spec fn are_safe(affixes: Affixes, approved: Set<Text>, entries: [Entry]) -> Bool {

@@ -3,7 +3,9 @@ import ./samples { english, rules_of, word_set }
 import ./stem_file
 
 fn packed(words: Str) -> Text {
-  pack(english(), word_set(words)).map(entry => stem_file.format_entry(:ascii, entry)).join(" ")
+  pack(english(), word_set(words).keys())
+    .map(entry => stem_file.format_entry(:ascii, entry))
+    .join(" ")
 }
 
 test "a family becomes one line" {
@@ -44,7 +46,7 @@ test "the model accepts just the approved words" (
   gaps: List<u8>,
 ) {
   approved = approved_words(language, families, gaps)
-  entries = pack(rules_of(language.file()), approved)
+  entries = pack(rules_of(language.file()), approved.keys())
   for word in words_up_to(7) {
     expect entries.any(entry => language.ways(entry.stem, entry.flags, word) > 0)
       == approved.has(word)
@@ -60,8 +62,8 @@ test "every line and flag is needed, whatever the order of the words" (
   gaps: List<u8>,
 ) {
   (affixes, approved) = (rules_of(language.file()), approved_words(language, families, gaps))
-  entries = pack(affixes, approved)
-  expect pack(affixes, Set.of(approved.keys().reversed())) == entries
+  entries = pack(affixes, approved.keys())
+  expect pack(affixes, approved.keys().reversed()) == entries
   expect Set.of(entries.map(entry => entry.stem)).size == entries.size
   for index, entry in entries {
     others = entries[..index] + entries[index + 1..]
@@ -108,7 +110,7 @@ test "every part of a family of twelve packs nearly as well as it could" {
   var total = 0, best_total = 0
   for words in subsets(dictionary.expand(affixes, [verb]).keys()) {
     approved = Set.of(words)
-    (lines, best) = (pack(affixes, approved).size, fewest_lines(affixes, approved, flag_sets))
+    (lines, best) = (pack(affixes, words).size, fewest_lines(affixes, approved, flag_sets))
     expect best <= lines <= best + 1
     total += lines
     best_total += best
