@@ -5,8 +5,9 @@ import server/scenarios {
   CommandResult, check_all_or_nothing, check_concurrent, main_host, read_file, run_command,
   start_command, write_file,
 }
-import ./model { Job, Reading, Scraps, pasted }
+import ./model { Family, Job, Language, ModelLine, ModelRule, Reading, Scraps, pasted }
 import ./samples { english, english_file }
+import ./tagged { Action, Standings, Tag, TaggedJob, is_accepted }
 
 const old_dictionary = "2\nAPI/S\nlock/DSU\n"
 
@@ -556,6 +557,119 @@ test "explain shows a word's marks, and exits with 1 if it isn't accepted" with 
         + "1th: the stem of 1th/tc\n1th: only in compounds\n"
         + "node: the stem of node/S\n",
     }
+  })
+}
+
+fn listing(standings: Standings, is_wanted: fn([Tag]) -> Bool) -> CommandResult {
+  listed = standings.filter((_, tags) => is_wanted(tags)).keys().sorted()
+  CommandResult { stdout: listed.map(word => word + "\n").join("") }
+}
+
+test "expand and explain give each word the marks that the model does" (job: TaggedJob)
+    with scenarios {
+  with_tool(() => {
+    write_file("job.aff", job.rules())
+    write_file("job.dic", job.language.write(job.lines()))
+    expanded = run_command("expand job.aff job.dic")
+    standings = job.read(job.lines()) else {
+      expect expanded.exit_code == 2 and expanded.stderr.contains("has compound flags")
+      return
+    }
+
+    expect expanded == listing(standings, is_accepted)
+    for mark in Tag.all.filter(tag => tag.is_mark) {
+      expect run_command("expand job.aff job.dic --only {mark.name}")
+        == listing(standings, tags => tags.has(mark))
+    }
+
+    for (word, _) in job.request() {
+      tags = standings.get(word) else continue
+      explained = run_command("explain job.aff job.dic '{word}'")
+      expect explained.exit_code == if is_accepted(tags) { 0 } else { 1 }
+      names = tags.filter(tag => tag.is_mark).map(tag => tag.name).join(", ")
+      note = if tags.has(:fragment) { "only in compounds" } else { names }
+      last = explained.stdout.lines().last() else panic("a word has an answer")
+      if note.is_empty() {
+        expect last.starts_with("  ") or last.starts_with("{word}: the stem of ")
+      } else {
+        expect last == "{word}: {note}"
+      }
+    }
+  })
+}
+
+// Packs each set of marks as a dictionary of its own that has none, and puts the marks back on.
+fn expected_lines(job: TaggedJob, standings: Standings) -> List<ModelLine> {
+  var lines = job.lines().filter(line => job.tags_on(line).any(tag => not tag.is_mark))
+  for tags, group in standings.keys().group_by(word => copy standings[word]) {
+    if tags.any(tag => not tag.is_mark) { continue }
+    var bare = group.map(stem => ModelLine { stem, flags: [] })
+    if not tags.has(:forbidden) {
+      write_file("bare.dic", job.language.write(bare))
+      bare = job.language.read(run_command("pack job.aff bare.dic").stdout)
+    }
+
+    lines += bare.map(line => ModelLine {
+      ..line,
+      flags: line.flags + tags.map(tag => job.flag(tag)),
+    })
+  }
+
+  lines.sorted_by(line => line.stem[..])
+}
+
+fn expect_packed_as_modeled(job: TaggedJob) {
+  with_tool(() => {
+    old_file = job.language.write(job.lines())
+    write_file("job.aff", job.rules())
+    write_file("job.dic", old_file)
+    options = job.request().map(((word, action)) => " --{action.name}-word '{word}'").join("")
+    outcome = run_command("pack job.aff job.dic -o job.dic" + options)
+    (some(before), some(after)) = (job.read(job.lines()), job.outcome()) else {
+      expect outcome.exit_code == 2 and read_file("job.dic") == old_file
+      return
+    }
+
+    lines = expected_lines(job, after)
+    if lines.any(line => line.stem.ends_with("\\") and not line.flags.is_empty()) {
+      expect outcome.exit_code == 2 and outcome.stderr.contains("would lose its marks")
+      return
+    }
+
+    expect outcome.exit_code == 0 and read_file("job.dic") == job.language.write(lines)
+    expect job.read(lines) == after
+    (was, now) = (tagged.accepted_in(before), tagged.accepted_in(after))
+    expect outcome.stderr.ends_with(
+      "{now.size.with_noun("word", "words")} in {lines.size.with_noun("stem", "stems")} "
+        + "({now.difference(was).size} added, {was.difference(now).size} removed)\n"
+    )
+  })
+}
+
+test "pack gives, keeps and clears marks as the model does, or refuses" (job: TaggedJob)
+    with scenarios {
+  expect_packed_as_modeled(job)
+}
+
+// Drawn jobs seldom name one word twice, or strip a stem down to a backslash.
+test "so it does for every pair of options on a stem or its relative" with scenarios {
+  set_time_limit(120s)
+  strip_a = ModelRule {
+    flag: :a,
+    is_prefix: false,
+    combines: true,
+    strip: :a,
+    add: :empty,
+    pattern: :a,
+  }
+
+  family = Family { glyphs: [each(:e, :backslash), :a], flags: [:a] }
+  at = each(0..=Tag.all.size)  // The last choice is a line with no tag.
+  expect_packed_as_modeled(TaggedJob {
+    language: Language { rules: [strip_a], full_strip: false, spelling: :letters },
+    families: [(family, Tag.all.filter(tag => Int(tag) == at))],
+    echoes: [],
+    edits: [(0, each(Action.all)), (each(0, 1), each(Action.all))],
   })
 }
 

@@ -66,7 +66,8 @@ def check(approved):
     return len(lines)
 
 
-rules = ["SET UTF-8"]
+rules = ["SET UTF-8", "KEEPCASE K", "NOSUGGEST !", "FORBIDDENWORD F", "ONLYINCOMPOUND c",
+         "COMPOUNDRULE 1", "COMPOUNDRULE n*t"]
 for side, groups in ("PFX", PREFIXES), ("SFX", SUFFIXES):
     for flag, group in groups.items():
         rules.append(f"{side} {flag} {'N' if flag in ALONE else 'Y'} {len(group)}")
@@ -96,3 +97,32 @@ assert check(approved) <= stems + len(removed) * 2
 packed = read("out.dic")
 assert run("pack", "rules.aff", "out.dic") == packed, "packing again should change nothing"
 assert run("explain", "rules.aff", "out.dic", min(approved))[0].startswith(min(approved) + ": ")
+
+# Marks split the families further, among as many compound lines as there are families.
+compounds = [f"{number}/{'tc' if number % 2 else 'n'}" for number in range(families)]
+write("out.dic", [str(len(packed) - 1 + len(compounds)), *packed[1:], *compounds])
+keepcase, nosuggest = (set(random.sample(sorted(approved), len(approved) // 3)) for _ in range(2))
+forbidden = set(removed) | set(sorted(approved - keepcase - nosuggest)[::10])
+marked = {"keepcase": keepcase, "nosuggest": nosuggest, "forbidden": forbidden}
+for mark, words in marked.items():
+    write(mark, words)
+run("pack", "rules.aff", "out.dic", "-o", "out.dic",
+    "--keepcase", "keepcase", "--nosuggest", "nosuggest", "--forbid", "forbidden")
+
+lines = read("out.dic")[1:]
+assert set(lines) >= set(compounds)
+for line in lines:
+    stem, _, flags = line.partition("/")
+    for word in forms(stem, flags):
+        assert [word in words for words in marked.values()] == [flag in flags for flag in "K!F"], line
+for mark, words in marked.items():
+    assert run("expand", "rules.aff", "out.dic", "--only", mark) == sorted(words)
+numbers = {str(number) for number in range(0, families, 2)}
+assert run("expand", "rules.aff", "out.dic") == sorted((approved - forbidden) | numbers)
+assert run("explain", "rules.aff", "out.dic", min(keepcase - nosuggest))[-1].endswith(": keepcase")
+
+# Clearing every mark, and adding back what was only forbidden, gives the lines that there were.
+write("back", approved & forbidden)
+unmarked = run("pack", "rules.aff", "out.dic", "--add", "back", "--unmark", "forbidden",
+               "--unmark", "keepcase", "--unmark", "nosuggest")
+assert sorted(unmarked[1:]) == sorted(packed[1:] + compounds)
