@@ -168,15 +168,31 @@ pub fn find_clash(affixes: Affixes, entries: [Entry]) -> Clash? {
 
   var positions = Map<Text, Size>()
   for at, entry in entries {
+    invariant every i in 0..at {
+      not entries[i].is_compound(affixes) or positions.has(entries[i].stem)
+    }
+
+    invariant every stem, i in positions {
+      i < at and entries[i].stem == stem and entries[i].is_compound(affixes)
+    }
+
     if entry.is_compound(affixes) { positions[entry.stem] = at }
   }
 
   if positions.is_empty() { return none }
   for other, entry in entries {
+    invariant every j in 0..other {
+      every stem, i in positions { i == j or not entries[j].makes(affixes, stem) }
+    }
+
     for form in entry.forms(affixes) {
       compound = positions.get(form.word) else continue
       if compound != other { return Clash { compound, other } }
     }
+  }
+
+  prove every entry in entries { entry.makes(affixes, entry.stem) } by {
+    forms_its_stem(affixes, entry)
   }
 
   none

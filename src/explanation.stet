@@ -45,6 +45,7 @@ spec fn wording_of(rule: Rule) -> [u8] {
 
 // Says whether the paragraph has the dictionary's line, and each step from its stem to the word.
 spec fn Derivation.is_shown_by(self, style: FlagStyle, paragraph: [u8]) -> Bool {
+  opaque
   (stem, word) = (@entry.stem, @form.word)
   any line: Text {
     heading = "{word}: formed from {line}\n"
@@ -77,6 +78,7 @@ spec fn show_all_ways(affixes: Affixes, entries: [Entry], word: Text, paragraphs
 
 // The line that follows the ways in which a word is formed, if there's more to say.
 spec fn last_line(affixes: Affixes, entries: [Entry], word: Text) -> [u8] {
+  opaque
   is_keepcase = has_mark(affixes, entries, word, :keepcase)
   is_nosuggest = has_mark(affixes, entries, word, :nosuggest)
   if marks.takes(affixes, entries, word, :only_in_compounds) {
@@ -142,12 +144,8 @@ pub fn explain(affixes: Affixes, entries: [Entry], asked: [Text]) -> Report {
     if found.get(word) is some(ways) {
       paragraphs = describe_all(affixes, ways)
       prove show_all_ways(affixes, entries, word, paragraphs)
-      last = if fragments.has(word) {
-        "{word}: only in compounds\n"
-      } else {
-        describe_marks(marked, word)
-      }
-
+      last = describe_standing(marked, fragments, word)
+      prove last == last_line(affixes, entries, word)
       parts.push(paragraphs.join("") + last)
     } else if spellings.get(unicode.fold_full(word)) is some(others) {
       sorted = others.sorted()
@@ -162,7 +160,8 @@ pub fn explain(affixes: Affixes, entries: [Entry], asked: [Text]) -> Report {
 }
 
 // A word with no marks gets no line.
-fn describe_marks(marked: Marks, word: Text) -> Text {
+fn describe_standing(marked: Marks, fragments: Set<Text>, word: Text) -> Text {
+  if fragments.has(word) { return "{word}: only in compounds\n" }
   names = Mark.all.filter(mark => marked.words_with(mark).has(word)).map(mark => mark.name)
   if names.is_empty() { "" } else { "{word}: {names.join(", ")}\n" }
 }

@@ -1,44 +1,195 @@
 // Turns words and their marks into lines, each of which forms only words that have just its marks.
 import ./affixes { Affixes }
-import ./dictionary { Entry }
+import ./dictionary { Entry, compounds_stand_alone, is_formed }
+import ./flags { Flag }
 import ./marks { Lexicon }
 import ./packer
 import ./roles { Mark }
-import ./stem_file
+import ./stem_file { can_write, has_writable_flags }
+import ./words
+
+part proofs/layout
 
 // A word that has a mark and needs a line of its own, but can't carry a flag.
 pub data Unmarkable { word: Text }
 
+// Says whether each word that the line forms has just the line's marks, and is accepted if the line
+// says so.
+spec fn fits(affixes: Affixes, lexicon: Lexicon, entry: Entry) -> Bool {
+  opaque
+  can_write(affixes, entry)
+    and entry.is_compound(affixes) == lexicon.has_compound(entry)
+    and every word: Text {
+      if entry.makes(affixes, word) {
+        (every mark: Mark {
+          lexicon.marks.words_with(mark).has(word) == entry.has_role(affixes, :mark(mark))
+        })
+          and lexicon.accepted.has(word)
+            != (entry.has_role(affixes, :mark(:forbidden))
+              or entry.has_role(affixes, :only_in_compounds))
+          and (not lexicon.compounds.has(word)
+            or (entry.is_compound(affixes) and word == entry.stem))
+      }
+    }
+}
+
+spec fn are_fit(affixes: Affixes, lexicon: Lexicon, entries: [Entry]) -> Bool {
+  every entry in entries {
+    fits(affixes, lexicon, entry) and not entry.is_compound(affixes)
+  }
+}
+
+spec fn are_complete(affixes: Affixes, lexicon: Lexicon, entries: [Entry]) -> Bool {
+  (every word in lexicon.accepted { is_formed(affixes, entries, word) })
+    and (every word in lexicon.marks.forbidden { is_formed(affixes, entries, word) })
+    and every entry: Entry { not lexicon.has_compound(entry) or entries.has(entry) }
+}
+
+pub spec fn has_unmarkable(lexicon: Lexicon) -> Bool {
+  any word: Text { word.bytes.ends_with("\\") and lexicon.marks.has_word(word) }
+}
+
 // The rules have to declare each mark that a word has.
 pub fn arrange(affixes: Affixes, lexicon: Lexicon) -> List<Entry> {
-  var entries = lexicon.marks.forbidden.keys()
-    .map(stem => with_marks(affixes, Entry { stem, flags: [] }, [:forbidden]))
-  entries += lexicon.compounds.map((stem, flags) => Entry { stem, flags })
-  entries += pack_marked(affixes, lexicon, [])
-  entries += pack_marked(affixes, lexicon, [:keepcase])
-  entries += pack_marked(affixes, lexicon, [:nosuggest])
-  entries += pack_marked(affixes, lexicon, [:keepcase, :nosuggest])
+  proved require lexicon.is_sound(affixes)
+  claim if fails { has_unmarkable(lexicon) }
+  claim if succeeds {
+    every entry in result { can_write(affixes, entry) and fits(affixes, lexicon, entry) }
+  }
+
+  claim if succeeds {
+    lexicon.describes(affixes, result) and compounds_stand_alone(affixes, result)
+  }
+
+  forbidden = forbidden_lines(affixes, lexicon)
+  plain = pack_marked(affixes, lexicon, [])
+  keepcase = pack_marked(affixes, lexicon, [:keepcase])
+  nosuggest = pack_marked(affixes, lexicon, [:nosuggest])
+  both = pack_marked(affixes, lexicon, [:keepcase, :nosuggest])
+  compounds = compound_lines(affixes, lexicon)
+  prove every word in lexicon.accepted {
+    lexicon.compounds.has(word)
+      or is_formed(affixes, plain, word)
+      or is_formed(affixes, keepcase, word)
+      or is_formed(affixes, nosuggest, word)
+      or is_formed(affixes, both, word)
+  }
+
+  others = plain + keepcase + nosuggest + both + forbidden
+  prove are_fit(affixes, lexicon, others)
+  prove every word: Text {
+    if lexicon.accepted.has(word) or lexicon.marks.forbidden.has(word) {
+      lexicon.compounds.has(word) or is_formed(affixes, others, word)
+    }
+  }
+
+  spec unsorted = others + compounds
+  proof compounds_join_in(affixes, lexicon, others, compounds)
+  var entries = others + compounds
   entries.sort_by(entry => entry.stem[..])
+  proof order_is_ignored(affixes, lexicon, unsorted, entries)
+  proof fitting_lines_read_back(affixes, lexicon, entries)
   entries
 }
 
-// Packs the accepted words that have just these marks, as if there were no others. A compound
-// line's stem is left out, so that no other line forms it.
-fn pack_marked(affixes: Affixes, lexicon: Lexicon, wanted: [Mark]) -> List<Entry> {
-  words = lexicon.accepted.keys().filter(word => {
-    lexicon.marks.keepcase.has(word) == wanted.has(:keepcase)
-      and lexicon.marks.nosuggest.has(word) == wanted.has(:nosuggest)
-      and not lexicon.compounds.has(word)
-  })
+fn compound_lines(affixes: Affixes, lexicon: Lexicon) -> List<Entry> {
+  proved require lexicon.is_sound(affixes)
+  claim every entry: Entry { result.has(entry) == lexicon.has_compound(entry) }
+  claim every entry in result { fits(affixes, lexicon, entry) }
+  claim result.all_distinct(entry => entry.stem)
 
-  packer.pack(affixes, words).map(entry => with_marks(affixes, entry, wanted))
+  entries = lexicon.compounds.map((stem, flags) => Entry { stem, flags })
+  prove every entry in entries { fits(affixes, lexicon, entry) } by {
+    prove lexicon.has_compound(entry)
+    dictionary.forms_only_its_stem(affixes, entry)
+  }
+
+  entries
 }
 
-fn with_marks(affixes: Affixes, entry: Entry, wanted: [Mark]) -> Entry {
-  if not (wanted.is_empty() or stem_file.can_have_flags(entry.stem)) {
+fn forbidden_lines(affixes: Affixes, lexicon: Lexicon) -> List<Entry> {
+  proved require lexicon.is_sound(affixes)
+  claim if fails { has_unmarkable(lexicon) }
+  claim if succeeds {
+    are_fit(affixes, lexicon, result)
+      and every word in lexicon.marks.forbidden { is_formed(affixes, result, word) }
+  }
+
+  bare = lexicon.marks.forbidden.keys().map(stem => Entry { stem, flags: [] })
+  prove every entry in bare {
+    every word: Text { entry.makes(affixes, word) == (word == entry.stem) }
+  } by {
+    dictionary.forms_only_its_stem(affixes, entry)
+  }
+
+  prove every word: Text {
+    is_formed(affixes, bare, word) == lexicon.marks.forbidden.has(word)
+  }
+
+  prove every word in lexicon.marks.forbidden { has_just(lexicon, word, [:forbidden]) }
+  marked = with_marks(affixes, bare, [:forbidden])
+  proof marked_lines_fit(affixes, lexicon, marked, [:forbidden])
+  marked
+}
+
+// A compound line's stem is in no group, so that no other line forms it.
+fn is_in_group(lexicon: Lexicon, word: Str, wanted: [Mark]) -> Bool {
+  lexicon.marks.keepcase.has(word) == wanted.has(:keepcase)
+    and lexicon.marks.nosuggest.has(word) == wanted.has(:nosuggest)
+    and not lexicon.compounds.has(word)
+}
+
+// Packs the accepted words that have just these marks, as if there were no others.
+fn pack_marked(affixes: Affixes, lexicon: Lexicon, wanted: [Mark]) -> List<Entry> {
+  proved require lexicon.is_sound(affixes), not wanted.has(:forbidden)
+  claim if fails { has_unmarkable(lexicon) }
+  claim if succeeds {
+    are_fit(affixes, lexicon, result) and every word in lexicon.accepted {
+      if is_in_group(lexicon, word, wanted) { is_formed(affixes, result, word) }
+    }
+  }
+
+  group = lexicon.accepted.keys().filter(word => is_in_group(lexicon, word, wanted))
+  prove every word in group { has_just(lexicon, word, wanted) and words.is_word(word) }
+  prove every word in group { wanted.size == 0 or lexicon.marks.has_word(word) }
+  marked = with_marks(affixes, packer.pack(affixes, group), wanted)
+  proof marked_lines_fit(affixes, lexicon, marked, wanted)
+  marked
+}
+
+fn with_marks(affixes: Affixes, take entries: List<Entry>, wanted: [Mark]) -> List<Entry> {
+  proved require every entry in entries {
+    words.is_word(entry.stem) and has_writable_flags(affixes, entry)
+  }
+
+  claim fails == (wanted.size > 0 and any entry in old entries { entry.stem.bytes.ends_with("\\") })
+  claim if succeeds {
+    (every entry in result { carries(affixes, entry, wanted) }) and every word: Text {
+      is_formed(affixes, result, word) == is_formed(affixes, old entries, word)
+    }
+  }
+
+  if not wanted.is_empty()
+      and entries.first_where(entry => not stem_file.can_have_flags(entry.stem)) is some(entry) {
     fail Unmarkable { word: entry.stem }
   }
 
-  flags = wanted.map(mark => affixes.flag_for(mark) else panic("a word's marks are declared"))
-  Entry { stem: entry.stem, flags: entry.flags + flags }
+  if entries.is_empty() { return [] }
+  flags = flags_for(affixes, wanted)
+  marked = entries.map(entry => Entry { stem: entry.stem, flags: entry.flags + flags })
+  prove every at, entry in marked {
+    carries(affixes, entry, wanted) and every word: Text {
+      entry.makes(affixes, word) == entries[at].makes(affixes, word)
+    }
+  } by {
+    marks_change_no_word(affixes, entries[at], entry, flags, wanted)
+  }
+
+  marked
+}
+
+fn flags_for(affixes: Affixes, wanted: [Mark]) -> List<Flag> {
+  claim stand_for(affixes, result, wanted)
+
+  wanted.map(mark => affixes.flag_for(mark) else panic("a word's marks are declared"))
 }

@@ -124,10 +124,7 @@ fn read_rules(file: cli.File) -> Affixes {
 
 // With no dictionary, there are no stems.
 fn read_stems(rules: Affixes, dictionary_file: cli.File?) -> Stems {
-  claim if succeeds {
-    every entry in result.entries { stem_file.can_write(rules, entry) }
-  }
-
+  claim if succeeds { stem_file.are_valid(rules, result.entries) }
   claim every files: Files {
     if succeeds and reads_agree(files) and dictionary_file is some(file) {
       meaning.lists(rules.style, text_of(files, file), result.entries)
@@ -143,7 +140,7 @@ fn read_stems(rules: Affixes, dictionary_file: cli.File?) -> Stems {
 fn parse_stems(rules: Affixes, file: cli.File, contents: [u8]) -> Stems {
   claim if succeeds {
     meaning.lists(rules.style, contents, result.entries)
-      and every entry in result.entries { stem_file.can_write(rules, entry) }
+      and stem_file.are_valid(rules, result.entries)
   }
 
   parse_contents(file, contents, _ => Stems {
@@ -218,7 +215,7 @@ fn read_request(rules: Affixes, options: PackOptions) -> Request {
 }
 
 fn revise(rules: Affixes, existing: Stems, request: Request) -> Packed {
-  proved require every entry in existing.entries { words.is_word(entry.stem) }
+  proved require stem_file.are_valid(rules, existing.entries)
 
   Packed { revision: revision.revise(rules, existing.entries, request), warning: existing.warning }
 }

@@ -89,12 +89,14 @@ pub spec fn lists(style: FlagStyle, file: [u8], entries: [Entry]) -> Bool {
 }
 
 pub spec fn has_line(style: FlagStyle, file: [u8], entry: Entry) -> Bool {
+  opaque
   any i, line in content_of(file) { i > 0 and spells(style, line, entry) }
 }
 
 // Says whether the word takes this role from the lines whose stem it is, or if there are none, from
 // the lines that form it.
 spec fn file_gives(affixes: Affixes, file: [u8], word: Text, role: Role) -> Bool {
+  opaque
   is_stem = any entry: Entry { has_line(affixes.style, file, entry) and entry.stem == word }
   any entry: Entry {
     has_line(affixes.style, file, entry)
@@ -154,6 +156,7 @@ pub proof fn accepts_as_listed(affixes: Affixes, file: [u8], entries: [Entry]) {
 
   require lists(affixes.style, file, entries)
 
+  claim every entry: Entry { has_line(affixes.style, file, entry) == entries.has(entry) }
   claim every word: Text {
     file_accepts(affixes, file, word) == marks.accepts(affixes, entries, word)
   }
@@ -162,5 +165,38 @@ pub proof fn accepts_as_listed(affixes: Affixes, file: [u8], entries: [Entry]) {
     every mark: Mark {
       file_marks(affixes, file, word, mark) == marks.has_mark(affixes, entries, word, mark)
     }
+  }
+
+  prove every entry: Entry { has_line(affixes.style, file, entry) == entries.has(entry) }
+  prove every word: Text {
+    every role: Role {
+      file_gives(affixes, file, word, role) == marks.takes(affixes, entries, word, role)
+    }
+  } by {
+    gives_as_listed(affixes, file, entries, word, role)
+  }
+}
+
+proof fn gives_as_listed(affixes: Affixes, file: [u8], entries: [Entry], word: Text, role: Role) {
+  require every entry: Entry { has_line(affixes.style, file, entry) == entries.has(entry) }
+  claim file_gives(affixes, file, word, role) == marks.takes(affixes, entries, word, role)
+}
+
+// A file stands for just one list of entries.
+pub proof fn lists_once(style: FlagStyle, file: [u8], first: [Entry], second: [Entry]) {
+  require lists(style, file, first), lists(style, file, second)
+  claim first == second
+
+  prove every i in 0..first.size { first[i] == second[i] }
+}
+
+pub proof fn valid_as_listed(affixes: Affixes, file: [u8], entries: [Entry]) {
+  require is_well_formed(affixes, file), lists(affixes.style, file, entries)
+  claim is_valid(affixes, file) == dictionary.compounds_stand_alone(affixes, entries)
+
+  prove every other: List<Entry> {
+    if lists(affixes.style, file, other) { other == entries }
+  } by {
+    lists_once(affixes.style, file, other, entries)
   }
 }

@@ -8,6 +8,8 @@ import ./roles { Mark }
 import ./stem_file
 import ./words { is_word }
 
+part proofs/revision
+
 // `give` has the words to mark. Those to forbid are in `remove` too, and the others in `add`.
 pub type Request {
   pub readonly add: Set<Text>,
@@ -50,21 +52,13 @@ spec fn Request.names(self, word: Text) -> Bool {
 
 // Says whether no word that stays forbidden is added, each compound line can stay as it is, and
 // each mark that's given can be written.
-spec fn Request.is_allowed(self, affixes: Affixes, existing: [Entry]) -> Bool {
-  (every word in @add {
-    @unmark.has(word) or not has_mark(affixes, existing, word, :forbidden)
-  })
-    and (every entry in existing {
-      if entry.is_compound(affixes) {
-        not (@remove.has(entry.stem) or @give.has_word(entry.stem))
-          and (accepts(affixes, existing, entry.stem) or not @add.has(entry.stem))
-      }
+spec fn Request.is_allowed(self, affixes: Affixes, before: Lexicon) -> Bool {
+  (every word in before.marks.forbidden { @unmark.has(word) or not @add.has(word) })
+    and (every stem, _ in before.compounds {
+      not (@remove.has(stem) or @give.has_word(stem))
+        and (before.accepted.has(stem) or not @add.has(stem))
     })
-    and every mark: Mark {
-      every word in @give.words_with(mark) {
-        affixes.declares(mark) and not word.bytes.ends_with("\\")
-      }
-    }
+    and every mark: Mark { can_mark(affixes, @give.words_with(mark), mark) }
 }
 
 // Words that the request both adds and removes.
@@ -86,8 +80,8 @@ pub data Revision {
 }
 
 pub fn revise(affixes: Affixes, existing: [Entry], request: Request) -> Revision {
-  proved require every entry in existing { is_word(entry.stem) }
-  spec is_sound = request.is_allowed(affixes, existing)
+  proved require stem_file.are_valid(affixes, existing)
+  spec is_sound = request.is_allowed(affixes, Lexicon.of(affixes, existing))
     and every word in request.add { not request.remove.has(word) }
   claim if succeeds { is_sound }
 
@@ -158,7 +152,8 @@ pub fn revise(affixes: Affixes, existing: [Entry], request: Request) -> Revision
   if request.refusal(affixes, before) is some(message) { fail Refusal { message } }
 
   after = request.applied_to(before)
-  proof dictionary.forms_only_words(affixes, existing)
+  proof marks.is_sound_if_described(affixes, existing, before)
+  proof stays_sound(affixes, request, before, after)
   entries = layout.arrange(affixes, after) catch stuck {
     fail Refusal {
       message: "{stuck.word} would lose its marks, as it needs a line but can't carry a flag. "
@@ -168,6 +163,7 @@ pub fn revise(affixes: Affixes, existing: [Entry], request: Request) -> Revision
 
   file = stem_file.format(affixes, entries)
   proof accepts_as_listed(affixes, file, entries)
+  proof meaning.valid_as_listed(affixes, file, entries)
   check(affixes, file, after)
 
   Revision {
@@ -183,10 +179,10 @@ pub fn revise(affixes: Affixes, existing: [Entry], request: Request) -> Revision
 
 // Says why the request can't be met, or returns none if it can.
 fn Request.refusal(self, affixes: Affixes, before: Lexicon) -> Text? {
-  for word in before.marks.forbidden {
-    if @add.has(word) and not @unmark.has(word) {
-      return "can't add {word}, as it's forbidden. Use --unmark to allow it again"
-    }
+  claim (result is none) == @is_allowed(affixes, before)
+
+  if before.marks.forbidden.intersection(@add).difference(@unmark).keys().first() is some(word) {
+    return "can't add {word}, as it's forbidden. Use --unmark to allow it again"
   }
 
   for stem, _ in before.compounds {
@@ -200,21 +196,51 @@ fn Request.refusal(self, affixes: Affixes, before: Lexicon) -> Text? {
   }
 
   for mark in Mark.all {
-    for word in @give.words_with(mark) {
-      if affixes.flag_for(mark) is none {
-        return "can't mark {word}, as the rules have no {mark.setting} line with a flag of its own"
-      }
+    if marking_refusal(affixes, @give.words_with(mark), mark) is some(message) { return message }
+  }
 
-      if not stem_file.can_have_flags(word) {
-        return "can't mark {word}, as a word that ends with a backslash can't carry a flag"
-      }
+  none
+}
+
+spec fn can_mark(affixes: Affixes, words: Set<Text>, mark: Mark) -> Bool {
+  opaque
+  every word in words { affixes.declares(mark) and not word.bytes.ends_with("\\") }
+}
+
+fn marking_refusal(affixes: Affixes, words: Set<Text>, mark: Mark) -> Text? {
+  claim (result is none) == can_mark(affixes, words, mark)
+
+  is_declared = affixes.flag_for(mark) is not none
+  for word in words {
+    if not is_declared {
+      return "can't mark {word}, as the rules have no {mark.setting} line with a flag of its own"
+    }
+
+    if not stem_file.can_have_flags(word) {
+      return "can't mark {word}, as a word that ends with a backslash can't carry a flag"
     }
   }
 
   none
 }
 
+spec fn Request.leads_to(self, before: Lexicon, after: Lexicon) -> Bool {
+  identical(after.compounds, before.compounds)
+    and (every word: Text {
+      after.accepted.has(word)
+        == ((before.accepted.has(word) or @add.has(word)) and not @remove.has(word))
+    })
+    and every word: Text {
+      every mark: Mark {
+        after.marks.words_with(mark).has(word)
+          == @leaves_marked(word, mark, before.marks.words_with(mark).has(word))
+      }
+    }
+}
+
 fn Request.applied_to(self, before: Lexicon) -> Lexicon {
+  claim @leads_to(before, result)
+
   (had, give) = (before.marks, @give)
   Lexicon {
     accepted: before.accepted.union(@add).difference(@remove),
@@ -228,10 +254,8 @@ fn Request.applied_to(self, before: Lexicon) -> Lexicon {
 }
 
 spec fn holds_exactly(affixes: Affixes, file: Str, approved: Lexicon) -> Bool {
-  is_valid(affixes, file) and every word: Text {
-    file_accepts(affixes, file, word) == approved.accepted.has(word) and every mark: Mark {
-      file_marks(affixes, file, word, mark) == approved.marks.words_with(mark).has(word)
-    }
+  is_valid(affixes, file) and any entries: List<Entry> {
+    meaning.lists(affixes.style, file, entries) and approved.describes(affixes, entries)
   }
 }
 
@@ -248,5 +272,13 @@ fn is_exact(affixes: Affixes, file: Str, approved: Lexicon) -> Bool {
   claim result == holds_exactly(affixes, file, approved)
 
   entries = stem_file.parse(affixes, file.bytes) catch _ { return false }
-  Lexicon.of(affixes, entries) == approved
+  prove every other: List<Entry> {
+    if meaning.lists(affixes.style, file, other) { other == entries }
+  } by {
+    meaning.lists_once(affixes.style, file, other, entries)
+  }
+
+  found = Lexicon.of(affixes, entries)
+  proof marks.is_described_once(affixes, entries, found, approved)
+  found == approved
 }

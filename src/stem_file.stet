@@ -15,12 +15,11 @@ part proofs/stem_file
 pub fn parse(affixes: Affixes, file: [u8]) -> List<Entry> {
   claim succeeds == is_valid(affixes, file)
   claim if succeeds {
-    lists(affixes.style, file, result)
-      and dictionary.compounds_stand_alone(affixes, result)
-      and every entry in result { can_write(affixes, entry) }
+    lists(affixes.style, file, result) and are_valid(affixes, result)
   }
 
   entries = parse_lines(affixes, file)
+  proof meaning.valid_as_listed(affixes, file, entries)
   if dictionary.find_clash(affixes, entries) is some(clash) {
     stems = lines.read(file)[1..]
     fail stems[clash.other].mistake(
@@ -102,13 +101,17 @@ fn parse_entry(affixes: Affixes, line: Line) -> Entry {
   Entry { stem, flags }
 }
 
+spec fn is_plain(affixes: Affixes, flag: Flag) -> Bool {
+  affixes.groups.has(flag) or affixes.roles.get(flag) is some(:mark(_))
+}
+
+spec fn is_for_compounds(affixes: Affixes, flag: Flag) -> Bool {
+  affixes.roles.get(flag) is some(:compound | :only_in_compounds)
+}
+
 pub spec fn are_supported(affixes: Affixes, flags: [Flag]) -> Bool {
-  (every flag in flags {
-    affixes.groups.has(flag) or affixes.roles.get(flag) is some(:mark(_))
-  })
-    or every flag in flags {
-      affixes.roles.get(flag) is some(:compound | :only_in_compounds)
-    }
+  (every flag in flags { is_plain(affixes, flag) })
+    or every flag in flags { is_for_compounds(affixes, flag) }
 }
 
 // Says why a line can't have these flags, or returns none if it can.
@@ -116,7 +119,14 @@ fn flags_refusal(affixes: Affixes, flags: [Flag]) -> Text? {
   claim (result is none) == are_supported(affixes, flags)
 
   var has_compound = false, has_other = false
-  for flag in flags {
+  for done, flag in flags {
+    invariant every seen in flags[..done] {
+      is_plain(affixes, seen) or is_for_compounds(affixes, seen)
+    }
+
+    invariant has_compound == any seen in flags[..done] { is_for_compounds(affixes, seen) }
+    invariant has_other == any seen in flags[..done] { is_plain(affixes, seen) }
+
     match affixes.roles.get(flag) {
       some(:compound | :only_in_compounds) => has_compound = true
       some(:mark(_)) => has_other = true
@@ -152,6 +162,11 @@ pub spec fn can_write(affixes: Affixes, entry: Entry) -> Bool {
   words.is_word(entry.stem)
     and are_supported(affixes, entry.flags)
     and (entry.flags.size == 0 or not entry.stem.bytes.ends_with("\\"))
+}
+
+pub spec fn are_valid(affixes: Affixes, entries: [Entry]) -> Bool {
+  dictionary.compounds_stand_alone(affixes, entries)
+    and every entry in entries { can_write(affixes, entry) }
 }
 
 pub fn format_entry(style: FlagStyle, entry: Entry) -> Text {
@@ -193,6 +208,9 @@ pub fn format(affixes: Affixes, entries: [Entry]) -> Text {
     file.add("{line}\n")
   }
 
-  prove every i in 0..entries.size { is_valid_line(affixes, lines.content_of(file)[i + 1]) }
+  prove every i in 0..entries.size { is_valid_line(affixes, lines.content_of(file)[i + 1]) } by {
+    written_line_is_valid(affixes, lines.content_of(file)[i + 1], entries[i])
+  }
+
   file
 }

@@ -59,3 +59,34 @@ proof fn clean_rule_keeps_words(rule: Rule) {
     turns_into_word(rule, base, word)
   }
 }
+
+pub proof fn forms_its_stem(affixes: Affixes, entry: Entry) {
+  claim entry.makes(affixes, entry.stem)
+
+  prove Form { word: entry.stem, suffix: none, prefix: none }.comes_from(affixes, entry)
+}
+
+pub proof fn forms_only_its_stem(affixes: Affixes, entry: Entry) {
+  require every flag in entry.flags { not affixes.groups.has(flag) }
+  claim every word: Text { entry.makes(affixes, word) == (word == entry.stem) }
+
+  forms_its_stem(affixes, entry)
+}
+
+// Only the flags that name groups make a difference to what a line forms.
+pub proof fn forms_the_same(affixes: Affixes, first: Entry, second: Entry) {
+  require first.stem == second.stem
+  require every flag: Flag {
+    if affixes.groups.has(flag) { first.flags.has(flag) == second.flags.has(flag) }
+  }
+
+  claim every word: Text { first.makes(affixes, word) == second.makes(affixes, word) }
+
+  prove every rule: Rule {
+    allows(affixes, first.flags, rule) == allows(affixes, second.flags, rule)
+  }
+
+  prove every form: Form {
+    form.comes_from(affixes, first) == form.comes_from(affixes, second)
+  }
+}

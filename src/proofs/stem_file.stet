@@ -129,3 +129,8 @@ proof fn count_is_a_line(count: Size) {
 
   lines.content_grows([], digits)
 }
+
+proof fn written_line_is_valid(affixes: Affixes, line: [u8], entry: Entry) {
+  require is_line_for(affixes.style, line, entry), are_supported(affixes, entry.flags)
+  claim is_valid_line(affixes, line)
+}
