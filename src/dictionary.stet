@@ -15,6 +15,10 @@ pub fn Entry.has_role(self, affixes: Affixes, role: Role) -> Bool {
 }
 
 pub fn Entry.is_compound(self, affixes: Affixes) -> Bool {
+  claim result == any flag in @flags {
+    affixes.roles.get(flag) is some(:compound | :only_in_compounds)
+  }
+
   @has_role(affixes, :compound) or @has_role(affixes, :only_in_compounds)
 }
 

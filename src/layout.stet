@@ -15,7 +15,7 @@ pub data Unmarkable { word: Text }
 
 // Says whether each word that the line forms has just the line's marks, and is accepted if the line
 // says so.
-spec fn fits(affixes: Affixes, lexicon: Lexicon, entry: Entry) -> Bool {
+pub spec fn fits(affixes: Affixes, lexicon: Lexicon, entry: Entry) -> Bool {
   opaque
   can_write(affixes, entry)
     and entry.is_compound(affixes) == lexicon.has_compound(entry)

@@ -122,6 +122,21 @@ pub spec fn file_accepts(affixes: Affixes, file: [u8], word: Text) -> Bool {
     and not file_gives(affixes, file, word, :only_in_compounds)
 }
 
+// Says whether each line forms only words that have exactly its marks.
+pub spec fn splits_by_marks(affixes: Affixes, file: [u8]) -> Bool {
+  opaque
+  every entry: Entry {
+    every word: Text {
+      if has_line(affixes.style, file, entry) and entry.makes(affixes, word) {
+        every mark: Mark {
+          file_marks(affixes, file, word, mark)
+            == any flag in entry.flags { affixes.roles.get(flag) == :mark(mark) }
+        }
+      }
+    }
+  }
+}
+
 pub spec fn begins_with(line: [u8], keyword: [u8]) -> Bool {
   line.word_list().size > 0 and line.word_list()[0] == keyword
 }

@@ -80,6 +80,21 @@ spec fn was_marked(
   dictionary_file is some(file) and file_marks(rules, text_of(files, file), word, mark)
 }
 
+spec fn keeps_compounds(
+  files: Files,
+  rules: Affixes,
+  dictionary_file: cli.File?,
+  output: [u8],
+) -> Bool {
+  every entry: Entry {
+    if entry.is_compound(rules) {
+      meaning.has_line(rules.style, output, entry)
+        == (dictionary_file is some(file)
+          and meaning.has_line(rules.style, text_of(files, file), entry))
+    }
+  }
+}
+
 // Says whether `output` is a dictionary of the old words and the added ones, less the removed ones,
 // with the marks that the request leaves them, and no word was both added and removed.
 spec fn is_revised(
@@ -90,6 +105,8 @@ spec fn is_revised(
   output: [u8],
 ) -> Bool {
   is_valid(rules, output)
+    and meaning.splits_by_marks(rules, output)
+    and keeps_compounds(files, rules, dictionary_file, output)
     and (every word in request.add { not request.remove.has(word) })
     and (every word: Text {
       file_accepts(rules, output, word)

@@ -111,6 +111,8 @@ pub fn revise(affixes: Affixes, existing: [Entry], request: Request) -> Revision
     }
   }
 
+  claim if succeeds { meaning.splits_by_marks(affixes, result.file) }
+
   // The compound lines are the old ones, flag for flag.
   claim if succeeds {
     every entry: Entry {
@@ -164,6 +166,7 @@ pub fn revise(affixes: Affixes, existing: [Entry], request: Request) -> Revision
   file = stem_file.format(affixes, entries)
   proof accepts_as_listed(affixes, file, entries)
   proof meaning.valid_as_listed(affixes, file, entries)
+  proof fitting_lines_split(affixes, file, entries, after)
   check(affixes, file, after)
 
   Revision {

@@ -21,3 +21,24 @@ proof fn stays_sound(affixes: Affixes, request: Request, before: Lexicon, after:
 
   prove every entry: Entry { after.has_compound(entry) == before.has_compound(entry) }
 }
+
+proof fn fitting_lines_split(affixes: Affixes, file: [u8], entries: [Entry], lexicon: Lexicon) {
+  require meaning.lists(affixes.style, file, entries), lexicon.describes(affixes, entries)
+  require every entry in entries { layout.fits(affixes, lexicon, entry) }
+  claim meaning.splits_by_marks(affixes, file)
+
+  accepts_as_listed(affixes, file, entries)
+  prove every entry in entries {
+    every word: Text {
+      every mark: Mark {
+        if entry.makes(affixes, word) {
+          file_marks(affixes, file, word, mark) == entry.has_role(affixes, :mark(mark))
+        }
+      }
+    }
+  } by {
+    prove layout.fits(affixes, lexicon, entry)
+    prove lexicon.marks.words_with(mark).has(word) == entry.has_role(affixes, :mark(mark))
+    prove lexicon.marks.words_with(mark).has(word) == has_mark(affixes, entries, word, mark)
+  }
+}
