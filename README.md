@@ -4,9 +4,12 @@ Packs a plain word list into a Hunspell dictionary: stems with flags that accept
 words. It reads the prefix and suffix rules (.aff), and never changes them.
 
     affixpack pack RULES [DICTIONARY] [--add LIST] [--remove LIST]
-                   [--add-word WORD] [--remove-word WORD] [--out FILE [--replace]]
-    affixpack expand RULES DICTIONARY
+                   [--keepcase LIST] [--nosuggest LIST] [--forbid LIST] [--unmark LIST]
+                   [--out FILE [--replace]]
+    affixpack expand RULES DICTIONARY [--only MARK]
     affixpack explain RULES DICTIONARY WORD...
+
+Each option that takes a list has a twin for one word, such as `--add-word WORD`.
 
 To build it, run `stet build`, and put tmp/main on your PATH as `affixpack`.
 
@@ -43,9 +46,10 @@ Removing `redeploys` splits its family, since R and S on one stem would bring it
 
 ## Using it
 
-- A list has one word on each line. The options that add and remove can be repeated.
+- A list has one word on each line. The options that name words or lists can be repeated.
 - A list is refused as a dictionary if its first line is a number in digits that equals the count of
-  its other lines, blank ones aside. To merge two dictionaries, `expand` one and add that list.
+  its other lines, blank ones aside. To merge two dictionaries, `expand` one and add that list. Its
+  marks need a list each, from `expand --only`, and its compound lines have to be copied by hand.
   This rule can't always tell them apart. A dictionary with a wrong count still passes as a list,
   so its count and lines such as `API/S` become words. A real list that fits the rule, such as `1` and
   `API`, or `0` alone, is refused: move the number down, or give it by `--add-word` or `--remove-word`.
@@ -61,16 +65,50 @@ Removing `redeploys` splits its family, since R and S on one stem would bring it
   - A word that isn't all ASCII, if the rules have no SET line. Add `SET UTF-8` to them.
   - A word with a zero-width space (U+200B), a word joiner (U+2060) or a soft hyphen (U+00AD).
 - Write a word that begins with a dash as `--add-word=--force`, or for `explain`, after `--`.
-- The output is sorted, and depends only on the rules and the words, so it suits version control.
-- The exit code is 0 for success, 1 if `explain` is given a word that isn't in the dictionary, and 2
-  for a bad file or argument. A mistake in a file is reported with its line.
-- Files are UTF-8. The rules may use PFX, SFX, FULLSTRIP and any FLAG style. Compounds, affixes of
-  affixes, flag aliases and stem flags such as KEEPCASE are refused. NOTES.md has the details.
+- The output is sorted, and depends only on the rules, the words, their marks and the compound lines,
+  so it suits version control.
+- The exit code is 0 for success, 1 if `explain` is given a word that isn't accepted, and 2 for a
+  bad file or argument. A mistake in a file is reported with its line.
+- Files are UTF-8. The rules may use PFX, SFX, FULLSTRIP and any FLAG style. Affixes of affixes, flag
+  aliases and stem flags other than those below are refused. NOTES.md has the details.
 - Words are exact spellings. Your checker may be more lenient by itself, as in accepting `Cache`
   because it has `cache`.
 
 A million words pack in 5 to 11 seconds, depending on the machine, with about 500 MB of memory, even
 if there are thousands of rules.
+
+## Marks
+
+The flags that KEEPCASE, NOSUGGEST and FORBIDDENWORD declare in the rules are the marks `keepcase`,
+`nosuggest` and `forbidden`. A word takes every mark of the lines whose stem it is, or if there are
+none, of the lines that form it. A forbidden word isn't accepted, and has no other mark. So with
+`cache/S` and `caches/F`, only `cache` is accepted.
+
+| Option of `pack` | What it does to a word |
+|-|-|
+| `--unmark` | Clears its marks before any other option acts, or warns if it has none. A forbidden word is then absent. |
+| `--keepcase`, `--nosuggest` | Adds it, with that mark beside any that it has. |
+| `--forbid` | Removes it, and marks it forbidden. It needn't have been there. |
+| `--add` | Adds it, and leaves its marks alone. A word that's still forbidden is refused. |
+| `--remove` | Removes it with its marks, but a forbidden word stays forbidden. |
+
+- `pack` refuses to both add and remove a word. It refuses to give a mark that the rules don't
+  declare, or any mark to a word that Hunspell would never match or that ends with a backslash.
+- Words with the same marks are packed together, so a family splits where its marks differ. Each
+  forbidden word has a line to itself. The summary's counts of words are of accepted ones.
+- `expand --only MARK` prints the words that have that mark, in place of the accepted ones.
+- `explain` ends a marked word's answer with a line such as `kubectl: keepcase, nosuggest`.
+
+## Compounds
+
+A line such as `1/n1` or `1th/tc`, whose flags all come from COMPOUNDRULE or ONLYINCOMPOUND, is kept
+with its flags as they are. Its stem is accepted unless it has ONLYINCOMPOUND's flag. A dictionary is
+refused if another line forms that stem, or if a line has compound flags beside others. `pack` refuses
+to remove or mark the stem, or to add it if it isn't accepted.
+
+**The compounds themselves aren't expanded or explained.** Your checker may accept `21st` from such
+lines, but `expand` doesn't print it, and `explain` says that it isn't in the dictionary. Nor can
+`--remove` take it out. Here and below, "accepted" is only about the words that single lines form.
 
 ## How sure it is
 
@@ -78,19 +116,26 @@ if there are thousands of rules.
 - The dictionary that `pack` makes accepts exactly the old words and the added ones, less the removed
   ones, in the same capitalization. So there are no extras, and no relative is lost. Every list and
   word that's given counts, and the next run can read the result.
-- `expand` prints each word that the dictionary accepts, once, and nothing else.
+- Each word has just the marks that the table above leaves it. So a word that you didn't name keeps
+  its marks, and a forbidden one stays forbidden until you unmark it.
+- Each line that's written forms only words that have exactly its marks. The compound lines are the
+  old ones, flag for flag, and no other line forms their stems.
+- `expand` prints each word that the dictionary accepts, or with `--only` each that has the mark, once,
+  and nothing else.
 - `explain` shows every way in which a word is formed, and no other: the dictionary's line, each step,
-  and the line of the rules file that states its rule. It says that a word isn't in the dictionary
-  only if it isn't, and exits with 0 only if all the words are.
+  and the line of the rules file that states its rule. Then it gives the word's marks. It says that a
+  word isn't in the dictionary only if no line forms it, offers only accepted words in its place, and
+  exits with 0 only if all the words are accepted.
 - Nothing is saved except by `pack`, at `--out`, and it reads the old words only once it has locked
   that file.
 - Without `--replace`, the saved dictionary accepts every word that the file at `--out` did, by these
-  rules, except those that you asked to remove.
-- No dictionary is made for a request that both adds and removes a word, or that adds a word of the
-  three kinds above that Hunspell would never match.
+  rules, except those that you asked to remove or forbid.
+- No dictionary is made for a request that both adds and removes a word, or that adds or marks a word
+  of the three kinds above that Hunspell would never match. Nor is one made for a request that adds a
+  word that's still forbidden, gives a mark that can't be written, or changes a compound line's stem.
 - The readers of lists and dictionaries refuse just the files that break the format in NOTES.md,
-  which is stricter than Hunspell's, the lists that count their own lines, and the lists to add that
-  have such a word.
+  which is stricter than Hunspell's, the lists that count their own lines, and the lists to add or
+  mark that have a word which Hunspell would never match.
 
 These claims don't go through the program's own reader of dictionaries. src/meaning.stet says what a
 dictionary's text stands for, and src/promises.stet says what each command does.
@@ -101,18 +146,20 @@ dictionary's text stands for, and src/promises.stet says what each command does.
   begins with `404` loses that word, with the same warning, if you name it as DICTIONARY.
 - They take the rules as the program read them. Each rule is proved to have the side, flag, affixes
   and condition text of its line. That a group has all its rules and no others, what a condition
-  matches, and what `Y`, `FLAG` and `FULLSTRIP` allow are only tested.
-- Only the words that you add are checked against ICONV and SET, and not those that are there already.
+  matches, what `Y`, `FLAG` and `FULLSTRIP` allow, and which flags the settings for marks and
+  compounds declare are only tested.
+- Only the words that you add or mark are checked against ICONV and SET, and not the others.
 - They start once the command line has been sorted into options, and end where the text is given to
   Stet's library to print or save.
 - They describe runs that succeed, on files that don't change between two reads. That a valid command
   does succeed, with no crash or hang, is only tested.
-- The meaning of the two formats is our reading of Hunspell's. The tests compare with two separate
+- The meaning of the two formats is our reading of Hunspell's. The tests compare with separate
   models of it, and not with Hunspell itself.
 
 **Checked on every run:** before anything is written, the new dictionary's text is read back and
-expanded, and has to give the approved words. If it ever didn't, the program would stop with code
-101. It's proved that it always does, and no other proof depends on this check.
+expanded, and has to give the approved words, their marks and the compound lines. If it ever didn't,
+the program would stop with code 101. It's proved that it always does, and no other proof depends on
+this check.
 
 **Only tested:**
 - That a crash or a failing disk leaves the old file or the new one, that two updates at once both
@@ -121,7 +168,9 @@ expanded, and has to give the approved words. If it ever didn't, the program wou
   to lose, and that of two runs that create one file, the later is refused.
 - That each option is read as its name says, and that rules with unsupported features are refused.
 - That the output is sorted, doesn't depend on the order of the words, has one line for each stem,
-  and has no line or flag that could be dropped.
+  and has no line or affix flag that could be dropped without changing a word or its marks.
+- That words with the same marks are packed as if they were the only ones, that marks follow the affix
+  flags, and that each forbidden word has a line to itself.
 - That the result is small. It isn't always the smallest: over all 4,096 parts of a family of twelve
   words, it's at most one line above the best possible, and within 1% in total. Now and then it's
   longer than the dictionary that it started from.
