@@ -78,14 +78,25 @@ spec fn show_all_ways(affixes: Affixes, entries: [Entry], word: Text, paragraphs
 
 // The line that follows the ways in which a word is formed, if there's more to say.
 spec fn last_line(affixes: Affixes, entries: [Entry], word: Text) -> [u8] {
-  opaque
-  is_keepcase = has_mark(affixes, entries, word, :keepcase)
-  is_nosuggest = has_mark(affixes, entries, word, :nosuggest)
-  if marks.takes(affixes, entries, word, :only_in_compounds) {
-    return "{word}: only in compounds\n"
-  }
+  standing_line(
+    word,
+    is_fragment: marks.takes(affixes, entries, word, :only_in_compounds),
+    is_keepcase: has_mark(affixes, entries, word, :keepcase),
+    is_nosuggest: has_mark(affixes, entries, word, :nosuggest),
+    is_forbidden: has_mark(affixes, entries, word, :forbidden),
+  )
+}
 
-  if has_mark(affixes, entries, word, :forbidden) { return "{word}: forbidden\n" }
+spec fn standing_line(
+  word: Text,
+  is_fragment: Bool,
+  is_keepcase: Bool,
+  is_nosuggest: Bool,
+  is_forbidden: Bool,
+) -> [u8] {
+  opaque
+  if is_fragment { return "{word}: only in compounds\n" }
+  if is_forbidden { return "{word}: forbidden\n" }
   if is_keepcase and is_nosuggest { return "{word}: keepcase, nosuggest\n" }
   if is_keepcase { return "{word}: keepcase\n" }
   if is_nosuggest { "{word}: nosuggest\n" } else { [] }
@@ -145,11 +156,9 @@ pub fn explain(affixes: Affixes, entries: [Entry], asked: [Text]) -> Report {
       paragraphs = describe_all(affixes, ways)
       prove show_all_ways(affixes, entries, word, paragraphs)
       last = describe_standing(marked, fragments, word)
-      prove last == last_line(affixes, entries, word)
       parts.push(paragraphs.join("") + last)
     } else if spellings.get(unicode.fold_full(word)) is some(others) {
       sorted = others.sorted()
-      prove every other in sorted { accepts(affixes, entries, other) }
       parts.push("{word}: not in the dictionary, which has {sorted.join(", ")}\n")
     } else {
       parts.push("{word}: not in the dictionary\n")
@@ -159,8 +168,18 @@ pub fn explain(affixes: Affixes, entries: [Entry], asked: [Text]) -> Report {
   Report { text: parts.join(""), accepts_all }
 }
 
-// A word with no marks gets no line.
+// `fragments` are the words that are only in compounds. A word with no marks gets no line.
 fn describe_standing(marked: Marks, fragments: Set<Text>, word: Text) -> Text {
+  proved require not (marked.forbidden.has(word)
+    and (marked.keepcase.has(word) or marked.nosuggest.has(word)))
+  claim result == standing_line(
+    word,
+    fragments.has(word),
+    marked.keepcase.has(word),
+    marked.nosuggest.has(word),
+    marked.forbidden.has(word),
+  )
+
   if fragments.has(word) { return "{word}: only in compounds\n" }
   names = Mark.all.filter(mark => marked.words_with(mark).has(word)).map(mark => mark.name)
   if names.is_empty() { "" } else { "{word}: {names.join(", ")}\n" }

@@ -67,6 +67,8 @@ pub fn arrange(affixes: Affixes, lexicon: Lexicon) -> List<Entry> {
   nosuggest = pack_marked(affixes, lexicon, [:nosuggest])
   both = pack_marked(affixes, lexicon, [:keepcase, :nosuggest])
   compounds = compound_lines(affixes, lexicon)
+
+  // Each accepted word is in one of the four packings, or is a compound line's stem.
   prove every word in lexicon.accepted {
     lexicon.compounds.has(word)
       or is_formed(affixes, plain, word)
@@ -75,13 +77,15 @@ pub fn arrange(affixes: Affixes, lexicon: Lexicon) -> List<Entry> {
       or is_formed(affixes, both, word)
   }
 
-  others = plain + keepcase + nosuggest + both + forbidden
-  prove are_fit(affixes, lexicon, others)
-  prove every word: Text {
-    if lexicon.accepted.has(word) or lexicon.marks.forbidden.has(word) {
-      lexicon.compounds.has(word) or is_formed(affixes, others, word)
-    }
+  // Citing these keeps the proof quick.
+  proof {
+    dictionary.joined_lines_form_both(affixes, plain, keepcase)
+    dictionary.joined_lines_form_both(affixes, plain + keepcase, nosuggest)
+    dictionary.joined_lines_form_both(affixes, plain + keepcase + nosuggest, both)
+    dictionary.joined_lines_form_both(affixes, plain + keepcase + nosuggest + both, forbidden)
   }
+
+  others = plain + keepcase + nosuggest + both + forbidden
 
   spec unsorted = others + compounds
   proof compounds_join_in(affixes, lexicon, others, compounds)
@@ -122,18 +126,15 @@ fn forbidden_lines(affixes: Affixes, lexicon: Lexicon) -> List<Entry> {
     dictionary.forms_only_its_stem(affixes, entry)
   }
 
-  prove every word: Text {
-    is_formed(affixes, bare, word) == lexicon.marks.forbidden.has(word)
-  }
-
   prove every word in lexicon.marks.forbidden { has_just(lexicon, word, [:forbidden]) }
   marked = with_marks(affixes, bare, [:forbidden])
   proof marked_lines_fit(affixes, lexicon, marked, [:forbidden])
   marked
 }
 
-// A compound line's stem is in no group, so that no other line forms it.
-fn is_in_group(lexicon: Lexicon, word: Str, wanted: [Mark]) -> Bool {
+// Says whether the word is packed with those that have these marks. A compound line's stem never
+// is, so that no other line forms it.
+fn is_packed_with(lexicon: Lexicon, word: Str, wanted: [Mark]) -> Bool {
   lexicon.marks.keepcase.has(word) == wanted.has(:keepcase)
     and lexicon.marks.nosuggest.has(word) == wanted.has(:nosuggest)
     and not lexicon.compounds.has(word)
@@ -145,12 +146,11 @@ fn pack_marked(affixes: Affixes, lexicon: Lexicon, wanted: [Mark]) -> List<Entry
   claim if fails { has_unmarkable(lexicon) }
   claim if succeeds {
     are_fit(affixes, lexicon, result) and every word in lexicon.accepted {
-      if is_in_group(lexicon, word, wanted) { is_formed(affixes, result, word) }
+      if is_packed_with(lexicon, word, wanted) { is_formed(affixes, result, word) }
     }
   }
 
-  group = lexicon.accepted.keys().filter(word => is_in_group(lexicon, word, wanted))
-  prove every word in group { has_just(lexicon, word, wanted) and words.is_word(word) }
+  group = lexicon.accepted.keys().filter(word => is_packed_with(lexicon, word, wanted))
   prove every word in group { wanted.size == 0 or lexicon.marks.has_word(word) }
   marked = with_marks(affixes, packer.pack(affixes, group), wanted)
   proof marked_lines_fit(affixes, lexicon, marked, wanted)

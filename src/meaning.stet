@@ -197,21 +197,12 @@ proof fn gives_as_listed(affixes: Affixes, file: [u8], entries: [Entry], word: T
   claim file_gives(affixes, file, word, role) == marks.takes(affixes, entries, word, role)
 }
 
-// A file stands for just one list of entries.
-pub proof fn lists_once(style: FlagStyle, file: [u8], first: [Entry], second: [Entry]) {
-  require lists(style, file, first), lists(style, file, second)
-  claim first == second
-
-  prove every i in 0..first.size { first[i] == second[i] }
-}
-
 pub proof fn valid_as_listed(affixes: Affixes, file: [u8], entries: [Entry]) {
   require is_well_formed(affixes, file), lists(affixes.style, file, entries)
   claim is_valid(affixes, file) == dictionary.compounds_stand_alone(affixes, entries)
 
+  // A file stands for just one list of entries.
   prove every other: List<Entry> {
     if lists(affixes.style, file, other) { other == entries }
-  } by {
-    lists_once(affixes.style, file, other, entries)
   }
 }

@@ -164,7 +164,6 @@ pub fn revise(affixes: Affixes, existing: [Entry], request: Request) -> Revision
   }
 
   file = stem_file.format(affixes, entries)
-  proof accepts_as_listed(affixes, file, entries)
   proof meaning.valid_as_listed(affixes, file, entries)
   proof fitting_lines_split(affixes, file, entries, after)
   check(affixes, file, after)
@@ -275,12 +274,6 @@ fn is_exact(affixes: Affixes, file: Str, approved: Lexicon) -> Bool {
   claim result == holds_exactly(affixes, file, approved)
 
   entries = stem_file.parse(affixes, file.bytes) catch _ { return false }
-  prove every other: List<Entry> {
-    if meaning.lists(affixes.style, file, other) { other == entries }
-  } by {
-    meaning.lists_once(affixes.style, file, other, entries)
-  }
-
   found = Lexicon.of(affixes, entries)
   proof marks.is_described_once(affixes, entries, found, approved)
   found == approved

@@ -73,20 +73,9 @@ pub proof fn forms_only_its_stem(affixes: Affixes, entry: Entry) {
   forms_its_stem(affixes, entry)
 }
 
-// Only the flags that name groups make a difference to what a line forms.
-pub proof fn forms_the_same(affixes: Affixes, first: Entry, second: Entry) {
-  require first.stem == second.stem
-  require every flag: Flag {
-    if affixes.groups.has(flag) { first.flags.has(flag) == second.flags.has(flag) }
-  }
-
-  claim every word: Text { first.makes(affixes, word) == second.makes(affixes, word) }
-
-  prove every rule: Rule {
-    allows(affixes, first.flags, rule) == allows(affixes, second.flags, rule)
-  }
-
-  prove every form: Form {
-    form.comes_from(affixes, first) == form.comes_from(affixes, second)
+pub proof fn joined_lines_form_both(affixes: Affixes, first: [Entry], second: [Entry]) {
+  claim every word: Text {
+    is_formed(affixes, first + second, word)
+      == (is_formed(affixes, first, word) or is_formed(affixes, second, word))
   }
 }

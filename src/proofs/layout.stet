@@ -35,10 +35,7 @@ proof fn marks_change_no_word(
   claim carries(affixes, marked, wanted)
   claim every word: Text { marked.makes(affixes, word) == bare.makes(affixes, word) }
 
-  prove every flag in flags { not affixes.groups.has(flag) }
   prove every flag in bare.flags { not affixes.roles.has(flag) }
-
-  dictionary.forms_the_same(affixes, marked, bare)
 }
 
 proof fn marked_lines_fit(affixes: Affixes, lexicon: Lexicon, entries: [Entry], wanted: [Mark]) {
@@ -53,11 +50,6 @@ proof fn marked_lines_fit(affixes: Affixes, lexicon: Lexicon, entries: [Entry], 
     fits(affixes, lexicon, entry) and not entry.is_compound(affixes)
   } by {
     dictionary.forms_its_stem(affixes, entry)
-    prove every word: Text {
-      not entry.makes(affixes, word) or has_just(lexicon, word, wanted)
-    }
-
-    prove has_just(lexicon, entry.stem, wanted) and carries(affixes, entry, wanted)
   }
 }
 
@@ -86,33 +78,12 @@ proof fn compounds_join_in(
 
   prove every stem, flags in lexicon.compounds { is_formed(affixes, compounds, stem) } by {
     dictionary.forms_its_stem(affixes, Entry { stem, flags })
-    prove compounds.has(Entry { stem, flags })
   }
-
-  prove are_complete(affixes, lexicon, others + compounds)
-  prove every entry in others + compounds {
-    every stem, _ in lexicon.compounds {
-      if entry.makes(affixes, stem) { entry.is_compound(affixes) and entry.stem == stem }
-    }
-  }
-
-  prove every entry in compounds { lexicon.compounds.has(entry.stem) }
-  prove compounds_stand_alone(affixes, others + compounds)
-}
-
-spec fn are_apart(affixes: Affixes, a: Entry, b: Entry) -> Bool {
-  not (a.is_compound(affixes) and b.makes(affixes, a.stem))
-    and not (b.is_compound(affixes) and a.makes(affixes, b.stem))
 }
 
 proof fn order_is_ignored(affixes: Affixes, lexicon: Lexicon, before: [Entry], after: [Entry]) {
   require is_permutation(after, before), are_right(affixes, lexicon, before)
   claim are_right(affixes, lexicon, after)
-
-  prove every entry: Entry { after.has(entry) == before.has(entry) }
-  prove compounds_stand_alone(affixes, after) by {
-    permutation_all_pairs(after, before, (a, b) => are_apart(affixes, a, b))
-  }
 }
 
 // If each line forms only words that have just its marks, it can't matter which lines count.

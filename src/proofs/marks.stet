@@ -60,25 +60,12 @@ proof fn compound_has_no_marks(affixes: Affixes, entries: [Entry], entry: Entry)
   prove every other in entries { other.makes(affixes, other.stem) } by {
     dictionary.forms_its_stem(affixes, other)
   }
-
-  prove every other in entries { other.stem != entry.stem or other == entry }
-  prove every role: Role {
-    takes(affixes, entries, entry.stem, role) == entry.has_role(affixes, role)
-  }
-
-  prove every mark: Mark { not entry.has_role(affixes, :mark(mark)) }
 }
 
 proof fn fragment_is_a_stem(affixes: Affixes, entries: [Entry], word: Text) {
   require takes(affixes, entries, word, :only_in_compounds)
   require every entry in entries { stem_file.are_supported(affixes, entry.flags) }
   claim any entry in entries { entry.stem == word and entry.is_compound(affixes) }
-
-  prove every entry in entries {
-    if entry.is_compound(affixes) { entry.makes(affixes, word) == (word == entry.stem) }
-  } by {
-    dictionary.forms_only_its_stem(affixes, entry)
-  }
 }
 
 pub proof fn is_described_once(

@@ -36,9 +36,5 @@ proof fn fitting_lines_split(affixes: Affixes, file: [u8], entries: [Entry], lex
         }
       }
     }
-  } by {
-    prove layout.fits(affixes, lexicon, entry)
-    prove lexicon.marks.words_with(mark).has(word) == entry.has_role(affixes, :mark(mark))
-    prove lexicon.marks.words_with(mark).has(word) == has_mark(affixes, entries, word, mark)
   }
 }
