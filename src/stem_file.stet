@@ -14,9 +14,8 @@ part proofs/stem_file
 // The count only sizes the checker's table, and is often stale, so it needn't be right.
 pub fn parse(affixes: Affixes, file: [u8]) -> List<Entry> {
   claim succeeds == is_valid(affixes, file)
-  claim if succeeds {
-    lists(affixes.style, file, result) and are_valid(affixes, result)
-  }
+  claim if succeeds { lists(affixes.style, file, result) }
+  claim if succeeds { are_valid(affixes, result) }
 
   entries = parse_lines(affixes, file)
   proof meaning.valid_as_listed(affixes, file, entries)
