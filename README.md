@@ -75,7 +75,7 @@ Removing `redeploys` splits its family, since R and S on one stem would bring it
   because it has `cache`.
 
 A million words pack in 5 to 11 seconds, depending on the machine, with about 500 MB of memory, even
-if there are thousands of rules.
+if there are thousands of rules. If marks split them into a million lines, it takes about 1 GB.
 
 ## Marks
 
