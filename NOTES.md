@@ -1,11 +1,15 @@
 # Notes
 
 ## Open questions
-None.
+- Should `--sync` drop forbidden words and compound lines? Its ticket takes out "every other word",
+  but doesn't name rules 11 and 12, so they hold. A forbidden word stays forbidden, and a compound
+  line stays. If that line's stem is accepted but isn't on the list, the sync is refused, since it
+  couldn't keep both rule 12 and rule 13.
 
 ## Rules that must always hold
 1. The new dictionary accepts every approved word: the old ones and the added ones, less the
    removed ones. `--keepcase` and `--nosuggest` count as adding, and `--forbid` as removing.
+   `--sync` adds the words on its lists, and removes every accepted word that no option adds.
 2. It accepts no other word, not even one made by combining a prefix and a suffix.
 3. Removing one form never removes its relatives.
 4. A word keeps the capitalization that we gave it. "API", "Api" and "api" are three words.
@@ -13,13 +17,18 @@ None.
 6. A run that's refused leaves our files as they were, and one that's cut off leaves the old
    dictionary or the new one. Two runs that update the same dictionary don't lose each other's words.
 7. Without `--replace`, `pack` never takes a word out of the file at `--out` unless we asked to remove
-   that word, even if another run has only just created the file.
+   that word, even if another run has only just created the file. Leaving a word of DICTIONARY off
+   a sync's lists is asking to remove it, even if another run has only just added it.
 8. A word isn't added or given a mark if ICONV, a missing SET line or an invisible character, as
    README.md lists them, would keep the checker from matching it. No word is changed to make it fit.
 9. A file that begins with the count of its other lines, as a dictionary does, is never read as a list.
-10. Packing never changes a word's marks unless we named that word, whatever happens to its relatives.
+10. Packing never changes a word's marks unless we named that word or a sync removes it, whatever
+    happens to its relatives.
 11. A forbidden word isn't accepted, and stays forbidden until `--unmark` names it.
 12. A compound line is kept with its flags as they are, and no other line forms its stem.
+13. After a sync that succeeds, `expand` prints exactly the words on the list, which include those
+    that another option adds.
+14. A sync whose lists have no words between them is refused, whatever the other options add.
 
 ## Other rules
 - The checker is Hunspell, and rules are applied as it applies them.
@@ -29,6 +38,8 @@ None.
 - A request that both adds and removes a word is refused, whichever options name it.
 - Removing a word that isn't accepted gives a warning, and isn't an error, so a run can be repeated.
   `--remove` warns of a forbidden word too, but never of one that `--forbid` also names.
+- A sync's `removed` lines come after any warnings, and include the words that `--remove` and
+  `--forbid` took out. Words that `--replace` discards aren't counted, so they aren't listed.
 - Each stem that's written is an approved word, a forbidden one or a compound line's, and has one
   line. If an old dictionary has a stem on two lines, their affix flags don't combine.
 - A stem that ends with a backslash gets no flags, since the backslash would escape their slash. So
