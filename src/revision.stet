@@ -11,11 +11,13 @@ import ./words { is_word }
 part proofs/revision
 
 // `give` has the words to mark. Those to forbid are in `remove` too, and the others in `add`.
+// A sync also removes every word that isn't in `add`.
 pub type Request {
   pub readonly add: Set<Text>,
   pub readonly remove: Set<Text>,
   pub readonly give: Marks = Marks {},
   pub readonly unmark: Set<Text> = Set(),
+  pub readonly is_sync: Bool = false,
 }
   claim every word in @add { is_word(word) }
   claim every word in @give.keepcase { @add.has(word) }
@@ -27,6 +29,7 @@ pub fn Request.new(
   take remove: Set<Text>,
   take give: Marks,
   take unmark: Set<Text>,
+  is_sync: Bool = false,
 ) -> Request {
   proved require every word: Text {
     if add.has(word) or give.has_word(word) { is_word(word) }
@@ -37,17 +40,22 @@ pub fn Request.new(
     remove: remove.union(give.forbidden),
     give,
     unmark,
+    is_sync,
   }
+}
+
+pub spec fn Request.removes(self, word: Text) -> Bool {
+  @remove.has(word) or (@is_sync and not @add.has(word))
 }
 
 // Says whether the word should have the mark afterward, given whether it had it before.
 pub spec fn Request.leaves_marked(self, word: Text, mark: Mark, had_it: Bool) -> Bool {
   @give.words_with(mark).has(word)
-    or (had_it and not @unmark.has(word) and (mark is :forbidden or not @remove.has(word)))
+    or (had_it and not @unmark.has(word) and (mark is :forbidden or not @removes(word)))
 }
 
 spec fn Request.names(self, word: Text) -> Bool {
-  @add.has(word) or @remove.has(word) or @unmark.has(word)
+  @add.has(word) or @removes(word) or @unmark.has(word)
 }
 
 // Says whether no word that stays forbidden is added, each compound line can stay as it is, and
@@ -56,7 +64,7 @@ spec fn Request.is_allowed(self, affixes: Affixes, before: Lexicon) -> Bool {
   (every word in before.marks.forbidden { @unmark.has(word) or not @add.has(word) })
     and (every stem, _ in before.compounds {
       not (@remove.has(stem) or @give.has_word(stem))
-        and (before.accepted.has(stem) or not @add.has(stem))
+        and if before.accepted.has(stem) { not @removes(stem) } else { not @add.has(stem) }
     })
     and every mark: Mark { can_mark(affixes, @give.words_with(mark), mark) }
 }
@@ -98,7 +106,25 @@ pub fn revise(affixes: Affixes, existing: [Entry], request: Request) -> Revision
     every word: Text {
       file_accepts(affixes, result.file, word)
         == ((accepts(affixes, existing, word) or request.add.has(word))
-          and not request.remove.has(word))
+          and not request.removes(word))
+    }
+  }
+
+  // A sync leaves just the words on the list, whatever was there before.
+  claim if succeeds and request.is_sync {
+    every word: Text {
+      file_accepts(affixes, result.file, word) == request.add.has(word)
+    }
+  }
+
+  // A word that's added loses no mark, unless it's unmarked too.
+  claim if succeeds {
+    every word in request.add {
+      every mark: Mark {
+        if has_mark(affixes, existing, word, mark) and not request.unmark.has(word) {
+          file_marks(affixes, result.file, word, mark)
+        }
+      }
     }
   }
 
@@ -168,12 +194,13 @@ pub fn revise(affixes: Affixes, existing: [Entry], request: Request) -> Revision
   proof fitting_lines_split(affixes, file, entries, after)
   check(affixes, file, after)
 
+  removed = before.accepted.difference(after.accepted)
   Revision {
     file,
     word_count: after.accepted.size,
     stem_count: entries.size,
     added_count: request.add.count(word => not before.accepted.has(word)),
-    removed_count: request.remove.count(word => before.accepted.has(word)),
+    removed_count: removed.size,
     not_found: request.remove.difference(before.accepted).difference(request.give.forbidden).keys(),
     not_marked: request.unmark.keys().filter(word => not before.marks.has_word(word)),
   }
@@ -194,6 +221,10 @@ fn Request.refusal(self, affixes: Affixes, before: Lexicon) -> Text? {
 
     if @add.has(stem) and not before.accepted.has(stem) {
       return "can't add {stem}, as it's only allowed in compounds"
+    }
+
+    if @is_sync and before.accepted.has(stem) and not @add.has(stem) {
+      return "can't remove {stem}, as it has compound flags. Put it on a list for --sync"
     }
   }
 
@@ -230,7 +261,7 @@ spec fn Request.leads_to(self, before: Lexicon, after: Lexicon) -> Bool {
   identical(after.compounds, before.compounds)
     and (every word: Text {
       after.accepted.has(word)
-        == ((before.accepted.has(word) or @add.has(word)) and not @remove.has(word))
+        == ((before.accepted.has(word) or @add.has(word)) and not @removes(word))
     })
     and every word: Text {
       every mark: Mark {
@@ -245,14 +276,21 @@ fn Request.applied_to(self, before: Lexicon) -> Lexicon {
 
   (had, give) = (before.marks, @give)
   Lexicon {
-    accepted: before.accepted.union(@add).difference(@remove),
+    accepted: @survivors(before.accepted.union(@add)),
     marks: Marks {
-      keepcase: had.keepcase.difference(@unmark).difference(@remove).union(give.keepcase),
-      nosuggest: had.nosuggest.difference(@unmark).difference(@remove).union(give.nosuggest),
+      keepcase: @survivors(had.keepcase.difference(@unmark)).union(give.keepcase),
+      nosuggest: @survivors(had.nosuggest.difference(@unmark)).union(give.nosuggest),
       forbidden: had.forbidden.difference(@unmark).union(give.forbidden),
     },
     compounds: before.compounds,
   }
+}
+
+fn Request.survivors(self, words: Set<Text>) -> Set<Text> {
+  claim every word: Text { result.has(word) == (words.has(word) and not @removes(word)) }
+
+  left = words.difference(@remove)
+  if @is_sync { left.intersection(@add) } else { left }
 }
 
 spec fn holds_exactly(affixes: Affixes, file: Str, approved: Lexicon) -> Bool {

@@ -9,6 +9,7 @@ fn revised(
   nosuggest: Str = "",
   forbid: Str = "",
   unmark: Str = "",
+  is_sync: Bool = false,
   affixes: Affixes = marked_english(),
 ) -> Revision {
   give = Marks {
@@ -17,7 +18,7 @@ fn revised(
     forbidden: word_set(forbid),
   }
 
-  request = Request(word_set(add), word_set(remove), give, word_set(unmark))
+  request = Request(word_set(add), word_set(remove), give, word_set(unmark), is_sync)
   revise(affixes, stem_file.parse(affixes, existing.bytes), request)
 }
 
@@ -146,6 +147,38 @@ test "a compound line's stem can't be removed or marked, or added if it isn't ac
   expect revised(file, forbid: stem, unmark: stem) fails Refusal { message }
   expect revised(file, add: "1th", unmark: "1th") fails Refusal {
     message: "can't add 1th, as it's only allowed in compounds",
+  }
+}
+
+test "a sync keeps the marks of the words that it adds, and takes out the other words" {
+  revision = revised("3\ndamn/!S\nlock/SU\npod/K", add: "damns key lock unlock", is_sync: true)
+  expect revision.file == "3\ndamns/!\nkey\nlock/U\n" and revision.not_found.is_empty()
+  expect revision is Revision { word_count: 4, added_count: 1, removed_count: 4, .. }
+}
+
+test "a sync counts a word once, even if it's removed or forbidden by name too" {
+  revision =
+    revised("1\nlock/DS", add: "lock", remove: "locks key", forbid: "locked", is_sync: true)
+  expect revision.file == "2\nlock\nlocked/F\n" and revision.not_found is ["key"]
+  expect revision.removed_count == 2
+}
+
+test "a sync leaves a forbidden word forbidden until it's unmarked" {
+  file = "2\nkey/F\npod"
+  expect revised(file, add: "pod", is_sync: true)
+    is Revision { file: "2\nkey/F\npod\n", removed_count: 0, .. }
+
+  expect revised(file, add: "key", is_sync: true) fails Refusal { .. }
+  expect revised(file, add: "pod", unmark: "key", is_sync: true).file == "1\npod\n"
+  expect revised(file, add: "key", unmark: "key", is_sync: true).file == "1\nkey\n"
+}
+
+test "a sync keeps compound lines, so it has to add their accepted stems" {
+  file = "3\n1/n1\n1th/tc\npod"
+  expect revised(file, add: "1", is_sync: true).file == "2\n1/n1\n1th/tc\n"
+  expect revised(file, add: "1 1th", is_sync: true) fails Refusal { .. }
+  expect revised(file, add: "pod", is_sync: true) fails Refusal {
+    message: "can't remove 1, as it has compound flags. Put it on a list for --sync",
   }
 }
 
