@@ -46,6 +46,7 @@ type Words = List<Text> where it.size > 0
 data PackOptions {
   add: List<cli.File>,  // add the words of this list, which has one on each line
   remove: List<cli.File>,  // remove the words of this list
+  sync: List<cli.File>,  // add the words of this list, and remove every word that isn't added
   add_word: List<Text>,  // add this word
   remove_word: List<Text>,  // remove this word
   keepcase: List<cli.File>,  // add the words of this list, to be accepted only in their own case
@@ -70,6 +71,7 @@ ExpandOptions is cli.Cli { only as "--only MARK" }
 PackOptions is cli.Cli {
   add as "-a --add LIST",
   remove as "-r --remove LIST",
+  sync as "--sync LIST",
   add_word as "--add-word WORD",
   remove_word as "--remove-word WORD",
   keepcase as "--keepcase LIST",
@@ -202,8 +204,20 @@ fn read_request(rules: Affixes, options: PackOptions) -> Request {
     if succeeds and reads_agree(files) { is_request_of(files, options, result) }
   }
 
+  claim every files: Files {
+    if succeeds and reads_agree(files) and options.sync.size > 0 { syncs_a_word(files, options) }
+  }
+
+  is_sync = not options.sync.is_empty()
+  listed = gather_words(options.sync, [], rules.checker)
+  if is_sync and listed.is_empty() {
+    fail BadInput { message: "the lists for --sync have no words, so nothing was changed" }
+  }
+
+  var add = gather_words(options.add, options.add_word, rules.checker)
+  add.add_all(listed)
   Request(
-    add: gather_words(options.add, options.add_word, rules.checker),
+    add: add,
     remove: gather_words(options.remove, options.remove_word),
     give: Marks {
       keepcase: gather_words(options.keepcase, options.keepcase_word, rules.checker),
@@ -211,6 +225,7 @@ fn read_request(rules: Affixes, options: PackOptions) -> Request {
       forbidden: gather_words(options.forbid, options.forbid_word, rules.checker),
     },
     unmark: gather_words(options.unmark, options.unmark_word),
+    is_sync: is_sync,
   )
 }
 
@@ -248,6 +263,11 @@ fn pack(rules_file: cli.File, dictionary_file: cli.File?, options: PackOptions) 
   // The writers are never told that a word was added or marked when the checker won't match it.
   claim every files: Files {
     if succeeds and reads_agree(files) { adds_only_matches(files, rules_file, options) }
+  }
+
+  // An empty list never wipes the dictionary, whatever the other options add.
+  claim every files: Files {
+    if succeeds and reads_agree(files) and options.sync.size > 0 { syncs_a_word(files, options) }
   }
 
   // With --out, it's `save` that reads the dictionary, and its claim takes over from this one.
@@ -296,7 +316,7 @@ fn pack(rules_file: cli.File, dictionary_file: cli.File?, options: PackOptions) 
   }
 
   mark_lists = options.keepcase + options.nosuggest + options.forbid + options.unmark
-  for input in [rules_file] + options.add + options.remove + mark_lists {
+  for input in [rules_file] + options.add + options.remove + options.sync + mark_lists {
     if io.is_same_file(input.path(), out.path()) {
       fail BadInput { message: "the output would overwrite {input.text()}" }
     }

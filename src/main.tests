@@ -673,6 +673,107 @@ test "so it does for every pair of options on a stem or its relative" with scena
   })
 }
 
+const sync_rules = "SET UTF-8\nKEEPCASE K\nNOSUGGEST !\n\nPFX R Y 1\nPFX R 0 re .\n\n"
+  + "SFX S Y 3\nSFX S y ies [^aeiou]y\nSFX S 0 s [aeiou]y\nSFX S 0 s [^y]\n\n"
+  + "SFX D Y 2\nSFX D 0 d e\nSFX D 0 ed [^e]\n"
+
+fn with_list(dictionary: Str, list: Str, scene: fn()) {
+  files: List<(Str, [u8])> = [("en.aff", sync_rules), ("tech.dic", dictionary), ("words.txt", list)]
+  scenarios.run(main, autostart: false, files: files, scene)
+}
+
+const sync_command = "pack en.aff tech.dic --sync words.txt"
+
+test "--sync adds the words on the list, and removes the others" with scenarios {
+  list = "query\ncache\ncaches\ndeploy\ndeployed\ndeploys\nredeploy\nredeployed\nqueries\n"
+  with_list("2\ncache/DS\ndeploy/DRS\n", list, () => {
+    expect run_command(sync_command) == CommandResult {
+      stdout: "4\ncache/S\ndeploy/DS\nquery/S\nredeploy/D\n",
+      stderr: "9 words in 4 stems (2 added, 2 removed)\n",
+    }
+  })
+}
+
+test "--sync keeps the marks of the words that stay" with scenarios {
+  with_list(
+    "4\nApi\ncrap/S!\nkubectl/SK\nnginx/K\n",
+    "API\nAPIs\ncraps\nkubectl\nkubectls\n",
+    () => {
+      expect run_command(sync_command) == CommandResult {
+        stdout: "3\nAPI/S\ncraps/!\nkubectl/SK\n",
+        stderr: "5 words in 3 stems (2 added, 3 removed)\n",
+      }
+    },
+  )
+}
+
+test "the lists to sync count as one, along with what the other options add" with scenarios {
+  with_list("3\nAPI/K\ncache/DS\nquery/S\n", "cache\nAPI\n", () => {
+    write_file("empty.txt", "")
+    write_file("b.txt", "APIs\ncache\nqueries\n")
+    expect run_command(
+      sync_command
+        + " --keepcase-word npm --sync empty.txt --add-word cached --sync b.txt --unmark-word API"
+    )
+      == CommandResult {
+        stdout: "4\nAPI/S\ncache/D\nnpm/K\nqueries\n",
+        stderr: "6 words in 4 stems (2 added, 2 removed)\n",
+      }
+  })
+}
+
+test "--sync updates the dictionary in place, and a refused one leaves it" with scenarios {
+  with_list("3\ncache/DS\nkubectl/K\nquery/S\n", "kubectl\ncached\ncaches\nTCP/IP\n", () => {
+    expect run_command("{sync_command} --out tech.dic")
+      == CommandResult { stderr: "4 words in 4 stems (1 added, 3 removed)\n" }
+
+    write_file("blank.txt", "\n  \n")
+    expect run_command("pack en.aff tech.dic --sync blank.txt --add-word npm --out tech.dic")
+      == refused("the lists for --sync have no words, so nothing was changed")
+    expect run_command("{sync_command} --remove-word caches --out tech.dic")
+      == refused("can't both add and remove caches")
+
+    synced = "4\nTCP\\/IP\ncached\ncaches\nkubectl/K\n"
+    expect read_file("tech.dic") == synced and run_command("pack en.aff tech.dic").stdout == synced
+  })
+}
+
+test "with no DICTIONARY, --sync starts from nothing, and needs --replace to overwrite one"
+    with scenarios {
+  with_list("1\nAPI/K\n", "queries\nquery\nAPI\n", () => {
+    (stdout, stderr) = ("2\nAPI\nquery/S\n", "3 words in 2 stems (3 added, 0 removed)\n")
+    command = "pack en.aff --sync words.txt"
+    expect run_command(command) == CommandResult { stdout, stderr }
+    expect run_command("{command} -o tech.dic") == not_the_dictionary("tech.dic")
+    expect run_command("{command} -o tech.dic --replace") == CommandResult { stderr }
+    expect read_file("tech.dic") == stdout
+  })
+}
+
+test "a list to sync is refused if it's blank, a dictionary or has a bad word" with scenarios {
+  (list, reason) = each(
+    ("", "--sync"),
+    ("\u{feff}\r\n\u{200b}\n", "--sync"),
+    ("1\nAPI/K\n", "words.txt:1: this looks like a dictionary"),
+    ("API\npull request\n", "words.txt:2: a word can't contain a space"),
+    ("API\na\u{ad}b\n", "words.txt:2: the checker won't match"),
+  )
+  old_words = "2\nAPI/K\na\u{ad}b\n"
+  with_list(old_words, list, () => {
+    outcome = run_command("{sync_command} --sync words.txt" + each("", " -o tech.dic"))
+    expect outcome is CommandResult { exit_code: 2, stdout: "", .. }
+    expect outcome.stderr.contains(reason) and read_file("tech.dic") == old_words
+  })
+}
+
+test "--out never overwrites a list to sync" with scenarios {
+  with_list("0\n", "API\n", () => {
+    expect run_command("{sync_command} -o ./words.txt --replace")
+      == refused("the output would overwrite words.txt")
+    expect read_file("words.txt") == "API\n"
+  })
+}
+
 table Concurrent | arguments: Str {
   add            | "pack en.aff en.dic --add-word locking -o en.dic"
   remove         | "pack en.aff en.dic --remove-word locks -o en.dic"

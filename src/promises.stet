@@ -37,6 +37,7 @@ spec fn is_given(files: Files, options: PackOptions, word: Text, mark: Mark) -> 
 
 spec fn is_added(files: Files, options: PackOptions, word: Text) -> Bool {
   is_named(files, options.add, options.add_word, word)
+    or is_named(files, options.sync, [], word)
     or is_given(files, options, word, :keepcase)
     or is_given(files, options, word, :nosuggest)
 }
@@ -48,7 +49,7 @@ spec fn is_removed(files: Files, options: PackOptions, word: Text) -> Bool {
 
 spec fn is_request_of(files: Files, options: PackOptions, request: Request) -> Bool {
   opaque
-  every word: Text {
+  request.is_sync == (options.sync.size > 0) and every word: Text {
     request.add.has(word) == is_added(files, options, word)
       and request.remove.has(word) == is_removed(files, options, word)
       and request.give.keepcase.has(word) == is_given(files, options, word, :keepcase)
@@ -64,6 +65,10 @@ spec fn adds_only_matches(files: Files, rules_file: cli.File, options: PackOptio
       meaning.can_match(text_of(files, rules_file), word)
     }
   }
+}
+
+spec fn syncs_a_word(files: Files, options: PackOptions) -> Bool {
+  any word: Text { is_named(files, options.sync, [], word) }
 }
 
 spec fn was_accepted(files: Files, rules: Affixes, dictionary_file: cli.File?, word: Text) -> Bool {
@@ -96,7 +101,8 @@ spec fn keeps_compounds(
 }
 
 // Says whether `output` is a dictionary of the old words and the added ones, less the removed ones,
-// with the marks that the request leaves them, and no word was both added and removed.
+// with the marks that the request leaves them, and no word was both added and removed. After a
+// sync, it has just the added words.
 spec fn is_revised(
   files: Files,
   rules: Affixes,
@@ -111,7 +117,10 @@ spec fn is_revised(
     and (every word: Text {
       file_accepts(rules, output, word)
         == ((was_accepted(files, rules, dictionary_file, word) or request.add.has(word))
-          and not request.remove.has(word))
+          and not request.removes(word))
+    })
+    and (if request.is_sync {
+      every word: Text { file_accepts(rules, output, word) == request.add.has(word) }
     })
     and every word: Text {
       every mark: Mark {
@@ -141,7 +150,7 @@ spec fn is_packed(
 // Says whether `output` still has each word of `held` that the request doesn't remove.
 spec fn keeps_words(rules: Affixes, held: [u8], request: Request, output: [u8]) -> Bool {
   every word: Text {
-    if file_accepts(rules, held, word) and not request.remove.has(word) {
+    if file_accepts(rules, held, word) and not request.removes(word) {
       file_accepts(rules, output, word)
     }
   }
