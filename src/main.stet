@@ -246,6 +246,8 @@ fn report_packing(packed: Packed) {
     io.print_error("affixpack: warning: {word} had no marks, so it wasn't unmarked")
   }
 
+  for word in revised.dropped { io.print_error("removed {word}") }
+
   size = "{revised.word_count.with_noun("word", "words")} in {revised.stem_count.with_noun("stem", "stems")}"
   io.print_error(
     "{size} ({revised.added_count.with_commas()} added, {revised.removed_count.with_commas()} removed)"

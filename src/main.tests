@@ -689,7 +689,7 @@ test "--sync adds the words on the list, and removes the others" with scenarios 
   with_list("2\ncache/DS\ndeploy/DRS\n", list, () => {
     expect run_command(sync_command) == CommandResult {
       stdout: "4\ncache/S\ndeploy/DS\nquery/S\nredeploy/D\n",
-      stderr: "9 words in 4 stems (2 added, 2 removed)\n",
+      stderr: "removed cached\nremoved redeploys\n9 words in 4 stems (2 added, 2 removed)\n",
     }
   })
 }
@@ -701,7 +701,7 @@ test "--sync keeps the marks of the words that stay" with scenarios {
     () => {
       expect run_command(sync_command) == CommandResult {
         stdout: "3\nAPI/S\ncraps/!\nkubectl/SK\n",
-        stderr: "5 words in 3 stems (2 added, 3 removed)\n",
+        stderr: "removed Api\nremoved crap\nremoved nginx\n5 words in 3 stems (2 added, 3 removed)\n",
       }
     },
   )
@@ -717,15 +717,16 @@ test "the lists to sync count as one, along with what the other options add" wit
     )
       == CommandResult {
         stdout: "4\nAPI/S\ncache/D\nnpm/K\nqueries\n",
-        stderr: "6 words in 4 stems (2 added, 2 removed)\n",
+        stderr: "removed caches\nremoved query\n6 words in 4 stems (2 added, 2 removed)\n",
       }
   })
 }
 
 test "--sync updates the dictionary in place, and a refused one leaves it" with scenarios {
   with_list("3\ncache/DS\nkubectl/K\nquery/S\n", "kubectl\ncached\ncaches\nTCP/IP\n", () => {
-    expect run_command("{sync_command} --out tech.dic")
-      == CommandResult { stderr: "4 words in 4 stems (1 added, 3 removed)\n" }
+    expect run_command("{sync_command} --out tech.dic") == CommandResult {
+      stderr: "removed cache\nremoved queries\nremoved query\n4 words in 4 stems (1 added, 3 removed)\n",
+    }
 
     write_file("blank.txt", "\n  \n")
     expect run_command("pack en.aff tech.dic --sync blank.txt --add-word npm --out tech.dic")
@@ -747,6 +748,26 @@ test "with no DICTIONARY, --sync starts from nothing, and needs --replace to ove
     expect run_command("{command} -o tech.dic") == not_the_dictionary("tech.dic")
     expect run_command("{command} -o tech.dic --replace") == CommandResult { stderr }
     expect read_file("tech.dic") == stdout
+  })
+}
+
+test "--sync lists each word that went, in order, between the warnings and the summary"
+    with scenarios {
+  with_marks(() => {
+    write_file("my.dic", "6\nzip/S\n1th/tc\népée\nkey/F\nZip\npod/S")
+    write_file("list", "pod\n")
+    expect run_command(
+      "pack en.aff my.dic --sync list --remove-word zips --remove-word gone --forbid-word pods"
+        + " --forbid-word new --unmark-word pod"
+    )
+      == CommandResult {
+        stdout: "5\n1th/tc\nkey/F\nnew/F\npod\npods/F\n",
+        stderr: "affixpack: warning: words may be missing from my.dic, as its last line isn't ended\n"
+          + "affixpack: warning: gone wasn't in the dictionary, so it wasn't removed\n"
+          + "affixpack: warning: pod had no marks, so it wasn't unmarked\n"
+          + "removed Zip\nremoved pods\nremoved zip\nremoved zips\nremoved épée\n"
+          + "1 word in 5 stems (0 added, 5 removed)\n",
+      }
   })
 }
 

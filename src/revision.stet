@@ -81,6 +81,8 @@ pub data Revision {
   stem_count: Size,
   added_count: Size,
   removed_count: Size,
+  // For a sync, the words that were removed, in order. Other requests name their own.
+  dropped: List<Text>,
   // Words that were to be removed but weren't there, which may be typos.
   not_found: List<Text>,
   // The same, for words that were to be unmarked but had no marks.
@@ -114,6 +116,14 @@ pub fn revise(affixes: Affixes, existing: [Entry], request: Request) -> Revision
   claim if succeeds and request.is_sync {
     every word: Text {
       file_accepts(affixes, result.file, word) == request.add.has(word)
+    }
+  }
+
+  // No word goes unreported in a sync, and none is reported that didn't go.
+  claim if succeeds and request.is_sync {
+    result.dropped.size == result.removed_count and every word: Text {
+      result.dropped.has(word)
+        == (accepts(affixes, existing, word) and not file_accepts(affixes, result.file, word))
     }
   }
 
@@ -201,6 +211,7 @@ pub fn revise(affixes: Affixes, existing: [Entry], request: Request) -> Revision
     stem_count: entries.size,
     added_count: request.add.count(word => not before.accepted.has(word)),
     removed_count: removed.size,
+    dropped: if request.is_sync { removed.keys().sorted() } else { [] },
     not_found: request.remove.difference(before.accepted).difference(request.give.forbidden).keys(),
     not_marked: request.unmark.keys().filter(word => not before.marks.has_word(word)),
   }
