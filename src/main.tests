@@ -5,7 +5,7 @@ import server/scenarios {
   CommandResult, check_all_or_nothing, check_concurrent, main_host, read_file, run_command,
   start_command, write_file,
 }
-import ./model { Family, Job, Language, ModelLine, ModelRule, Reading, Scraps, pasted }
+import ./model { Family, Glyph, Job, Language, ModelLine, ModelRule, Reading, Scraps, pasted }
 import ./samples { english, english_file }
 import ./tagged { Action, Standings, Tag, TaggedJob, is_accepted }
 
@@ -66,8 +66,14 @@ test "pack takes any number of lists and single words" with scenarios {
   })
 }
 
+// A list that would count its own lines has them twice.
+fn write_list(name: Str, list: Str) {
+  is_counted = list.starts_with("{list.lines().size - 1}\n")
+  write_file(name, list.repeat(if is_counted { 2 } else { 1 }))
+}
+
 // Puts the words on the command line and in two lists by turns, and returns the arguments. A word
-// that looks blank can't go in a list, and a list that would count its own lines has them twice.
+// that looks blank can't go in a list.
 fn scattered(option: Str, words: Set<Text>) -> Text {
   var arguments = "", lists: List<Text> = ["", ""]
   for index, word in words.keys() {
@@ -79,8 +85,7 @@ fn scattered(option: Str, words: Set<Text>) -> Text {
   }
 
   for index, list in lists {
-    is_counted = list.starts_with("{list.lines().size - 1}\n")
-    write_file("{option}{index}", list.repeat(if is_counted { 2 } else { 1 }))
+    write_list("{option}{index}", list)
     arguments.add(" --{option} {option}{index}")
   }
 
@@ -618,14 +623,19 @@ fn expected_lines(job: TaggedJob, standings: Standings) -> List<ModelLine> {
   lines.sorted_by(line => line.stem[..])
 }
 
-fn expect_packed_as_modeled(job: TaggedJob) {
+fn expect_packed_as_modeled(job: TaggedJob, list: List<Text>? = none) {
   with_tool(() => {
     old_file = job.language.write(job.lines())
     write_file("job.aff", job.rules())
     write_file("job.dic", old_file)
-    options = job.request().map(((word, action)) => " --{action.name}-word '{word}'").join("")
+    var options = job.request().map(((word, action)) => " --{action.name}-word '{word}'").join("")
+    if list is some(listed) {
+      write_list("list", listed.map(word => word + "\n").join(""))
+      options.add(" --sync list")
+    }
+
     outcome = run_command("pack job.aff job.dic -o job.dic" + options)
-    (some(before), some(after)) = (job.read(job.lines()), job.outcome()) else {
+    (some(before), some(after)) = (job.read(job.lines()), job.outcome(list)) else {
       expect outcome.exit_code == 2 and read_file("job.dic") == old_file
       return
     }
@@ -639,8 +649,12 @@ fn expect_packed_as_modeled(job: TaggedJob) {
     expect outcome.exit_code == 0 and read_file("job.dic") == job.language.write(lines)
     expect job.read(lines) == after
     (was, now) = (tagged.accepted_in(before), tagged.accepted_in(after))
+    gone = was.difference(now).keys().sorted().map(word => "removed {word}\n")
+    reported = if list is none { "" } else { gone.join("") }
+    others = outcome.stderr.lines().filter(line => not line.starts_with("affixpack: warning: "))
+    expect others.size == reported.lines().size + 1
     expect outcome.stderr.ends_with(
-      "{now.size.with_noun("word", "words")} in {lines.size.with_noun("stem", "stems")} "
+      "{reported}{now.size.with_noun("word", "words")} in {lines.size.with_noun("stem", "stems")} "
         + "({now.difference(was).size} added, {was.difference(now).size} removed)\n"
     )
   })
@@ -651,9 +665,13 @@ test "pack gives, keeps and clears marks as the model does, or refuses" (job: Ta
   expect_packed_as_modeled(job)
 }
 
-// Drawn jobs seldom name one word twice, or strip a stem down to a backslash.
-test "so it does for every pair of options on a stem or its relative" with scenarios {
-  set_time_limit(120s)
+test "so it does in a sync" (job: TaggedJob, gaps: List<u8>, nearby: u8) with scenarios {
+  expect_packed_as_modeled(job, job.edited_list(gaps.first_items(3), nearby))
+}
+
+// A stem that ends with `last` and then "a", and its relative without the "a". The stem's line has
+// the tag at this position, or none if that's past the end.
+fn small_job(last: Glyph, at: Int, edits: List<(u8, Action)>) -> TaggedJob {
   strip_a = ModelRule {
     flag: :a,
     is_prefix: false,
@@ -663,14 +681,29 @@ test "so it does for every pair of options on a stem or its relative" with scena
     pattern: :a,
   }
 
-  family = Family { glyphs: [each(:e, :backslash), :a], flags: [:a] }
-  at = each(0..=Tag.all.size)  // The last choice is a line with no tag.
-  expect_packed_as_modeled(TaggedJob {
+  family = Family { glyphs: [last, :a], flags: [:a] }
+  TaggedJob {
     language: Language { rules: [strip_a], full_strip: false, spelling: :letters },
     families: [(family, Tag.all.filter(tag => Int(tag) == at))],
     echoes: [],
-    edits: [(0, each(Action.all)), (each(0, 1), each(Action.all))],
-  })
+    edits,
+  }
+}
+
+// Drawn jobs seldom name one word twice, or strip a stem down to a backslash.
+test "so it does for every pair of options on a stem or its relative" with scenarios {
+  set_time_limit(120s)
+  edits: List<(u8, Action)> = [(0, each(Action.all)), (each(0, 1), each(Action.all))]
+  expect_packed_as_modeled(small_job(each(:e, :backslash), each(0..=Tag.all.size), edits))
+}
+
+test "so it does for every option beside a sync of a stem, its relative, both or neither"
+    with scenarios {
+  set_time_limit(120s)
+  (last, relative) = each((Glyph.e, "e"), (Glyph.backslash, "\\"))
+  job = small_job(last, each(0..=Tag.all.size), [(each(0, 1), each(Action.all))])
+  list = each("{relative}a", "{relative}", "{relative}a {relative}", "other")
+  expect_packed_as_modeled(job, list.words().map(word => "{word}"))
 }
 
 const sync_rules = "SET UTF-8\nKEEPCASE K\nNOSUGGEST !\n\nPFX R Y 1\nPFX R 0 re .\n\n"
@@ -774,7 +807,7 @@ test "--sync lists each word that went, in order, between the warnings and the s
 test "a list to sync is refused if it's blank, a dictionary or has a bad word" with scenarios {
   (list, reason) = each(
     ("", "--sync"),
-    ("\u{feff}\r\n\u{200b}\n", "--sync"),
+    ("\u{feff}\r\n\u{200b}\n\u{200c}\n", "--sync"),
     ("1\nAPI/K\n", "words.txt:1: this looks like a dictionary"),
     ("API\npull request\n", "words.txt:2: a word can't contain a space"),
     ("API\na\u{ad}b\n", "words.txt:2: the checker won't match"),
@@ -784,6 +817,14 @@ test "a list to sync is refused if it's blank, a dictionary or has a bad word" w
     outcome = run_command("{sync_command} --sync words.txt" + each("", " -o tech.dic"))
     expect outcome is CommandResult { exit_code: 2, stdout: "", .. }
     expect outcome.stderr.contains(reason) and read_file("tech.dic") == old_words
+  })
+}
+
+test "a sync doesn't race with a run that adds, marks or syncs" with scenarios {
+  other = each("--add-word pod", "--keepcase-word cache", "--sync other.txt")
+  with_list("1\ncache/DS\n", "cache\nquery\n", () => {
+    write_file("other.txt", "cached\n")
+    check_concurrent("{sync_command} -o tech.dic", "pack en.aff tech.dic {other} -o tech.dic")
   })
 }
 

@@ -94,10 +94,32 @@ pub fn TaggedJob.read(self, lines: [ModelLine]) -> Standings? {
   standings
 }
 
-// What packing should leave, or none if it has to be refused.
-pub fn TaggedJob.outcome(self) -> Standings? {
+// The list that the writers might keep: the accepted words that could be added, less some that they
+// deleted, and one word nearby.
+pub fn TaggedJob.edited_list(self, gaps: [u8], nearby: u8) -> List<Text> {
+  var list = accepted_in(@read(@lines()) else Standings()).keys()
+  for gap in gaps {
+    if not list.is_empty() { list.remove(Int(gap) % list.size) }
+  }
+
+  (list + [@word_at(nearby)]).filter(word => not word.contains("\u{200b}"))
+}
+
+// What packing should leave, or none if it has to be refused. `list` is the list to sync, if any.
+pub fn TaggedJob.outcome(self, list: List<Text>?) -> Standings? {
   var standings = try @read(@lines())
-  request = @request()
+  var request = @request()
+  if list is some(lines) {
+    listed = lines.filter(line => not line.is_blank())
+    if listed.is_empty() { return none }
+    request += listed.map(word => (copy word, Action.add))
+    for word in accepted_in(standings) {
+      if not request.any(((other, action)) => other == word and action.adds) {
+        request.push((word, :remove))
+      }
+    }
+  }
+
   for (word, action) in request {
     if action is not :unmark { continue }
     tags = copy standings.get(word) else continue

@@ -50,9 +50,10 @@ def write(path, lines):
         file.writelines(line + "\n" for line in lines)
 
 
-def run(*arguments):
+def run(*arguments, stderr=None):
     start = time.monotonic()
-    done = subprocess.run([os.environ["PROGRAM"], *arguments], stdout=subprocess.PIPE, check=True)
+    done = subprocess.run([os.environ["PROGRAM"], *arguments], stdout=subprocess.PIPE, stderr=stderr,
+                          check=True)
     print(f"{arguments[0]} took {time.monotonic() - start:.2f} s")
     return done.stdout.decode().splitlines()
 
@@ -126,3 +127,19 @@ write("back", approved & forbidden)
 unmarked = run("pack", "rules.aff", "out.dic", "--add", "back", "--unmark", "forbidden",
                "--unmark", "keepcase", "--unmark", "nosuggest")
 assert sorted(unmarked[1:]) == sorted(packed[1:] + compounds)
+
+# A sync to half of the words and some new ones reports the other half, and keeps the marks.
+kept = set(random.sample(sorted(approved - forbidden), len(approved) // 2))
+listed = kept | numbers | {f"new-{number}" for number in range(families)}
+write("words.txt", listed)
+with open("report", "w") as report:
+    run("pack", "rules.aff", "out.dic", "--sync", "words.txt", "-o", "out.dic", stderr=report)
+gone = sorted(approved - forbidden - kept)
+*reported, summary = read("report")
+assert reported == [f"removed {word}" for word in gone]
+assert summary.endswith(f"({families:,} added, {len(gone):,} removed)")
+assert run("expand", "rules.aff", "out.dic") == sorted(listed)
+assert set(read("out.dic")) >= set(compounds)
+for mark, words in marked.items():
+    left = words if mark == "forbidden" else words & kept
+    assert run("expand", "rules.aff", "out.dic", "--only", mark) == sorted(left)
