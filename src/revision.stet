@@ -204,7 +204,12 @@ pub fn revise(affixes: Affixes, existing: [Entry], request: Request) -> Revision
   proof fitting_lines_split(affixes, file, entries, after)
   check(affixes, file, after)
 
-  removed = before.accepted.difference(after.accepted)
+  removed = if request.is_sync {
+    before.accepted.difference(request.add)
+  } else {
+    request.remove.intersection(before.accepted)
+  }
+
   Revision {
     file,
     word_count: after.accepted.size,
