@@ -194,6 +194,32 @@ fn gather_words(
   gathered
 }
 
+// The words of --sync, --add and --add-word.
+fn gather_additions(rules: Affixes, options: PackOptions) -> Set<Text> {
+  claim if succeeds {
+    every word in result { words.is_word(word) and rules.checker.matches(word) }
+  }
+
+  claim every files: Files {
+    if succeeds and reads_agree(files) {
+      every word: Text { result.has(word) == is_listed(files, options, word) }
+    }
+  }
+
+  claim every files: Files {
+    if succeeds and reads_agree(files) and options.sync.size > 0 { syncs_a_word(files, options) }
+  }
+
+  synced = gather_words(options.sync, [], rules.checker)
+  if synced.is_empty() and not options.sync.is_empty() {
+    fail BadInput { message: "the lists for --sync have no words, so nothing was changed" }
+  }
+
+  var gathered = gather_words(options.add, options.add_word, rules.checker)
+  gathered.add_all(synced)
+  gathered
+}
+
 fn read_request(rules: Affixes, options: PackOptions) -> Request {
   claim if succeeds {
     (every word in result.add { rules.checker.matches(word) })
@@ -208,16 +234,8 @@ fn read_request(rules: Affixes, options: PackOptions) -> Request {
     if succeeds and reads_agree(files) and options.sync.size > 0 { syncs_a_word(files, options) }
   }
 
-  is_sync = not options.sync.is_empty()
-  listed = gather_words(options.sync, [], rules.checker)
-  if is_sync and listed.is_empty() {
-    fail BadInput { message: "the lists for --sync have no words, so nothing was changed" }
-  }
-
-  var add = gather_words(options.add, options.add_word, rules.checker)
-  add.add_all(listed)
   Request(
-    add: add,
+    add: gather_additions(rules, options),
     remove: gather_words(options.remove, options.remove_word),
     give: Marks {
       keepcase: gather_words(options.keepcase, options.keepcase_word, rules.checker),
@@ -225,7 +243,7 @@ fn read_request(rules: Affixes, options: PackOptions) -> Request {
       forbidden: gather_words(options.forbid, options.forbid_word, rules.checker),
     },
     unmark: gather_words(options.unmark, options.unmark_word),
-    is_sync: is_sync,
+    is_sync: not options.sync.is_empty(),
   )
 }
 

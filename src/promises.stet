@@ -35,9 +35,12 @@ spec fn is_given(files: Files, options: PackOptions, word: Text, mark: Mark) -> 
   }
 }
 
+spec fn is_listed(files: Files, options: PackOptions, word: Text) -> Bool {
+  is_named(files, options.add, options.add_word, word) or is_named(files, options.sync, [], word)
+}
+
 spec fn is_added(files: Files, options: PackOptions, word: Text) -> Bool {
-  is_named(files, options.add, options.add_word, word)
-    or is_named(files, options.sync, [], word)
+  is_listed(files, options, word)
     or is_given(files, options, word, :keepcase)
     or is_given(files, options, word, :nosuggest)
 }

@@ -210,6 +210,14 @@ pub fn revise(affixes: Affixes, existing: [Entry], request: Request) -> Revision
     request.remove.intersection(before.accepted)
   }
 
+  prove every word: Text {
+    removed.has(word) == (before.accepted.has(word) and not after.accepted.has(word))
+  }
+
+  prove every word: Text {
+    file_accepts(affixes, file, word) == after.accepted.has(word)
+  }
+
   Revision {
     file,
     word_count: after.accepted.size,
