@@ -3,13 +3,13 @@
 Packs a plain word list into a Hunspell dictionary: stems with flags that accept exactly the same
 words. It reads the prefix and suffix rules (.aff), and never changes them.
 
-    affixpack pack RULES [DICTIONARY] [--add LIST] [--remove LIST]
+    affixpack pack RULES [DICTIONARY] [--add LIST] [--remove LIST] [--sync LIST]
                    [--keepcase LIST] [--nosuggest LIST] [--forbid LIST] [--unmark LIST]
                    [--out FILE [--replace]]
     affixpack expand RULES DICTIONARY [--only MARK]
     affixpack explain RULES DICTIONARY WORD...
 
-Each option that takes a list has a twin for one word, such as `--add-word WORD`.
+Each option that takes a list, except `--sync`, has a twin for one word, such as `--add-word WORD`.
 
 To build it, run `stet build`, and put tmp/main on your PATH as `affixpack`.
 
@@ -77,6 +77,28 @@ Removing `redeploys` splits its family, since R and S on one stem would bring it
 A million words pack in 5 to 11 seconds, depending on the machine, with about 500 MB of memory, even
 if there are thousands of rules. If marks split them into a million lines, it takes about 1 GB.
 
+## Keeping to one list
+
+If the writers keep all their words in one list, `--sync` brings the dictionary into line with it.
+Here the list no longer has `query` or `queries`, but still has `redeploys`, which we removed above:
+
+    $ grep -v quer example/words.txt > words.txt
+    $ affixpack pack example/en.aff tech.dic --sync words.txt --out tech.dic
+    removed queries
+    removed query
+    13 words in 4 stems (1 added, 2 removed)
+
+- Each word on the list counts as added, and keeps any marks that it has. So it's refused wherever
+  `--add` would refuse it. Every other accepted word is removed with its marks, and is named on
+  standard error, in order. `expand` then prints exactly the list's words.
+- Several lists count as one. If they have no words between them, `pack` refuses.
+- The other options work as they do beside `--add`. A word that they add counts as being on the list
+  for that run, so put it in the file before the next sync. A word can't be both listed and removed.
+- Forbidden words stay forbidden, and compound lines stay. If such a line's stem is accepted, as in
+  `1/n1`, it has to be on the list, or `pack` refuses. A list that `expand` made has those stems, and
+  you can keep them in a second list.
+- Name the dictionary as DICTIONARY to keep its marks. With none, a sync starts from nothing.
+
 ## Marks
 
 The flags that KEEPCASE, NOSUGGEST and FORBIDDENWORD declare in the rules are the marks `keepcase`,
@@ -91,6 +113,7 @@ none, of the lines that form it. A forbidden word isn't accepted, and has no oth
 | `--forbid` | Removes it, and marks it forbidden. It needn't have been there. |
 | `--add` | Adds it, and leaves its marks alone. A word that's still forbidden is refused. |
 | `--remove` | Removes it with its marks, but a forbidden word stays forbidden. |
+| `--sync` | As `--add` if it's on the list. If no option adds it, as `--remove`, but with no warning. |
 
 - `pack` refuses to both add and remove a word. It refuses to give a mark that the rules don't
   declare, or any mark to a word that Hunspell would never match or that ends with a backslash.
@@ -116,8 +139,11 @@ lines, but `expand` doesn't print it, and `explain` says that it isn't in the di
 - The dictionary that `pack` makes accepts exactly the old words and the added ones, less the removed
   ones, in the same capitalization. So there are no extras, and no relative is lost. Every list and
   word that's given counts, and the next run can read the result.
+- After a sync, the dictionary accepts exactly the words on its lists and those that other options
+  add. No sync succeeds if its lists have no words.
 - Each word has just the marks that the table above leaves it. So a word that you didn't name keeps
-  its marks, and a forbidden one stays forbidden until you unmark it.
+  its marks unless a sync removes it, a listed word loses none unless you unmark it, and a forbidden
+  one stays forbidden until you unmark it.
 - Each line that's written forms only words that have exactly its marks. The compound lines are the
   old ones, flag for flag, and no other line forms their stems.
 - `expand` prints each word that the dictionary accepts, or with `--only` each that has the mark, once,
@@ -129,7 +155,7 @@ lines, but `expand` doesn't print it, and `explain` says that it isn't in the di
 - Nothing is saved except by `pack`, at `--out`, and it reads the old words only once it has locked
   that file.
 - Without `--replace`, the saved dictionary accepts every word that the file at `--out` did, by these
-  rules, except those that you asked to remove or forbid.
+  rules, except those that you asked to remove or forbid, or left out of a sync.
 - No dictionary is made for a request that both adds and removes a word, or that adds or marks a word
   of the three kinds above that Hunspell would never match. Nor is one made for a request that adds a
   word that's still forbidden, gives a mark that can't be written, or changes a compound line's stem.
@@ -175,4 +201,5 @@ this check.
   words, it's at most one line above the best possible, and within 1% in total. Now and then it's
   longer than the dictionary that it started from.
 - The error messages, the warnings and counts that `pack` reports, and that `explain` suggests the
-  spellings that differ only in case.
+  spellings that differ only in case. A sync is proved to find just the words that it removed, but
+  sorting and printing their `removed` lines is only tested.
