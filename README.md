@@ -141,9 +141,8 @@ lines, but `expand` doesn't print it, and `explain` says that it isn't in the di
   word that's given counts, and the next run can read the result.
 - After a sync, the dictionary accepts exactly the words on its lists and those that other options
   add. No sync succeeds if its lists have no words.
-- Each word has just the marks that the table above leaves it. So a word that you didn't name keeps
-  its marks unless a sync removes it, a listed word loses none unless you unmark it, and a forbidden
-  one stays forbidden until you unmark it.
+- Marks are given and cleared exactly as the table under "Marks" says. So until you unmark it, a word
+  that stays accepted keeps its marks, and a forbidden word stays forbidden.
 - Each line that's written forms only words that have exactly its marks. The compound lines are the
   old ones, flag for flag, and no other line forms their stems.
 - `expand` prints each word that the dictionary accepts, or with `--only` each that has the mark, once,
@@ -154,44 +153,51 @@ lines, but `expand` doesn't print it, and `explain` says that it isn't in the di
   exits with 0 only if all the words are accepted.
 - Nothing is saved except by `pack`, at `--out`, and it reads the old words only once it has locked
   that file.
-- Without `--replace`, the saved dictionary accepts every word that the file at `--out` did, by these
-  rules, except those that you asked to remove or forbid, or left out of a sync.
-- No dictionary is made for a request that both adds and removes a word, or that adds or marks a word
-  of the three kinds above that Hunspell would never match. Nor is one made for a request that adds a
-  word that's still forbidden, gives a mark that can't be written, or changes a compound line's stem.
-- The readers of lists and dictionaries refuse just the files that break the format in NOTES.md,
-  which is stricter than Hunspell's, the lists that count their own lines, and the lists to add or
-  mark that have a word which Hunspell would never match.
+- Without `--replace`, the file at `--out` loses no accepted word, except those that you remove, forbid
+  or leave out of a sync. Its words are read by this run's rules.
+- No dictionary is made for a request that:
+  - both adds and removes a word, or adds one that's still forbidden;
+  - adds or marks a word that Hunspell would never match, of the three kinds under "Using it";
+  - gives a mark that can't be written, or changes a compound line's stem.
+- A list or a dictionary is refused if it breaks the format in NOTES.md, which is stricter than
+  Hunspell's. A list is also refused if its first line counts its others, or if it adds or marks a word
+  that Hunspell would never match. Every other list and dictionary can be read.
 
 These claims don't go through the program's own reader of dictionaries. src/meaning.stet says what a
 dictionary's text stands for, and src/promises.stet says what each command does.
 
 **Where the proofs stop:**
-- The old words are those in the DICTIONARY that you name, as it is now. If it was cut short, `pack`
-  warns you, which is only tested. Its first line is its count and never a word, so a plain list that
-  begins with `404` loses that word, with the same warning, if you name it as DICTIONARY.
+- They take each file as it is now, even if it was cut short or is the wrong one.
+  - A list that was cut short gets no warning, and a sync removes the missing words with their marks.
+  - If DICTIONARY was cut short, `pack` warns you, which is only tested. `expand` and `explain` don't.
+  - DICTIONARY's first line is its count and never a word. So a plain list that begins with `404` loses
+    that word, with the same warning, if you name it as DICTIONARY.
+- The old words, marks and compound lines are DICTIONARY's. If `--out` names another file, only its
+  accepted words are proved safe, and in a sync only those that you list. That `pack` refuses to
+  overwrite such a file without `--replace`, and so keeps its marks too, is only tested.
 - They take the rules as the program read them. Each rule is proved to have the side, flag, affixes
-  and condition text of its line. That a group has all its rules and no others, what a condition
-  matches, what `Y`, `FLAG` and `FULLSTRIP` allow, and which flags the settings for marks and
-  compounds declare are only tested.
+  and condition text of its line. The rest is only tested: that a group has all its rules and no
+  others, what a condition matches, what `Y`, `FLAG` and `FULLSTRIP` allow, and which flags stand for
+  marks and compounds.
 - Only the words that you add or mark are checked against ICONV and SET, and not the others.
 - They start once the command line has been sorted into options, and end where the text is given to
   Stet's library to print or save.
-- They describe runs that succeed, on files that don't change between two reads. That a valid command
-  does succeed, with no crash or hang, is only tested.
+- They describe runs that succeed. That a valid command does succeed, with no crash or hang, is only
+  tested.
+- They assume that a file reads the same each time. A pipe doesn't: if you give `/dev/stdin` to two
+  options, one of them gets an empty list.
 - The meaning of the two formats is our reading of Hunspell's. The tests compare with separate
   models of it, and not with Hunspell itself.
 
-**Checked on every run:** before anything is written, the new dictionary's text is read back and
-expanded, and has to give the approved words, their marks and the compound lines. If it ever didn't,
-the program would stop with code 101. It's proved that it always does, and no other proof depends on
-this check.
+**Checked on every run of `pack`:** before anything is written, the new dictionary's text is read back
+and expanded, and has to give the approved words, their marks and the compound lines. If it ever didn't,
+the program would stop with code 101. It's proved that this check always passes, and no other proof
+depends on it.
 
 **Only tested:**
 - That a crash or a failing disk leaves the old file or the new one, that two updates at once both
   count, and that `--out` can't overwrite the rules or a list.
-- Which paths count as DICTIONARY, that any other file at `--out` is refused even if it has no words
-  to lose, and that of two runs that create one file, the later is refused.
+- Which paths count as DICTIONARY, and that of two runs that create one file, the later is refused.
 - That each option is read as its name says, and that rules with unsupported features are refused.
 - That the output is sorted, doesn't depend on the order of the words, has one line for each stem,
   and has no line or affix flag that could be dropped without changing a word or its marks.
