@@ -820,6 +820,29 @@ test "a list to sync is refused if it's blank, a dictionary or has a bad word" w
   })
 }
 
+const marked_dictionary = "3\ncache/S\ndeploy/DRS\nkubectl/K\n"
+
+test "a list to sync is refused if its last word has no newline after it" with scenarios {
+  with_list(marked_dictionary, "deploy\n", () => {
+    write_file("cut.txt", "cache\nkube")
+    expect run_command("{sync_command} --sync cut.txt" + each("", " --out tech.dic")) == refused(
+      "cut.txt:2: the last word has no newline after it. "
+        + "Check that the list is whole, and add a newline"
+    )
+    expect read_file("tech.dic") == marked_dictionary
+    expect run_command("pack en.aff tech.dic").stdout == marked_dictionary
+  })
+}
+
+test "blanks may follow that newline, and the other options don't need it" with scenarios {
+  with_list(marked_dictionary, "cache\r\nkubectl\r\n" + each("", "  ", "\r", "\u{200b}"), () => {
+    write_file("unended.txt", "API\nAPIs")
+    outcome = run_command("{sync_command} --add unended.txt")
+    expect outcome is CommandResult { exit_code: 0, stdout: "3\nAPI/S\ncache\nkubectl/K\n", .. }
+    expect outcome.stderr.contains("removed caches")
+  })
+}
+
 test "a sync doesn't race with a run that adds, marks or syncs" with scenarios {
   other = each("--add-word pod", "--keepcase-word cache", "--sync other.txt")
   with_list("1\ncache/DS\n", "cache\nquery\n", () => {
