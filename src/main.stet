@@ -290,6 +290,11 @@ fn pack(rules_file: cli.File, dictionary_file: cli.File?, options: PackOptions) 
     if succeeds and reads_agree(files) and options.sync.size > 0 { syncs_a_word(files, options) }
   }
 
+  // Nor does a list that was cut in a word take out the words that it has lost.
+  claim every files: Files {
+    if succeeds and reads_agree(files) { syncs_whole_lines(files, options) }
+  }
+
   // With --out, it's `save` that reads the dictionary, and its claim takes over from this one.
   claim before save(rules, dictionary, request, out, may_replace) {
     identical(dictionary, dictionary_file)

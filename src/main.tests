@@ -843,6 +843,28 @@ test "blanks may follow that newline, and the other options don't need it" with 
   })
 }
 
+test "wherever a list is cut, it's synced only if its words are whole lines" (
+  listed: List<Scraps>,
+  position: u16,
+) with scenarios {
+  (padding, ending) = each(("", "\n"), (" \t", " \r\n"))
+  whole = "{padding}first{ending}" + listed.map(word => padding + pasted(word) + ending).join("")
+  cut = damaged(whole, position, none)
+  ended = cut[..(cut.find_last('\n') else -1) + 1]
+  with_list(marked_dictionary, "", () => {
+    write_file("words.txt", cut)
+    outcome = run_command("{sync_command} -o tech.dic")
+    if cut[ended.size..].utf8_lossy().is_blank() {
+      write_file("tech.dic", marked_dictionary)
+      write_file("words.txt", ended)
+      expect outcome == run_command("{sync_command} -o tech.dic")
+    } else {
+      expect outcome.exit_code == 2 and outcome.stderr.contains("add a newline")
+      expect read_file("tech.dic") == marked_dictionary
+    }
+  })
+}
+
 test "a sync doesn't race with a run that adds, marks or syncs" with scenarios {
   other = each("--add-word pod", "--keepcase-word cache", "--sync other.txt")
   with_list("1\ncache/DS\n", "cache\nquery\n", () => {

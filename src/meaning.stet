@@ -81,6 +81,16 @@ pub spec fn counts_itself(file: [u8]) -> Bool {
     and value_of_digits(content[0], 10) == content.size - 1
 }
 
+// Says whether each of the file's words has a newline somewhere after it.
+pub spec fn ends_its_words(file: [u8]) -> Bool {
+  opaque
+  every start in 0..=file.size {
+    if (start == 0 or file[start - 1] == '\n') and not file[start..].has('\n') {
+      lines.looks_blank(file[start..])
+    }
+  }
+}
+
 // Says whether the lines after the count stand for these entries.
 pub spec fn lists(style: FlagStyle, file: [u8], entries: [Entry]) -> Bool {
   content = content_of(file)

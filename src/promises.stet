@@ -74,6 +74,10 @@ spec fn syncs_a_word(files: Files, options: PackOptions) -> Bool {
   any word: Text { is_named(files, options.sync, [], word) }
 }
 
+spec fn syncs_whole_lines(files: Files, options: PackOptions) -> Bool {
+  every list in options.sync { meaning.ends_its_words(text_of(files, list)) }
+}
+
 spec fn was_accepted(files: Files, rules: Affixes, dictionary_file: cli.File?, word: Text) -> Bool {
   dictionary_file is some(file) and file_accepts(rules, text_of(files, file), word)
 }
