@@ -1,10 +1,9 @@
 # Notes
 
 ## Open questions
-- Should `--sync` drop forbidden words and compound lines? Its ticket takes out "every other word",
-  but doesn't name rules 11 and 12, so they hold. A forbidden word stays forbidden, and a compound
-  line stays. If that line's stem is accepted but isn't on the list, the sync is refused, since it
-  couldn't keep both rule 12 and rule 13.
+- Should a list to sync be refused if it ends with spaces after its last newline? The ticket says
+  that no sync succeeds from a list that ends in the middle of a line, but one of its cases syncs
+  such a list. So a blank last line needs no newline, and a cut in a word's indent isn't seen.
 
 ## Rules that must always hold
 1. The new dictionary accepts every approved word: the old ones and the added ones, less the
@@ -29,6 +28,7 @@
 13. After a sync that succeeds, `expand` prints exactly the words on the list, which include those
     that another option adds.
 14. A sync whose lists have no words between them is refused, whatever the other options add.
+15. No sync succeeds from a list that ends in the middle of a word's line.
 
 ## Other rules
 - The checker is Hunspell, and rules are applied as it applies them.
@@ -38,6 +38,7 @@
 - A request that both adds and removes a word is refused, whichever options name it.
 - Removing a word that isn't accepted gives a warning, and isn't an error, so a run can be repeated.
   `--remove` warns of a forbidden word too, but never of one that `--forbid` also names.
+- A list to sync is checked for its last newline before anything else in it. CR alone isn't one.
 - A sync's `removed` lines come after any warnings, and include the words that `--remove` and
   `--forbid` took out. Words that `--replace` discards aren't counted, so they aren't listed.
 - Each stem that's written is an approved word, a forbidden one or a compound line's, and has one

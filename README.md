@@ -92,6 +92,10 @@ Here the list no longer has `query` or `queries`, but still has `redeploys`, whi
   `--add` would refuse it. Every other accepted word is removed with its marks, and is named on
   standard error, in order. `expand` then prints exactly the list's words.
 - Several lists count as one. If they have no words between them, `pack` refuses.
+- Each list needs a newline after its last word, or `pack` refuses, since it may have been cut short.
+  The other options don't need one. **A cut just after a newline can't be seen,** and nor can one in
+  the blanks before a word. The sync then removes the missing words with their marks, so read its
+  `removed` lines.
 - The other options work as they do beside `--add`. A word that they add counts as being on the list
   for that run, so put it in the file before the next sync. A word can't be both listed and removed.
 - Forbidden words stay forbidden, and compound lines stay. If such a line's stem is accepted, as in
@@ -140,7 +144,7 @@ lines, but `expand` doesn't print it, and `explain` says that it isn't in the di
   ones, in the same capitalization. So there are no extras, and no relative is lost. Every list and
   word that's given counts, and the next run can read the result.
 - After a sync, the dictionary accepts exactly the words on its lists and those that other options
-  add. No sync succeeds if its lists have no words.
+  add. No sync succeeds if its lists have no words, or if one has no newline after its last word.
 - Marks are given and cleared exactly as the table under "Marks" says. So until you unmark it, a word
   that stays accepted keeps its marks, and a forbidden word stays forbidden.
 - Each line that's written forms only words that have exactly its marks. The compound lines are the
@@ -161,14 +165,15 @@ lines, but `expand` doesn't print it, and `explain` says that it isn't in the di
   - gives a mark that can't be written, or changes a compound line's stem.
 - A list or a dictionary is refused if it breaks the format in NOTES.md, which is stricter than
   Hunspell's. A list is also refused if its first line counts its others, or if it adds or marks a word
-  that Hunspell would never match. Every other list and dictionary can be read.
+  that Hunspell would never match, or if it's to be synced and its last word has no newline. Every
+  other list and dictionary can be read.
 
 These claims don't go through the program's own reader of dictionaries. src/meaning.stet says what a
 dictionary's text stands for, and src/promises.stet says what each command does.
 
 **Where the proofs stop:**
 - They take each file as it is now, even if it was cut short or is the wrong one.
-  - A list that was cut short gets no warning, and a sync removes the missing words with their marks.
+  - A list that was cut short gets no warning, unless it's to be synced and ends in a word's line.
   - If DICTIONARY was cut short, `pack` warns you, which is only tested. `expand` and `explain` don't.
   - DICTIONARY's first line is its count and never a word. So a plain list that begins with `404` loses
     that word, with the same warning, if you name it as DICTIONARY.

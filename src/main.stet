@@ -168,6 +168,7 @@ fn gather_words(
   lists: [cli.File],
   single_words: [Text],
   checker: read Checker? = none,
+  must_be_ended: Bool = false,
 ) -> Set<Text> {
   claim if succeeds {
     every word in result { words.is_word(word) and words.suits(checker, word) }
@@ -181,6 +182,10 @@ fn gather_words(
     }
   }
 
+  claim every files: Files {
+    if succeeds and reads_agree(files) and must_be_ended { are_ended(files, lists) }
+  }
+
   for word in single_words {
     check_word(word)
     if checker?.refusal(word) is some(message) { fail BadInput { message } }
@@ -188,7 +193,10 @@ fn gather_words(
 
   var gathered = Set.of(single_words)
   for list in lists {
-    gathered.add_all(parse_file(list, contents => words.parse_list(contents, checker)))
+    gathered.add_all(parse_file(list, contents => {
+      if must_be_ended { words.check_ending(contents) }
+      words.parse_list(contents, checker)
+    }))
   }
 
   gathered
@@ -210,7 +218,11 @@ fn gather_additions(rules: Affixes, options: PackOptions) -> Set<Text> {
     if succeeds and reads_agree(files) and options.sync.size > 0 { syncs_a_word(files, options) }
   }
 
-  synced = gather_words(options.sync, [], rules.checker)
+  claim every files: Files {
+    if succeeds and reads_agree(files) { are_ended(files, options.sync) }
+  }
+
+  synced = gather_words(options.sync, [], rules.checker, must_be_ended: true)
   if synced.is_empty() and not options.sync.is_empty() {
     fail BadInput { message: "the lists for --sync have no words, so nothing was changed" }
   }
@@ -232,6 +244,10 @@ fn read_request(rules: Affixes, options: PackOptions) -> Request {
 
   claim every files: Files {
     if succeeds and reads_agree(files) and options.sync.size > 0 { syncs_a_word(files, options) }
+  }
+
+  claim every files: Files {
+    if succeeds and reads_agree(files) { are_ended(files, options.sync) }
   }
 
   Request(
@@ -292,7 +308,7 @@ fn pack(rules_file: cli.File, dictionary_file: cli.File?, options: PackOptions) 
 
   // Nor does a list that was cut in a word take out the words that it has lost.
   claim every files: Files {
-    if succeeds and reads_agree(files) { syncs_whole_lines(files, options) }
+    if succeeds and reads_agree(files) { are_ended(files, options.sync) }
   }
 
   // With --out, it's `save` that reads the dictionary, and its claim takes over from this one.

@@ -86,7 +86,7 @@ pub spec fn ends_its_words(file: [u8]) -> Bool {
   opaque
   every start in 0..=file.size {
     if (start == 0 or file[start - 1] == '\n') and not file[start..].has('\n') {
-      lines.looks_blank(file[start..])
+      is_utf8(file[start..]) and lines.looks_blank(file[start..])
     }
   }
 }

@@ -74,8 +74,8 @@ spec fn syncs_a_word(files: Files, options: PackOptions) -> Bool {
   any word: Text { is_named(files, options.sync, [], word) }
 }
 
-spec fn syncs_whole_lines(files: Files, options: PackOptions) -> Bool {
-  every list in options.sync { meaning.ends_its_words(text_of(files, list)) }
+spec fn are_ended(files: Files, lists: [cli.File]) -> Bool {
+  every list in lists { meaning.ends_its_words(text_of(files, list)) }
 }
 
 spec fn was_accepted(files: Files, rules: Affixes, dictionary_file: cli.File?, word: Text) -> Bool {

@@ -67,6 +67,19 @@ pub fn parse_list(file: [u8], checker: read Checker? = none) -> Set<Text> {
   words
 }
 
+// A last word with no newline after it is the only sign that a list was cut short. The cut may even
+// be inside a character.
+pub fn check_ending(file: [u8]) {
+  claim succeeds == meaning.ends_its_words(file)
+
+  start = if file.find_last('\n') is some(newline) { newline + 1 } else { 0 }
+  if file[start..].utf8() is some(rest) and rest.is_blank() { return }
+  fail lines.Mistake {
+    line_number: file.count(byte => byte == '\n') + 1,
+    message: "the last word has no newline after it. Check that the list is whole, and add a newline",
+  }
+}
+
 pub spec fn one_per_line(words: [Text]) -> [u8] { words.flat_map(word => word.bytes + "\n") }
 
 // Sorts by code point, so that the order is the same everywhere.
