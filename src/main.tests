@@ -40,6 +40,58 @@ test "a bad file is named, with the line" with scenarios {
   })
 }
 
+fn not_rules(file: Str) -> CommandResult {
+  refused(
+    "{file} has neither a PFX or SFX rule nor a line that says just SET UTF-8. "
+      + "Name the rules first"
+  )
+}
+
+test "leaving out the rules doesn't empty the dictionary" with scenarios {
+  with_tool(() => {
+    write_file("words.txt", "API\nAPIs\n")
+    expect run_command("pack words.txt --out en.dic --replace") == not_rules("words.txt")
+    expect read_file("en.dic") == old_dictionary
+  })
+}
+
+test "only pack needs a rule or a line that says just SET UTF-8" with scenarios {
+  with_tool(() => {
+    write_file(
+      "my.aff",
+      each(
+        "",
+        "KEEPCASE K\n",
+        "SFX S Y 0\n",
+        "# SET UTF-8\n",
+        "SET UTF-8 # a note\n",
+        "SET UTF-8\rSFX S Y 1\rSFX S 0 s .\r",
+      ),
+    )
+    write_file("plain.dic", "2\nnpm\nAPI\n")
+    expect run_command("pack my.aff plain.dic") == not_rules("my.aff")
+    expect run_command("expand my.aff plain.dic") == CommandResult { stdout: "API\nnpm\n" }
+    expect run_command("explain my.aff plain.dic npm").exit_code == 0
+  })
+}
+
+test "either one is enough for pack" with scenarios {
+  with_tool(() => {
+    write_file(
+      "my.aff",
+      each(
+        "SET UTF-8",
+        "SET  UTF-8 \r\nKEEPCASE K\r\n",
+        "\u{feff} SET\tUTF-8\n",
+        "SET UTF-8 # a note\nSET UTF-8\n",
+        "PFX U Y 1\nPFX U 0 un\n",
+        "SFX S N 1\nSFX S 0 s .\n",
+      ),
+    )
+    expect run_command("pack my.aff --add-word npm").stdout == "1\nnpm\n"
+  })
+}
+
 test "pack turns a plain list into stems" with scenarios {
   with_tool(() => {
     write_file("list", "queries\nTCP/IP\nquery\n")
