@@ -301,6 +301,11 @@ fn pack(rules_file: cli.File, dictionary_file: cli.File?, options: PackOptions) 
     if succeeds and reads_agree(files) { adds_only_matches(files, rules_file, options) }
   }
 
+  // A file that was named in place of the rules never wipes the dictionary.
+  claim every files: Files {
+    if succeeds and reads_agree(files) { holds_rules(files, rules_file) }
+  }
+
   // An empty list never wipes the dictionary, whatever the other options add.
   claim every files: Files {
     if succeeds and reads_agree(files) and options.sync.size > 0 { syncs_a_word(files, options) }

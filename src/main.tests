@@ -55,6 +55,20 @@ test "leaving out the rules doesn't empty the dictionary" with scenarios {
   })
 }
 
+test "no list of words passes as the rules, even if its words are theirs" (
+  language: Language,
+  listed: List<Scraps>,
+) with scenarios {
+  keywords = each("", "UTF-8 FULLSTRIP KEEPCASE K", language.file())
+  list = listed.map(word => pasted(word)) + keywords.words().map(word => "{word}")
+  with_tool(() => {
+    write_file("list", list.join(each("\n", "\r\n")))
+    outcome = run_command("pack list --out en.dic --replace")
+    expect outcome.exit_code == 2 and outcome.stderr.starts_with("affixpack: list")
+    expect read_file("en.dic") == old_dictionary
+  })
+}
+
 test "only pack needs a rule or a line that says just SET UTF-8" with scenarios {
   with_tool(() => {
     write_file(

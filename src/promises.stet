@@ -23,6 +23,11 @@ spec fn are_rules_of(files: Files, file: cli.File, rules: Affixes) -> Bool {
   affixes.parse(text_of(files, file)) returns parsed and identical(parsed, rules)
 }
 
+spec fn holds_rules(files: Files, file: cli.File) -> Bool {
+  text = text_of(files, file)
+  affixes.parse(text) returns rules and meaning.are_rules(text, rules)
+}
+
 spec fn is_named(files: Files, lists: [cli.File], single_words: [Text], word: Text) -> Bool {
   single_words.has(word) or any list in lists { content_of(text_of(files, list)).has(word.bytes) }
 }
