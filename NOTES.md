@@ -29,6 +29,7 @@
     that another option adds.
 14. A sync whose lists have no words between them is refused, whatever the other options add.
 15. No sync succeeds from a list that ends in the middle of a word's line.
+16. `pack` refuses rules that have neither a PFX or SFX rule nor a line that says just `SET UTF-8`.
 
 ## Other rules
 - The checker is Hunspell, and rules are applied as it applies them.
@@ -67,6 +68,7 @@
   share any setting's flag. AF, COMPLEXPREFIXES, IGNORE and any SET but UTF-8 are refused. Rules
   without a SET line are read as UTF-8. ICONV only limits what can be added or marked. Other settings,
   including BREAK, are ignored, and so is one whose flag isn't spelled in the file's FLAG style.
+- For rule 16, a header that counts no rules isn't a rule, and a SET line with a comment doesn't count.
 - A condition has no ranges, so `[a-c]` is three characters. A rule without one always applies.
 - `explain` shows a control character or a direction mark in a condition as U+FFFD.
 - When a prefix and a suffix combine, the prefix's condition is tested on the suffixed word.

@@ -56,6 +56,10 @@ Removing `redeploys` splits its family, since R and S on one stem would bring it
 - `pack` starts from DICTIONARY, or from nothing if you name none. It prints the new dictionary, or
   replaces the file that `--out` names. To update a dictionary, name it in both places. Another
   path or a link to the same file will do.
+- `pack` refuses RULES that have neither a PFX or SFX rule nor a line that says just `SET UTF-8`,
+  spaces aside. So a word list can't take their place if you leave them out. That's all it can tell:
+  any file with one such line passes, even another language's rules, or yours cut short between two
+  groups. `expand` and `explain` don't ask for either.
 - If `--out` names any other file that isn't empty, `pack` refuses. To discard that file's words, as
   when you rebuild a dictionary from a list, give `--replace`.
 - `pack` refuses to add a word that Hunspell would never match, and never changes one to make it fit.
@@ -159,6 +163,7 @@ lines, but `expand` doesn't print it, and `explain` says that it isn't in the di
   that file.
 - Without `--replace`, the file at `--out` loses no accepted word, except those that you remove, forbid
   or leave out of a sync. Its words are read by this run's rules.
+- No dictionary is made from RULES that have neither a rule nor a line that says just `SET UTF-8`.
 - No dictionary is made for a request that:
   - both adds and removes a word, or adds one that's still forbidden;
   - adds or marks a word that Hunspell would never match, of the three kinds under "Using it";

@@ -18,6 +18,7 @@ pub type Affixes {
   pub readonly groups: Map<Flag, List<Rule>>,
   pub readonly roles: Map<Flag, Role>,
   pub readonly checker: Checker,
+  has_utf8_line: Bool,
 }
   // Each flag, and whatever a rule adds, can be written in a dictionary.
   claim every flag, rules in @groups {
@@ -30,6 +31,12 @@ pub type Affixes {
   claim every flag, _ in @roles {
     @style.is_flag(flag) and words.is_clean(flag) and not @groups.has(flag)
   }
+
+// Unknown settings are ignored, so nearly any text can be read as rules. This says whether the file
+// had a rule, or a line that says just SET UTF-8.
+pub fn Affixes.are_recognized(self) -> Bool {
+  @has_utf8_line or @groups.any((_, rules) => not rules.is_empty())
+}
 
 // The flag to write for a mark, or none if the rules have no flag that means just that.
 pub fn Affixes.flag_for(self, mark: Mark) -> Flag? {
@@ -90,6 +97,7 @@ spec fn Affixes.are_stated_in(self, file: [u8]) -> Bool {
 pub fn parse(file: [u8]) -> Affixes {
   // The line that an explanation names for a rule is the one that states it.
   claim if succeeds { result.are_stated_in(file) }
+  claim if succeeds { result.are_recognized() == meaning.are_rules(file, result) }
   claim if succeeds {
     every word: Text {
       result.checker.matches(word) == meaning.can_match(file, word)
@@ -104,7 +112,14 @@ pub fn parse(file: [u8]) -> Affixes {
   }
 
   may_strip_all = content.any(line => line.text.words().first() == "FULLSTRIP")
-  var affixes = Affixes { style: :ascii, groups: Map(), roles: Map(), checker: checker.parse(file) }
+  var affixes = Affixes {
+    style: :ascii,
+    groups: Map(),
+    roles: Map(),
+    checker: checker.parse(file),
+    has_utf8_line: has_utf8_line(file),
+  }
+
   var at = 0
   while content.get(at) is some(line) {
     invariant affixes.are_stated_in(file) and affixes.roles.is_empty()
@@ -133,6 +148,12 @@ pub fn parse(file: [u8]) -> Affixes {
 
   affixes.roles = affixes.read_roles(content)
   affixes
+}
+
+fn has_utf8_line(file: [u8]) -> Bool {
+  claim if succeeds { result == meaning.says_utf8(file) }
+
+  lines.read(file).any(line => line.text.words().list() is ["SET", "UTF-8"])
 }
 
 // If a group's flag also allowed compounds, say, then a stem that was given it would accept words

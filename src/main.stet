@@ -121,6 +121,10 @@ fn read_rules(file: cli.File) -> Affixes {
     }
   }
 
+  claim every files: Files {
+    if succeeds and reads_agree(files) { result.are_recognized() == holds_rules(files, file) }
+  }
+
   parse_file(file, affixes.parse)
 }
 
@@ -334,6 +338,13 @@ fn pack(rules_file: cli.File, dictionary_file: cli.File?, options: PackOptions) 
   }
 
   rules = read_rules(rules_file)
+  if not rules.are_recognized() {
+    fail BadInput {
+      message: "{rules_file.text()} has neither a PFX or SFX rule nor a line that says just "
+        + "SET UTF-8. Name the rules first",
+    }
+  }
+
   request = read_request(rules, options)
   prove every files: Files {
     if reads_agree(files) { adds_only_matches(files, rules_file, options) }

@@ -248,6 +248,8 @@ test "no dictionary passes as a list, but its other lines do, under any other nu
   })
 }
 
+const plural_rule = "SFX S Y 1\nSFX S 0 s .\n"
+
 const iconv_rules =
   "SET UTF-8\nICONV 1\nICONV ’ '\n\nSFX S Y 2\nSFX S y ies [^aeiou]y\nSFX S 0 s [^y]\n"
 
@@ -255,7 +257,7 @@ test "a word that the checker won't match isn't added, even if it's there alread
   with_tool(() => {
     (rules, word, reason) = each(
       (iconv_rules, "don’t", "ICONV changes ’ to ' before it looks"),
-      ("", "café", "it isn't ASCII, so add SET UTF-8 to the rules"),
+      (plural_rule, "café", "it isn't ASCII, so add SET UTF-8 to the rules"),
       (iconv_rules, "API\u{200b}", "it has the invisible character U+200B"),
       (iconv_rules, "\u{2060}API", "it has the invisible character U+2060"),
       (iconv_rules, "\u{ad}", "it has the invisible character U+00AD"),
@@ -277,7 +279,7 @@ test "a word is added if the checker will match it, and refused if not" (
   scraps: Scraps,
 ) with scenarios {
   with_tool(() => {
-    write_file("my.aff", reading.file())
+    write_file("my.aff", reading.file() + plural_rule)
 
     // A drawn word seldom holds what's converted, so try those too.
     for tried in [copy scraps[..]] + reading.conversions.map(((from, _)) => from + scraps[1..]) {
@@ -309,7 +311,7 @@ test "words that the checker will match are added as they are" with scenarios {
 test "a word that the checker won't match can still be kept, explained and removed" with scenarios {
   with_tool(() => {
     word = each("don’t", "café", "API\u{200b}", "a\u{2060}b", "a\u{ad}b")
-    write_file("my.aff", "ICONV 1\nICONV ’ '\n")
+    write_file("my.aff", "ICONV 1\nICONV ’ '\n" + plural_rule)
     write_file("my.dic", "1\n{word}\n")
     write_file("gone", word)
     expect run_command("pack my.aff my.dic --add-word z").stdout == "2\n{word}\nz\n"

@@ -158,7 +158,12 @@ pub spec fn settings_in(rules_file: [u8], keyword: [u8]) -> List<[u8]> {
 // Says whether the file has a rule, or a line that says just SET UTF-8. No list of words does.
 pub spec fn are_rules(rules_file: [u8], affixes: Affixes) -> Bool {
   opaque
-  (any _, rules in affixes.groups { rules.size > 0 }) or any line in content_of(rules_file) {
+  (any _, rules in affixes.groups { rules.size > 0 }) or says_utf8(rules_file)
+}
+
+pub spec fn says_utf8(rules_file: [u8]) -> Bool {
+  opaque
+  any line in content_of(rules_file) {
     fields = line.word_list()
     fields.size == 2 and fields[0] == "SET" and fields[1] == "UTF-8"
   }

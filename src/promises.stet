@@ -24,6 +24,7 @@ spec fn are_rules_of(files: Files, file: cli.File, rules: Affixes) -> Bool {
 }
 
 spec fn holds_rules(files: Files, file: cli.File) -> Bool {
+  opaque
   text = text_of(files, file)
   affixes.parse(text) returns rules and meaning.are_rules(text, rules)
 }
