@@ -30,6 +30,8 @@
 14. A sync whose lists have no words between them is refused, whatever the other options add.
 15. No sync succeeds from a list that ends in the middle of a word's line.
 16. `pack` refuses rules that have neither a PFX or SFX rule nor a line that says just `SET UTF-8`.
+17. Every list that we name counts in full, or the run is refused. So no command takes one pipe for
+    two of its inputs.
 
 ## Other rules
 - The checker is Hunspell, and rules are applied as it applies them.
@@ -74,6 +76,7 @@
 - When a prefix and a suffix combine, the prefix's condition is tested on the suffixed word.
 - `--out` can't be the rules, one of the lists, a device or a pipe, even with `--replace`. If it's
   given twice, the last one counts.
+- A pipe that's named twice is refused before any file is read. A terminal or `/dev/null` isn't a pipe.
 - `--replace` is refused without `--out`, and changes nothing if `--out` is DICTIONARY.
 - Only a file of no bytes counts as empty at `--out`. A dictionary of no stems doesn't.
 - If `--out` is a hard link to DICTIONARY, only that name gets the new words. It's then another file.

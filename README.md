@@ -68,6 +68,8 @@ Removing `redeploys` splits its family, since R and S on one stem would bring it
     With `ICONV ’ '`, add `don't` and not `don’t`.
   - A word that isn't all ASCII, if the rules have no SET line. Add `SET UTF-8` to them.
   - A word with a zero-width space (U+200B), a word joiner (U+2060) or a soft hyphen (U+00AD).
+- Any input can be a pipe, such as `/dev/stdin`. But a pipe can be read only once, so every command
+  refuses one that's named for two inputs, even by two names. An ordinary file can be named twice.
 - Write a word that begins with a dash as `--add-word=--force`, or for `explain`, after `--`.
 - The output is sorted, and depends only on the rules, the words, their marks and the compound lines,
   so it suits version control.
@@ -194,8 +196,8 @@ dictionary's text stands for, and src/promises.stet says what each command does.
   Stet's library to print or save.
 - They describe runs that succeed. That a valid command does succeed, with no crash or hang, is only
   tested.
-- They assume that a file reads the same each time. A pipe doesn't: if you give `/dev/stdin` to two
-  options, one of them gets an empty list.
+- They assume that a file reads the same each time. A pipe doesn't, and that one can't be named twice
+  is only tested.
 - The meaning of the two formats is our reading of Hunspell's. The tests compare with separate
   models of it, and not with Hunspell itself.
 

@@ -85,6 +85,18 @@ PackOptions is cli.Cli {
   out as "-o --out FILE"
 }
 
+fn PackOptions.lists(self) -> List<cli.File> {
+  @add + @remove + @sync + @keepcase + @nosuggest + @forbid + @unmark
+}
+
+fn Command.inputs(self) -> List<cli.File> {
+  match self {
+    :pack(rules, none, options) => [rules] + options.lists()
+    :pack(rules, some(stems), options) => [rules, stems] + options.lists()
+    :expand(rules, stems, _) | :explain(rules, stems, _) => [rules, stems]
+  }
+}
+
 // Something in the files or the arguments that the user has to mend.
 data BadInput { message: Text }
 
@@ -93,6 +105,22 @@ data Stems { entries: List<Entry> = [], warning: Text? = none }
 
 // `warning` is about the old dictionary, since the new one won't show that words were lost.
 data Packed { revision: Revision, warning: Text? }
+
+// A second read of a pipe would find it empty, or wait forever. So this opens none of them.
+fn check_pipes(inputs: [cli.File]) {
+  var names = Map<(Int, Int), Text>()
+  for input in inputs {
+    if io.stat(input.path()) is not some(stat) or stat.kind is not :pipe { continue }
+    identity = (stat.device, stat.inode)
+    if names.get(identity) is some(earlier) {
+      fail BadInput {
+        message: "{earlier} and {input.text()} are the same pipe, and a pipe can be read only once",
+      }
+    }
+
+    names[identity] = input.text()
+  }
+}
 
 fn parse_file<T: Owned>(file: cli.File, parse: fn([u8]) -> T fails Mistake) -> T {
   parse_contents(file, io.read(file.path()), parse)
@@ -372,8 +400,7 @@ fn pack(rules_file: cli.File, dictionary_file: cli.File?, options: PackOptions) 
     return
   }
 
-  mark_lists = options.keepcase + options.nosuggest + options.forbid + options.unmark
-  for input in [rules_file] + options.add + options.remove + options.sync + mark_lists {
+  for input in [rules_file] + options.lists() {
     if io.is_same_file(input.path(), out.path()) {
       fail BadInput { message: "the output would overwrite {input.text()}" }
     }
@@ -491,6 +518,7 @@ fn run(command: Command) -> u8 {
   // A run that fails hasn't saved anything.
   claim if fails { io.update never returned _ }
 
+  check_pipes(command.inputs())
   match command {
     :pack(rules_file, dictionary_file, options) => pack(rules_file, dictionary_file, options)
     :expand(rules_file, dictionary_file, options) =>
