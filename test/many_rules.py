@@ -64,6 +64,20 @@ def check_unused_rules(side, group_size, strips):
     assert many < 5 * few + 0.5, f"{side} in groups of {group_size}: {many:.1f} s, and not {few:.1f} s"
 
 
+def check_many_flags():
+    """Ten stems with 500 flags each should cost about as much as 1,000 stems with five."""
+    flags = [first + second for first in "ABCDEFGHIJKLMNOPQRST" for second in "abcdefghijklmnopqrstuvwxy"]
+    rules = ["FLAG long"]
+    for flag in flags:
+        rules += [f"SFX {flag} Y 1", f"SFX {flag} 0 {flag.lower()}"]
+
+    _, few = run("pack", rules, [f"stem{index}/{''.join(flags[:5])}" for index in range(1000)])
+    stems = [f"stem{index}/{''.join(flags)}" for index in range(10)]
+    packed, many = run("pack", rules, stems)
+    assert packed.decode() == "".join(line + "\n" for line in ["10", *stems])
+    assert many < 5 * few + 0.5, f"with many flags: {many:.1f} s, and not {few:.1f} s"
+
+
 def check_conversions():
     """Korean rules have an ICONV line for each of 11,172 syllables."""
     table = ["ICONV 11172", *(f"ICONV {chr(0xAC00 + index)} x" for index in range(11_172))]
@@ -80,3 +94,4 @@ for shape in itertools.product(["SFX", "PFX"], [1, 100], [False, True]):
 
 check_inflected_language()
 check_conversions()
+check_many_flags()
