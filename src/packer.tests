@@ -75,6 +75,32 @@ test "every line and flag is needed, whatever the order of the words" (
   }
 }
 
+// Tries each flag in turn from the last, and expands the line again without it.
+fn slowly_trimmed(affixes: Affixes, entry: Entry, needed: Set<Text>) -> Entry {
+  var trimmed = copy entry
+  for flag in reverse entry.flags {
+    smaller = Entry { stem: entry.stem, flags: trimmed.flags.filter(other => other != flag) }
+    if dictionary.expand(affixes, [smaller]).has_all(needed) { trimmed = smaller }
+  }
+
+  trimmed
+}
+
+test "a line drops just the flags that trying them one by one would" (
+  language: Language,
+  family: ModelEntry,
+  shared: u32,
+) {
+  affixes = rules_of(language.file())
+  entry = Entry { stem: family.stem(), flags: affixes.groups.keys() }
+  approved = dictionary.expand(affixes, [entry])
+  var counts = List.filled_by(approved.size, number => 1 + (Int(shared) >> (number % 32) & 1))
+  needed = Set.of(approved.keys().filter(word => counts[number_of(approved, word)] == 1))
+  var trimmed = copy entry
+  drop_flags(affixes, approved, edit counts, edit trimmed)
+  expect trimmed == slowly_trimmed(affixes, entry, needed)
+}
+
 fn subsets(items: [Text]) -> List<List<Text>> {
   last = items.last() else return [[]]
   without = subsets(items[..items.size - 1])
