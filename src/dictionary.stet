@@ -97,7 +97,8 @@ pub fn Entry.forms(self, affixes: Affixes) -> List<Form> {
   forms += suffixed.map(step => Form { word: step.word, suffix: step.rule, prefix: none })
   forms += steps(affixes, @flags, :prefix, @stem)
     .map(step => Form { word: step.word, suffix: none, prefix: step.rule })
-  with_both = suffixed.flat_map(step => with_prefixes(affixes, @flags, step.rule, step.word))
+  prefixes = combining_prefixes(affixes, @flags)
+  with_both = suffixed.flat_map(step => with_prefixes(prefixes, step.rule, step.word))
 
   // Taking the two parts in turn keeps the proof quick.
   prove every form: Form {
@@ -123,24 +124,38 @@ pub fn Entry.forms(self, affixes: Affixes) -> List<Form> {
   forms + with_both
 }
 
+// The flags' prefixes that can go on a word with a suffix.
+fn combining_prefixes(affixes: Affixes, flags: [Flag]) -> List<read Rule> {
+  from affixes
+  claim every rule: Rule {
+    result.has(rule) == (rule.side is :prefix and rule.combines and allows(affixes, flags, rule))
+  }
+
+  var found = List<read Rule>()
+  for flag in flags {
+    rules = affixes.groups.get(flag) else continue
+    for rule in rules {
+      if rule.side is :prefix and rule.combines { found.push(rule) }
+    }
+  }
+
+  found
+}
+
 // As in Hunspell, a prefix's condition is tested on the word that already has its suffix.
-fn with_prefixes(affixes: Affixes, flags: [Flag], suffix: Rule, suffixed: Str) -> List<Form> {
-  from affixes, suffix
+fn with_prefixes(prefixes: [read Rule], suffix: Rule, suffixed: Str) -> List<Form> {
+  from prefixes, suffix
   claim every form: Form {
     result.has(form)
       == (form.suffix == suffix
         and suffix.combines
         and form.prefix is some(prefix)
-        and prefix.side is :prefix
-        and prefix.combines
-        and allows(affixes, flags, prefix)
+        and prefixes.has(prefix)
         and prefix.turns(suffixed, form.word))
   }
 
   if not suffix.combines { return [] }
-  steps(affixes, flags, :prefix, suffixed)
-    .filter(step => step.rule.combines)
-    .map(step => Form { word: step.word, suffix, prefix: step.rule })
+  prefixes.filter_map(prefix => Form { word: try prefix.apply(suffixed), suffix, prefix })
 }
 
 // Every word that the lines form, whatever its marks.
