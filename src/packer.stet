@@ -3,6 +3,7 @@ import ./affixes { Affixes }
 import ./choices
 import ./cover { Candidate }
 import ./dictionary { Entry, Form, is_formed }
+import ./flags { Flag }
 import ./leads
 import ./stem_file { has_writable_flags }
 
@@ -215,14 +216,42 @@ fn drop_flags(
   claim entry.stays_within(affixes, approved)
   claim gave_up(affixes, approved, old entry, entry, old line_counts, line_counts)
 
-  for at in reverse 0..entry.flags.size {
-    var smaller = copy entry
-    _ = smaller.flags.remove(at)
-    proof fewer_flags_form_less(affixes, entry, smaller)
-    if give_up(edit line_counts, numbers_lost(affixes, approved, entry, smaller)) {
-      entry = smaller
-    }
+  if entry.flags.is_empty() { return }
+
+  needed = entry.forms(affixes).filter(form => line_counts[number_of(approved, form.word)] == 1)
+  spare = spare_flags(entry.flags, needed)
+  if spare.is_empty() { return }
+
+  smaller = Entry { stem: entry.stem, flags: entry.flags.filter(flag => not spare.has(flag)) }
+  proof fewer_flags_form_less(affixes, entry, smaller)
+  if not give_up(edit line_counts, numbers_lost(affixes, approved, entry, smaller)) {
+    panic("a spare flag forms no word that needs it")
   }
+
+  entry = smaller
+}
+
+// Goes through the flags from the last, and takes each one that these forms' words can do without.
+fn spare_flags(flags: [Flag], forms: [Form]) -> Set<Flag> {
+  // For each word, the flags that each of its forms uses.
+  var ways = Map<Str, List<List<Str>>>()
+  var words_by_flag = Map<Str, List<Str>>()
+  for form in forms {
+    used = [form.suffix, form.prefix].filter_map(rule => rule?.flag[..])
+    for flag in used { words_by_flag.get_or_insert(flag, []).push(form.word) }
+    ways.get_or_insert(form.word, []).push(used)
+  }
+
+  var spare = Set<Flag>()
+  for flag in reverse flags {
+    spare.add(flag)
+    loses_a_word = (words_by_flag.get(flag) else []).any(
+      word => ways[word].all(used => used.any(other => spare.has(other)))
+    )
+    if loses_a_word { spare.swap_remove(flag) }
+  }
+
+  spare
 }
 
 fn numbers_lost(affixes: Affixes, approved: Set<Text>, entry: Entry, smaller: Entry) -> List<Size> {
