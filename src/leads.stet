@@ -16,10 +16,15 @@ pub fn find(affixes: Affixes, approved: Set<Text>) -> Map<Text, List<Flag>> {
     for word in approved {
       index.undo(word, (stem, rules) => if stem != word and approved.has(stem) {
         for rule in rules {
-          if rule.apply(stem) is not none { leads.get_or_insert(stem, []).push_unique(rule.flag) }
+          if rule.apply(stem) is not none { leads.get_or_insert(stem, []).push(rule.flag) }
         }
       })
     }
+  }
+
+  for _, edit flags in leads {
+    flags.sort()
+    flags.dedup()
   }
 
   leads
