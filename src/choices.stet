@@ -1,7 +1,8 @@
 // The lines that a stem could have without forming a word that isn't approved.
 import ./affixes { Affixes }
-import ./dictionary { Entry, Form }
+import ./dictionary { Entry, Form, allows }
 import ./flags { Flag }
+import ./rule { Rule, Side }
 import ./stem_file { has_writable_flags }
 
 part proofs/choices
@@ -19,22 +20,26 @@ pub fn for_stem(affixes: Affixes, approved: Set<Text>, stem: Str, leads: [Flag])
   proof safe_in_pairs(affixes, approved, Entry { stem, flags: [] })
   if is_safe(affixes, approved, Entry { stem, flags }) { return [Entry { stem, flags }] }
 
-  // A word has at most two affixes, so flags that are safe in pairs are safe all together.
-  agree = flags.map(first => flags.map(second => {
-    is_safe(affixes, approved, Entry { stem, flags: [first, second] })
+  // A word has at most one affix on each side. So flags that are safe in pairs are safe all
+  // together, and two that are on the same side are always safe as a pair.
+  sides = flags.map(flag => only_side(affixes, flag))
+  indexes = List.filled_by(flags.size, index => index)
+  agree = indexes.map(first => indexes.map(second => {
+    (sides[first] is not none and sides[first] == sides[second])
+      or is_safe(affixes, approved, Entry { stem, flags: [flags[first], flags[second]] })
   }))
 
   // There can be exponentially many such sets. So grow two from each flag, one that favors
-  // suffixes and one that favors prefixes.
-  suffixes_first = List
-    .filled_by(flags.size, index => index)
-    .sorted_by(index => affixes.groups[flags[index]].any(rule => rule.side is :prefix))
+  // suffixes and one that favors prefixes. Flags that agree with the same others grow the same two.
+  suffixes_first = indexes.sorted_by(index => sides[index] != :suffix)
   prefixes_first = suffixes_first.reversed()
-  var sets = Set<List<Int>>()
+  var sets = Set<List<Int>>(), seed_rows = Set<List<Bool>>()
   for done, seed in suffixes_first {
-    invariant done == 0 or sets.size > 0
+    invariant if done == 0 { seed_rows.is_empty() } else { sets.size > 0 }
     invariant every set in sets { all_agree(agree, set) }
 
+    if seed_rows.has(agree[seed]) { continue }
+    seed_rows.add(agree[seed])
     sets.add(grow(agree, seed, suffixes_first))
     sets.add(grow(agree, seed, prefixes_first))
   }
@@ -46,6 +51,17 @@ pub fn for_stem(affixes: Affixes, approved: Set<Text>, stem: Str, leads: [Flag])
   }
 
   sets.map(set => Entry { stem, flags: set.map(index => flags[index]) })
+}
+
+// Returns none if the flag has both prefixes and suffixes.
+fn only_side(affixes: Affixes, flag: Flag) -> Side? {
+  claim if result is some(side) {
+    every rule: Rule { not allows(affixes, [flag], rule) or rule.side == side }
+  }
+
+  rules = affixes.groups[flag]
+  if rules.all(rule => rule.side is :suffix) { return :suffix }
+  if rules.all(rule => rule.side is :prefix) { :prefix } else { none }
 }
 
 fn is_safe(affixes: Affixes, approved: Set<Text>, entry: Entry) -> Bool {
