@@ -78,6 +78,18 @@ def check_many_flags():
     assert many < 5 * few + 0.5, f"with many flags: {many:.1f} s, and not {few:.1f} s"
 
 
+def check_incomplete_families():
+    """A group of 2,000 that no stem can take should cost little more than a group of its first 20."""
+    endings = [letters(5) for _ in range(2000)]
+    write("words.txt", [stem + end for stem in [letters(7) for _ in range(25_000)]
+                        for end in ["", *random.sample(endings[:20], 3)]])
+    rules = [f"SFX 1 0 {end} ." for end in endings]
+    plain, few = run("pack", ["SFX 1 Y 20", *rules[:20]], [], "--add", "words.txt")
+    packed, many = run("pack", ["SFX 1 Y 2000", *rules], [], "--add", "words.txt")
+    assert packed == plain
+    assert many < 5 * few + 0.5, f"with a large group: {many:.1f} s, and not {few:.1f} s"
+
+
 def check_conversions():
     """Korean rules have an ICONV line for each of 11,172 syllables."""
     table = ["ICONV 11172", *(f"ICONV {chr(0xAC00 + index)} x" for index in range(11_172))]
@@ -95,3 +107,4 @@ for shape in itertools.product(["SFX", "PFX"], [1, 100], [False, True]):
 check_inflected_language()
 check_conversions()
 check_many_flags()
+check_incomplete_families()
