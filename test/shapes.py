@@ -81,3 +81,8 @@ def check(side, group_size, per_stem, twist=None):
 random.seed(1)
 for side, twist in itertools.product(["SFX", "PFX"], [None, "twins", "all", "some", "none"]):
     check(side, 1, random.randint(100, 1000), twist)
+
+# These stems have one of a large group's affixes, a few, many, all but one and all.
+for side, group_size in itertools.product(["SFX", "PFX"], [AFFIXES, random.randint(100, 1000)]):
+    for per_stem in 1, random.randint(2, 5), random.randint(20, 1000), AFFIXES - 1, AFFIXES:
+        check(side, group_size, per_stem, random.choice([None, "some"]))
