@@ -64,15 +64,31 @@ fn only_side(affixes: Affixes, flag: Flag) -> Side? {
   if rules.all(rule => rule.side is :prefix) { :prefix } else { none }
 }
 
+// This stops at the first word that isn't approved, since a group may have thousands more.
 fn is_safe(affixes: Affixes, approved: Set<Text>, entry: Entry) -> Bool {
+  proved require approved.has(entry.stem)
   claim result == entry.stays_within(affixes, approved)
 
-  entry.forms(affixes).all(form => approved.has(form.word))
+  var suffixed = List<Text>()
+  for flag in entry.flags {
+    rules = affixes.groups.get(flag) else continue
+    for rule in rules {
+      word = rule.apply(entry.stem) else continue
+      if not approved.has(word) { return false }
+      if rule.side is :suffix and rule.combines { suffixed.push(word) }
+    }
+  }
+
+  prefixes = dictionary.combining_prefixes(affixes, entry.flags)
+  suffixed.all(
+    base => prefixes.all(rule => rule.apply(base) is not some(word) or approved.has(word))
+  )
 }
 
 // The leads that are safe alone, in order.
 fn useful_flags(affixes: Affixes, approved: Set<Text>, stem: Str, leads: [Flag]) -> List<Flag> {
   require every flag in leads { affixes.groups.has(flag) }
+  proved require approved.has(stem)
   claim has_writable_flags(affixes, Entry { stem, flags: result })
   claim every flag in result {
     Entry { stem, flags: [flag] }.stays_within(affixes, approved)

@@ -125,7 +125,7 @@ pub fn Entry.forms(self, affixes: Affixes) -> List<Form> {
 }
 
 // The flags' prefixes that can go on a word with a suffix.
-fn combining_prefixes(affixes: Affixes, flags: [Flag]) -> List<read Rule> {
+pub fn combining_prefixes(affixes: Affixes, flags: [Flag]) -> List<read Rule> {
   from affixes
   claim every rule: Rule {
     result.has(rule) == (rule.side is :prefix and rule.combines and allows(affixes, flags, rule))
