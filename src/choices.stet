@@ -20,18 +20,14 @@ pub fn for_stem(affixes: Affixes, approved: Set<Text>, stem: Str, leads: [Flag])
   proof safe_in_pairs(affixes, approved, Entry { stem, flags: [] })
   if is_safe(affixes, approved, Entry { stem, flags }) { return [Entry { stem, flags }] }
 
-  // A word has at most one affix on each side. So flags that are safe in pairs are safe all
-  // together, and two that are on the same side are always safe as a pair.
-  sides = flags.map(flag => only_side(affixes, flag))
-  indexes = List.filled_by(flags.size, index => index)
-  agree = indexes.map(first => indexes.map(second => {
-    (sides[first] is not none and sides[first] == sides[second])
-      or is_safe(affixes, approved, Entry { stem, flags: [flags[first], flags[second]] })
-  }))
+  // A word has at most two affixes, so flags that are safe in pairs are safe all together.
+  agree = agreements(affixes, approved, stem, flags)
 
   // There can be exponentially many such sets. So grow two from each flag, one that favors
   // suffixes and one that favors prefixes. Flags that agree with the same others grow the same two.
-  suffixes_first = indexes.sorted_by(index => sides[index] != :suffix)
+  suffixes_first = List
+    .filled_by(flags.size, index => index)
+    .sorted_by(index => affixes.groups[flags[index]].any(rule => rule.side is :prefix))
   prefixes_first = suffixes_first.reversed()
   var sets = Set<List<Int>>(), seed_rows = Set<List<Bool>>()
   for done, seed in suffixes_first {
@@ -53,11 +49,35 @@ pub fn for_stem(affixes: Affixes, approved: Set<Text>, stem: Str, leads: [Flag])
   sets.map(set => Entry { stem, flags: set.map(index => flags[index]) })
 }
 
+// Says of each pair of flags whether they're safe together. Two on the same side always are, since
+// they never meet on one word.
+fn agreements(affixes: Affixes, approved: Set<Text>, stem: Str, flags: [Flag]) -> List<List<Bool>> {
+  proved require approved.has(stem),
+    every flag in flags {
+      Entry { stem, flags: [flag] }.stays_within(affixes, approved)
+    }
+
+  claim result.size == flags.size and every row in result { row.size == flags.size }
+  claim every a, row in result {
+    every b, cell in row {
+      cell == is_safe_pair(affixes, approved, stem, flags[a], flags[b])
+    }
+  }
+
+  sides = flags.map(flag => only_side(affixes, flag))
+  List.filled_by(flags.size, a => List.filled_by(flags.size, b => {
+    if sides[a] is some(side) and sides[b] == side {
+      proof safe_on_one_side(affixes, approved, stem, flags[a], flags[b], side)
+      return true
+    }
+
+    is_safe(affixes, approved, Entry { stem, flags: [flags[a], flags[b]] })
+  }))
+}
+
 // Returns none if the flag has both prefixes and suffixes.
 fn only_side(affixes: Affixes, flag: Flag) -> Side? {
-  claim if result is some(side) {
-    every rule: Rule { not allows(affixes, [flag], rule) or rule.side == side }
-  }
+  claim if result is some(side) { is_on_side(affixes, flag, side) }
 
   rules = affixes.groups[flag]
   if rules.all(rule => rule.side is :suffix) { return :suffix }
@@ -70,15 +90,29 @@ fn is_safe(affixes: Affixes, approved: Set<Text>, entry: Entry) -> Bool {
   claim result == entry.stays_within(affixes, approved)
 
   var suffixed = List<Text>()
-  for flag in entry.flags {
+  for at, flag in entry.flags {
     rules = affixes.groups.get(flag) else continue
-    for rule in rules {
+    for index, rule in rules {
+      invariant every base in suffixed { takes_prefixes(affixes, entry, base) }
+      invariant every tried: Rule {
+        if allows(affixes, entry.flags[..at], tried) or rules[..index].has(tried) {
+          has_passed(approved, entry.stem, suffixed, tried)
+        }
+      }
+
       word = rule.apply(entry.stem) else continue
+      prove Form {
+        word,
+        suffix: if rule.side is :suffix { rule } else { none },
+        prefix: if rule.side is :prefix { rule } else { none },
+      }.comes_from(affixes, entry)
+
       if not approved.has(word) { return false }
       if rule.side is :suffix and rule.combines { suffixed.push(word) }
     }
   }
 
+  proof safe_once_joined(affixes, approved, entry, suffixed)
   prefixes = dictionary.combining_prefixes(affixes, entry.flags)
   suffixed.all(
     base => prefixes.all(rule => rule.apply(base) is not some(word) or approved.has(word))
