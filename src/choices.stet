@@ -93,6 +93,7 @@ fn is_safe(affixes: Affixes, approved: Set<Text>, entry: Entry) -> Bool {
   for at, flag in entry.flags {
     rules = affixes.groups.get(flag) else continue
     for index, rule in rules {
+      // `suffixed` has just the words so far that a prefix could go on.
       invariant every base in suffixed { takes_prefixes(affixes, entry, base) }
       invariant every tried: Rule {
         if allows(affixes, entry.flags[..at], tried) or rules[..index].has(tried) {

@@ -113,10 +113,6 @@ pub fn Entry.forms(self, affixes: Affixes) -> List<Form> {
     }
   } by {
     if form.suffix is some(first) and form.prefix is some(second) {
-      prove every middle: Text {
-        if first.turns(@stem, middle) { suffixed.has(Step { rule: first, word: middle }) }
-      }
-
       prove any step in suffixed { step.rule == first and second.turns(step.word, form.word) }
     }
   }

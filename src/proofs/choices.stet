@@ -52,13 +52,6 @@ proof fn safe_on_one_side(
   require Entry { stem, flags: [a] }.stays_within(affixes, approved)
   require Entry { stem, flags: [b] }.stays_within(affixes, approved)
   claim is_safe_pair(affixes, approved, stem, a, b)
-
-  prove every form: Form {
-    if form.comes_from(affixes, Entry { stem, flags: [a, b] }) {
-      form.comes_from(affixes, Entry { stem, flags: [a] })
-        or form.comes_from(affixes, Entry { stem, flags: [b] })
-    }
-  }
 }
 
 // Says whether the entry forms this word by a suffix that combines.
