@@ -16,7 +16,11 @@ pub fn find(affixes: Affixes, approved: Set<Text>) -> Map<Text, List<Flag>> {
     for word in approved {
       index.undo(word, (stem, rules) => if stem != word and approved.has(stem) {
         for rule in rules {
-          if rule.apply(stem) is not none { leads.get_or_insert(stem, []).push(rule.flag) }
+          if rule.apply(stem) is none { continue }
+
+          // Many of a group's rules may form one word, and they come together.
+          edit flags = leads.get_or_insert(stem, [])
+          if flags.last() != rule.flag { flags.push(rule.flag) }
         }
       })
     }
