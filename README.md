@@ -80,8 +80,27 @@ Removing `redeploys` splits its family, since R and S on one stem would bring it
 - Words are exact spellings. Your checker may be more lenient by itself, as in accepting `Cache`
   because it has `cache`.
 
-A million words pack in 5 to 11 seconds, depending on the machine, with about 500 MB of memory, even
-if there are thousands of rules. If marks split them into a million lines, it takes about 1 GB.
+## Speed
+
+A million words pack in seconds, with about 500 MB of memory, even if there are thousands of rules.
+If marks split them into a million lines, it takes about 1 GB. An update packs every word again, so
+it takes about as long. These times are for a million words on one machine, and yours may take twice
+as long:
+
+| Rules | Words | First pack | Adding a word |
+|-|-|-|-|
+| English | about five in a family | 4.3 s | 4.1 s |
+| 2,000 flags of one suffix each | 200, 500 or 2,000 suffixes on each stem | 2.9 s | 2.8 s |
+| One flag of 2,000 suffixes | three of them on each stem | 2.3 s | 2.0 s |
+| The same | all of them on each stem | 2.2 s | 2.1 s |
+
+These shapes are still slow:
+
+| Shape | First pack | Adding a word |
+|-|-|-|
+| Stems take a large group, but few of its rules' conditions fit each: 5 of 2,000 | 44 s | 50 s |
+| Stems have many prefix flags and many suffix flags that don't go together: 200 of each | 62 s | 65 s |
+| Many flags form the same word: 200 that each add `s`. This also takes 11 GB | 77 s | 76 s |
 
 ## Keeping to one list
 
@@ -204,7 +223,8 @@ dictionary's text stands for, and src/promises.stet says what each command does.
 **Checked on every run of `pack`:** before anything is written, the new dictionary's text is read back
 and expanded, and has to give the approved words, their marks and the compound lines. If it ever didn't,
 the program would stop with code 101. It's proved that this check always passes, and no other proof
-depends on it.
+depends on it. Also, before a line drops the flags that it doesn't need, each word that it would lose
+has to have another line. That check would stop the program too, and it's only tested that it passes.
 
 **Only tested:**
 - That a crash or a failing disk leaves the old file or the new one, that two updates at once both
@@ -218,6 +238,7 @@ depends on it.
 - That the result is small. It isn't always the smallest: over all 4,096 parts of a family of twelve
   words, it's at most one line above the best possible, and within 1% in total. Now and then it's
   longer than the dictionary that it started from.
+- That the time goes by the number of words, for the shapes in the first table under "Speed".
 - The error messages, the warnings and counts that `pack` reports, and that `explain` suggests the
   spellings that differ only in case. A sync is proved to find just the words that it removed, but
   sorting and printing their `removed` lines is only tested.

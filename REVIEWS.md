@@ -1,5 +1,9 @@
 # Reviews
 
+Both bugs of speed below have since been fixed. The owner has answered the questions: a list to sync
+that ends in a word (1), a pipe that's named twice (4) and a file that isn't rules (8) are now refused,
+as README.md says. The rest stay as the program answers them.
+
 ## 2027-01-09, of 99b3c88
 
 One bug, of speed. I found no wrong word or mark, and no panic.
