@@ -238,7 +238,7 @@ has to have another line. That check would stop the program too, and it's only t
 - That the result is small. It isn't always the smallest: over all 4,096 parts of a family of twelve
   words, it's at most one line above the best possible, and within 1% in total. Now and then it's
   longer than the dictionary that it started from.
-- That the time goes by the number of words, for the shapes in the first table under "Speed".
+- That stems with many flags, and large groups however full, pack about as quickly as small families.
 - The error messages, the warnings and counts that `pack` reports, and that `explain` suggests the
   spellings that differ only in case. A sync is proved to find just the words that it removed, but
   sorting and printing their `removed` lines is only tested.
