@@ -44,7 +44,14 @@
 - Rules are applied as Hunspell applies them. When a prefix and a suffix combine, the prefix's
   condition is tested on the suffixed word.
 - A condition has no ranges, so `[a-c]` is three characters. A rule without one always applies.
-- A group's count has to be right.
+- Whatever follows a rule's affix is its condition, even a comment or a no-break space. So neither
+  `SFX S 0 s # plural` nor `SFX S 0 s [^y]` with such a space after it forms `LANs` from `LAN/S`.
+- A group's count has to be right. But one that's too high isn't seen if it takes in just the flag's
+  next group, whose header is then read as a rule: `SFX S N 1` replaces a final `N` with `1`.
+- Rules that were cut short get no warning, even if their last line isn't ended. A rule that has lost
+  its condition that way always applies.
+- Rules whose lines end with CR alone, or that are in UTF-16 with no byte order mark, are read as
+  having no groups. So `pack` refuses them, and the other commands refuse any stem that has a flag.
 - The rules may declare flags for NEEDAFFIX and the like, as long as no stem has one. No group may
   share any setting's flag. AF, COMPLEXPREFIXES, IGNORE and any SET but UTF-8 are refused. Rules
   without a SET line are read as UTF-8. ICONV only limits what can be added or marked. Other settings,
@@ -56,7 +63,8 @@
 
 ### The dictionary
 - A dictionary has to begin with a count, so an empty file is refused. If the count is wrong or the
-  last line isn't ended, `pack` warns that words may be missing, and goes on.
+  last line isn't ended, `pack` warns that words may be missing, and goes on. So if the file was cut
+  at `kubectl/`, that word loses its mark.
 - A dictionary is refused if a stem has notes after it, such as `po:noun`, or a flag that isn't a
   group's, a mark's, COMPOUNDRULE's or ONLYINCOMPOUND's, since packing would drop them.
 - Each stem that's written is an approved word, a forbidden one or a compound line's, and has one
@@ -66,10 +74,19 @@
   own, `pack` refuses until we unmark it, since it would lose the mark.
 - A compound line that's there twice is refused, as each is another line that forms the stem.
 
+### Syncing
+- A sync doesn't stop because it would remove many words, or all of them, as it does if its list is a
+  dictionary with a stale count. Syncing the right list brings the words back, but not their marks.
+- A list that `expand` made from a dictionary that was cut short looks whole, and gets no warning.
+- A sync can't keep an old word that the checker won't match, such as `API’s` under `ICONV ’ '`. Even
+  the dictionary's own `expand` list is refused until that word is taken off it.
+- If several compound lines' stems are missing from the list, the refusal names only the first.
+
 ### Saving
 - `--out` can't be the rules, one of the lists, a device or a pipe, even with `--replace`. If it's
   given twice, the last one counts.
 - `--replace` is refused without `--out`, and changes nothing if `--out` is DICTIONARY.
+- The file at `--out` keeps its permissions.
 - Only a file of no bytes counts as empty at `--out`. A dictionary of no stems doesn't.
 - If `--out` is a hard link to DICTIONARY, only that name gets the new words. It's then another file.
 
