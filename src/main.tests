@@ -6,13 +6,15 @@ import server/scenarios {
   start_command, write_file,
 }
 import ./model { Family, Glyph, Job, Language, ModelLine, ModelRule, Reading, Scraps, pasted }
-import ./samples { english, english_file }
+import ./samples { english, english_file, marked_english_file }
 import ./tagged { Action, Standings, Tag, TaggedJob, is_accepted }
 
 const old_dictionary = "2\nAPI/S\nlock/DSU\n"
 
-fn with_tool(scene: fn()) {
-  files: List<(Str, [u8])> = [("en.aff", english_file), ("en.dic", old_dictionary)]
+// Runs the scene on a machine that has the tool, these rules in en.aff and this dictionary in
+// en.dic.
+fn with_tool(rules: Str = english_file, dictionary: Str = old_dictionary, scene: fn()) {
+  files: List<(Str, [u8])> = [("en.aff", rules), ("en.dic", dictionary)]
   scenarios.run(main, autostart: false, files: files, scene)
 }
 
@@ -475,39 +477,25 @@ test "wherever a dictionary is cut, pack doesn't lose words in silence" (job: Jo
   })
 }
 
-const marked_rules = "SET UTF-8\nKEEPCASE K\nNOSUGGEST !\nFORBIDDENWORD F\n"
-  + "ONLYINCOMPOUND c\nCOMPOUNDRULE 2\nCOMPOUNDRULE n*1t\nCOMPOUNDRULE n*mp\n\n"
-  + "PFX R Y 1\nPFX R 0 re .\n\nSFX S Y 1\nSFX S 0 s .\n\nSFX D Y 1\nSFX D 0 ed .\n"
-
 const tech_dictionary = "6\n1/n1\n1th/tc\ndamn/!DS\ndeploy/DRS\nkubectl/K\nwhitelist/SF\n"
 const mixed_dictionary = "8\n1/n1\n1th/tc\ncache/S\ncaches/F\nkubectl/!K\npod/SF\npods\nnode/S\n"
 
-fn with_marks(scene: fn()) {
-  files: List<(Str, [u8])> = [
-    ("en.aff", marked_rules),
-    ("tech.dic", tech_dictionary),
-    ("mixed.dic", mixed_dictionary),
-  ]
-  scenarios.run(main, autostart: false, files: files, scene)
-}
-
 test "pack keeps the marks that are there" with scenarios {
-  with_marks(() => {
-    expect run_command("pack en.aff tech.dic --add-word kubectls --add-word damn")
-      == CommandResult {
-        stdout: "8\n1/n1\n1th/tc\ndamn/DS!\ndeploy/DRS\nkubectl/K\nkubectls\nwhitelist/F\nwhitelists/F\n",
-        stderr: "12 words in 8 stems (1 added, 0 removed)\n",
-      }
+  with_tool(marked_english_file, tech_dictionary, () => {
+    expect run_command("pack en.aff en.dic --add-word kubectls --add-word damn") == CommandResult {
+      stdout: "8\n1/n1\n1th/tc\ndamn/DS!\ndeploy/DRS\nkubectl/K\nkubectls\nwhitelist/F\nwhitelists/F\n",
+      stderr: "12 words in 8 stems (1 added, 0 removed)\n",
+    }
   })
 }
 
 const mark_options: List<Text> = ["keepcase", "nosuggest", "forbid", "unmark"]
 
 test "pack gives marks, from lists and single words" with scenarios {
-  with_marks(() => {
+  with_tool(marked_english_file, tech_dictionary, () => {
     write_file("names.txt", "pod\npods\ndamns\n")
     expect run_command(
-      "pack en.aff tech.dic --keepcase names.txt --nosuggest-word kubectl"
+      "pack en.aff en.dic --keepcase names.txt --nosuggest-word kubectl"
         + " --forbid-word deployed --forbid-word redeployed"
     )
       == CommandResult {
@@ -519,8 +507,8 @@ test "pack gives marks, from lists and single words" with scenarios {
 }
 
 test "a forbidden word is only added along with --unmark" with scenarios {
-  with_marks(() => {
-    command = "pack en.aff tech.dic --add-word whitelist"
+  with_tool(marked_english_file, tech_dictionary, () => {
+    command = "pack en.aff en.dic --add-word whitelist"
     expect run_command(command)
       == refused("can't add whitelist, as it's forbidden. Use --unmark to allow it again")
     expect run_command(
@@ -556,12 +544,10 @@ test "a mark that the rules don't declare is refused, with its setting" with sce
 }
 
 test "a word that the checker won't match can be unmarked, but not marked" with scenarios {
-  with_marks(() => {
-    write_file("en.aff", marked_rules + "ICONV 1\nICONV ’ '\n")
-    write_file("my.dic", "1\ndon’t/K\n")
+  with_tool(marked_english_file + "ICONV 1\nICONV ’ '\n", "1\ndon’t/K\n", () => {
     write_file("list", "don’t\n")
     option = each(mark_options)
-    outcome = run_command("pack en.aff my.dic --{option}" + each("-word don’t", " list"))
+    outcome = run_command("pack en.aff en.dic --{option}" + each("-word don’t", " list"))
     if option == "unmark" {
       expect outcome.stdout == "1\ndon’t\n"
     } else {
@@ -572,9 +558,9 @@ test "a word that the checker won't match can be unmarked, but not marked" with 
 }
 
 test "a list of marks can't be a dictionary, or be overwritten" with scenarios {
-  with_marks(() => {
+  with_tool(marked_english_file, tech_dictionary, () => {
     option = each(mark_options)
-    expect run_command("pack en.aff --{option} tech.dic").stderr.contains("looks like a dictionary")
+    expect run_command("pack en.aff --{option} en.dic").stderr.contains("looks like a dictionary")
     write_file("list", "key\n")
     expect run_command("pack en.aff --{option} list -o list --replace")
       == refused("the output would overwrite list")
@@ -582,26 +568,30 @@ test "a list of marks can't be a dictionary, or be overwritten" with scenarios {
 }
 
 test "a run that forbids a word doesn't race with one that adds or marks it" with scenarios {
-  start = "pack en.aff tech.dic -o tech.dic"
+  start = "pack en.aff en.dic -o en.dic"
   other = each("--add-word pod", "--keepcase-word deploy", "--unmark-word pod")
-  with_marks(() => check_concurrent("{start} --forbid-word pod", "{start} {other}"))
+  with_tool(
+    marked_english_file,
+    tech_dictionary,
+    () => check_concurrent("{start} --forbid-word pod", "{start} {other}"),
+  )
 }
 
 test "expand leaves out the words that are forbidden or only in compounds" with scenarios {
-  with_marks(() => {
-    expect run_command("expand en.aff mixed.dic")
+  with_tool(marked_english_file, mixed_dictionary, () => {
+    expect run_command("expand en.aff en.dic")
       == CommandResult { stdout: "1\ncache\nkubectl\nnode\nnodes\npods\n" }
   })
 }
 
 test "expand --only lists the words that have a mark" with scenarios {
-  with_marks(() => {
-    (arguments, stdout) = each(
-      ("mixed.dic --only forbidden", "caches\npod\n"),
-      ("tech.dic --only keepcase", "kubectl\n"),
-      ("tech.dic --only nosuggest", "damn\ndamned\ndamns\n"),
-    )
-    expect run_command("expand en.aff {arguments}") == CommandResult { stdout }
+  (dictionary, mark, stdout) = each(
+    (mixed_dictionary, "forbidden", "caches\npod\n"),
+    (tech_dictionary, "keepcase", "kubectl\n"),
+    (tech_dictionary, "nosuggest", "damn\ndamned\ndamns\n"),
+  )
+  with_tool(marked_english_file, dictionary, () => {
+    expect run_command("expand en.aff en.dic --only {mark}") == CommandResult { stdout }
   })
 }
 
@@ -614,18 +604,19 @@ test "expand --only refuses an unknown mark, but not one that the rules lack" wi
 }
 
 test "explain shows a word's marks, and exits with 1 if it isn't accepted" with scenarios {
-  with_marks(() => {
+  with_tool(marked_english_file, mixed_dictionary, () => {
     kubectl = "kubectl: the stem of kubectl/!K\nkubectl: keepcase, nosuggest\n"
-    expect run_command("explain en.aff mixed.dic kubectl") == CommandResult { stdout: kubectl }
-    expect run_command("explain en.aff mixed.dic 1").exit_code == 0
+    expect run_command("explain en.aff en.dic kubectl") == CommandResult { stdout: kubectl }
+    expect run_command("explain en.aff en.dic 1").exit_code == 0
     for word in ["caches", "1th", "11th"] {
-      expect run_command("explain en.aff mixed.dic {word}").exit_code == 1
+      expect run_command("explain en.aff en.dic {word}").exit_code == 1
     }
 
-    expect run_command("explain en.aff mixed.dic kubectl caches 1th node") == CommandResult {
+    expect run_command("explain en.aff en.dic kubectl caches 1th node") == CommandResult {
       exit_code: 1,
       stdout: kubectl
-        + "caches: formed from cache/S\n  cache -> caches: suffix S adds \"s\" (rules line 14)\n"
+        + "caches: formed from cache/S\n"
+        + "  cache -> caches: suffix S adds \"s\", as the word ends with [^y] (rules line 11)\n"
         + "caches: the stem of caches/F\ncaches: forbidden\n"
         + "1th: the stem of 1th/tc\n1th: only in compounds\n"
         + "node: the stem of node/S\n",
@@ -774,20 +765,12 @@ test "so it does for every option beside a sync of a stem, its relative, both or
   expect_packed_as_modeled(job, list.words().map(word => "{word}"))
 }
 
-const sync_rules = "SET UTF-8\nKEEPCASE K\nNOSUGGEST !\n\nPFX R Y 1\nPFX R 0 re .\n\n"
-  + "SFX S Y 3\nSFX S y ies [^aeiou]y\nSFX S 0 s [aeiou]y\nSFX S 0 s [^y]\n\n"
-  + "SFX D Y 2\nSFX D 0 d e\nSFX D 0 ed [^e]\n"
-
-fn with_list(dictionary: Str, list: Str, scene: fn()) {
-  files: List<(Str, [u8])> = [("en.aff", sync_rules), ("tech.dic", dictionary), ("words.txt", list)]
-  scenarios.run(main, autostart: false, files: files, scene)
-}
-
-const sync_command = "pack en.aff tech.dic --sync words.txt"
+const sync_command = "pack en.aff en.dic --sync words.txt"
 
 test "--sync adds the words on the list, and removes the others" with scenarios {
   list = "query\ncache\ncaches\ndeploy\ndeployed\ndeploys\nredeploy\nredeployed\nqueries\n"
-  with_list("2\ncache/DS\ndeploy/DRS\n", list, () => {
+  with_tool(marked_english_file, "2\ncache/DS\ndeploy/DRS\n", () => {
+    write_file("words.txt", list)
     expect run_command(sync_command) == CommandResult {
       stdout: "4\ncache/S\ndeploy/DS\nquery/S\nredeploy/D\n",
       stderr: "removed cached\nremoved redeploys\n9 words in 4 stems (2 added, 2 removed)\n",
@@ -796,20 +779,18 @@ test "--sync adds the words on the list, and removes the others" with scenarios 
 }
 
 test "--sync keeps the marks of the words that stay" with scenarios {
-  with_list(
-    "4\nApi\ncrap/S!\nkubectl/SK\nnginx/K\n",
-    "API\nAPIs\ncraps\nkubectl\nkubectls\n",
-    () => {
-      expect run_command(sync_command) == CommandResult {
-        stdout: "3\nAPI/S\ncraps/!\nkubectl/SK\n",
-        stderr: "removed Api\nremoved crap\nremoved nginx\n5 words in 3 stems (2 added, 3 removed)\n",
-      }
-    },
-  )
+  with_tool(marked_english_file, "4\nApi\ncrap/S!\nkubectl/SK\nnginx/K\n", () => {
+    write_file("words.txt", "API\nAPIs\ncraps\nkubectl\nkubectls\n")
+    expect run_command(sync_command) == CommandResult {
+      stdout: "3\nAPI/S\ncraps/!\nkubectl/SK\n",
+      stderr: "removed Api\nremoved crap\nremoved nginx\n5 words in 3 stems (2 added, 3 removed)\n",
+    }
+  })
 }
 
 test "the lists to sync count as one, along with what the other options add" with scenarios {
-  with_list("3\nAPI/K\ncache/DS\nquery/S\n", "cache\nAPI\n", () => {
+  with_tool(marked_english_file, "3\nAPI/K\ncache/DS\nquery/S\n", () => {
+    write_file("words.txt", "cache\nAPI\n")
     write_file("empty.txt", "")
     write_file("b.txt", "APIs\ncache\nqueries\n")
     expect run_command(
@@ -824,46 +805,47 @@ test "the lists to sync count as one, along with what the other options add" wit
 }
 
 test "--sync updates the dictionary in place, and a refused one leaves it" with scenarios {
-  with_list("3\ncache/DS\nkubectl/K\nquery/S\n", "kubectl\ncached\ncaches\nTCP/IP\n", () => {
-    expect run_command("{sync_command} --out tech.dic") == CommandResult {
+  with_tool(marked_english_file, "3\ncache/DS\nkubectl/K\nquery/S\n", () => {
+    write_file("words.txt", "kubectl\ncached\ncaches\nTCP/IP\n")
+    expect run_command("{sync_command} --out en.dic") == CommandResult {
       stderr: "removed cache\nremoved queries\nremoved query\n4 words in 4 stems (1 added, 3 removed)\n",
     }
 
     write_file("blank.txt", "\n  \n")
-    expect run_command("pack en.aff tech.dic --sync blank.txt --add-word npm --out tech.dic")
+    expect run_command("pack en.aff en.dic --sync blank.txt --add-word npm --out en.dic")
       == refused("the lists for --sync have no words, so nothing was changed")
-    expect run_command("{sync_command} --remove-word caches --out tech.dic")
+    expect run_command("{sync_command} --remove-word caches --out en.dic")
       == refused("can't both add and remove caches")
 
     synced = "4\nTCP\\/IP\ncached\ncaches\nkubectl/K\n"
-    expect read_file("tech.dic") == synced and run_command("pack en.aff tech.dic").stdout == synced
+    expect read_file("en.dic") == synced and run_command("pack en.aff en.dic").stdout == synced
   })
 }
 
 test "with no DICTIONARY, --sync starts from nothing, and needs --replace to overwrite one"
     with scenarios {
-  with_list("1\nAPI/K\n", "queries\nquery\nAPI\n", () => {
+  with_tool(marked_english_file, "1\nAPI/K\n", () => {
+    write_file("words.txt", "queries\nquery\nAPI\n")
     (stdout, stderr) = ("2\nAPI\nquery/S\n", "3 words in 2 stems (3 added, 0 removed)\n")
     command = "pack en.aff --sync words.txt"
     expect run_command(command) == CommandResult { stdout, stderr }
-    expect run_command("{command} -o tech.dic") == not_the_dictionary("tech.dic")
-    expect run_command("{command} -o tech.dic --replace") == CommandResult { stderr }
-    expect read_file("tech.dic") == stdout
+    expect run_command("{command} -o en.dic") == not_the_dictionary("en.dic")
+    expect run_command("{command} -o en.dic --replace") == CommandResult { stderr }
+    expect read_file("en.dic") == stdout
   })
 }
 
 test "--sync lists each word that went, in order, between the warnings and the summary"
     with scenarios {
-  with_marks(() => {
-    write_file("my.dic", "6\nzip/S\n1th/tc\népée\nkey/F\nZip\npod/S")
+  with_tool(marked_english_file, "6\nzip/S\n1th/tc\népée\nkey/F\nZip\npod/S", () => {
     write_file("list", "pod\n")
     expect run_command(
-      "pack en.aff my.dic --sync list --remove-word zips --remove-word gone --forbid-word pods"
+      "pack en.aff en.dic --sync list --remove-word zips --remove-word gone --forbid-word pods"
         + " --forbid-word new --unmark-word pod"
     )
       == CommandResult {
         stdout: "5\n1th/tc\nkey/F\nnew/F\npod\npods/F\n",
-        stderr: "affixpack: warning: words may be missing from my.dic, as its last line isn't ended\n"
+        stderr: "affixpack: warning: words may be missing from en.dic, as its last line isn't ended\n"
           + "affixpack: warning: gone wasn't in the dictionary, so it wasn't removed\n"
           + "affixpack: warning: pod had no marks, so it wasn't unmarked\n"
           + "removed Zip\nremoved pods\nremoved zip\nremoved zips\nremoved épée\n"
@@ -881,29 +863,32 @@ test "a list to sync is refused if it's blank, a dictionary or has a bad word" w
     ("API\na\u{ad}b\n", "words.txt:2: the checker won't match"),
   )
   old_words = "2\nAPI/K\na\u{ad}b\n"
-  with_list(old_words, list, () => {
-    outcome = run_command("{sync_command} --sync words.txt" + each("", " -o tech.dic"))
+  with_tool(marked_english_file, old_words, () => {
+    write_file("words.txt", list)
+    outcome = run_command("{sync_command} --sync words.txt" + each("", " -o en.dic"))
     expect outcome is CommandResult { exit_code: 2, stdout: "", .. }
-    expect outcome.stderr.contains(reason) and read_file("tech.dic") == old_words
+    expect outcome.stderr.contains(reason) and read_file("en.dic") == old_words
   })
 }
 
 const marked_dictionary = "3\ncache/S\ndeploy/DRS\nkubectl/K\n"
 
 test "a list to sync is refused if its last word has no newline after it" with scenarios {
-  with_list(marked_dictionary, "deploy\n", () => {
+  with_tool(marked_english_file, marked_dictionary, () => {
+    write_file("words.txt", "deploy\n")
     write_file("cut.txt", "cache\nkube")
-    expect run_command("{sync_command} --sync cut.txt" + each("", " --out tech.dic")) == refused(
+    expect run_command("{sync_command} --sync cut.txt" + each("", " --out en.dic")) == refused(
       "cut.txt:2: the last word has no newline after it. "
         + "Check that the list is whole, and add a newline"
     )
-    expect read_file("tech.dic") == marked_dictionary
-    expect run_command("pack en.aff tech.dic").stdout == marked_dictionary
+    expect read_file("en.dic") == marked_dictionary
+    expect run_command("pack en.aff en.dic").stdout == marked_dictionary
   })
 }
 
 test "blanks may follow that newline, and the other options don't need it" with scenarios {
-  with_list(marked_dictionary, "cache\r\nkubectl\r\n" + each("", "  ", "\r", "\u{200b}"), () => {
+  with_tool(marked_english_file, marked_dictionary, () => {
+    write_file("words.txt", "cache\r\nkubectl\r\n" + each("", "  ", "\r", "\u{200b}"))
     write_file("unended.txt", "API\nAPIs")
     outcome = run_command("{sync_command} --add unended.txt")
     expect outcome is CommandResult { exit_code: 0, stdout: "3\nAPI/S\ncache\nkubectl/K\n", .. }
@@ -919,30 +904,32 @@ test "wherever a list is cut, it's synced only if its words are whole lines" (
   whole = "{padding}first{ending}" + listed.map(word => padding + pasted(word) + ending).join("")
   cut = damaged(whole, position, none)
   ended = cut[..(cut.find_last('\n') else -1) + 1]
-  with_list(marked_dictionary, "", () => {
+  with_tool(marked_english_file, marked_dictionary, () => {
     write_file("words.txt", cut)
-    outcome = run_command("{sync_command} -o tech.dic")
+    outcome = run_command("{sync_command} -o en.dic")
     if cut[ended.size..].utf8_lossy().is_blank() {
-      write_file("tech.dic", marked_dictionary)
+      write_file("en.dic", marked_dictionary)
       write_file("words.txt", ended)
-      expect outcome == run_command("{sync_command} -o tech.dic")
+      expect outcome == run_command("{sync_command} -o en.dic")
     } else {
       expect outcome.exit_code == 2 and outcome.stderr.contains("add a newline")
-      expect read_file("tech.dic") == marked_dictionary
+      expect read_file("en.dic") == marked_dictionary
     }
   })
 }
 
 test "a sync doesn't race with a run that adds, marks or syncs" with scenarios {
   other = each("--add-word pod", "--keepcase-word cache", "--sync other.txt")
-  with_list("1\ncache/DS\n", "cache\nquery\n", () => {
+  with_tool(marked_english_file, "1\ncache/DS\n", () => {
+    write_file("words.txt", "cache\nquery\n")
     write_file("other.txt", "cached\n")
-    check_concurrent("{sync_command} -o tech.dic", "pack en.aff tech.dic {other} -o tech.dic")
+    check_concurrent("{sync_command} -o en.dic", "pack en.aff en.dic {other} -o en.dic")
   })
 }
 
 test "--out never overwrites a list to sync" with scenarios {
-  with_list("0\n", "API\n", () => {
+  with_tool(marked_english_file, "0\n", () => {
+    write_file("words.txt", "API\n")
     expect run_command("{sync_command} -o ./words.txt --replace")
       == refused("the output would overwrite words.txt")
     expect read_file("words.txt") == "API\n"

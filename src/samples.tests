@@ -24,19 +24,17 @@ pub const english_file = """
   SFX B 0 able .
   """
 
+pub const marked_english_file = english_file
+  + "\nKEEPCASE K\nNOSUGGEST !\nFORBIDDENWORD F\n"
+  + "ONLYINCOMPOUND c\nCOMPOUNDRULE 2\nCOMPOUNDRULE n*1t\nCOMPOUNDRULE n*mp\n"
+
 pub fn rules_of(file: Str) -> Affixes {
   affixes.parse(file.bytes) catch _ { panic("bad rules") }
 }
 
 pub fn english() -> Affixes { rules_of(english_file) }
 
-pub fn marked_english() -> Affixes {
-  rules_of(
-    english_file
-      + "\nKEEPCASE K\nNOSUGGEST !\nFORBIDDENWORD F\n"
-      + "ONLYINCOMPOUND c\nCOMPOUNDRULE 2\nCOMPOUNDRULE n*1t\nCOMPOUNDRULE n*mp\n"
-  )
-}
+pub fn marked_english() -> Affixes { rules_of(marked_english_file) }
 
 // Reads lines such as `lock/DS key`, without checking them.
 pub fn entries_of(lines: Str) -> List<Entry> {
