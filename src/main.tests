@@ -985,3 +985,75 @@ test "a damaged file is read or refused, with no panic or hang" (position: u16, 
     _ = stem_file.parse(english(), damaged(old_dictionary, position, new_byte)) catch _ {}
   })
 }
+
+test "pack removes a list's words, even from a dictionary whose count is stale" with scenarios {
+  with_tool(marked_english_file, "5\nAPI/S\nload/DRS\n", () => {
+    write_file("gone.txt", "reloads\napi\n")
+    expect run_command("pack en.aff en.dic --remove gone.txt") == CommandResult {
+      stdout: "3\nAPI/S\nload/DS\nreload/D\n",
+      stderr: "affixpack: warning: words may be missing from en.dic, "
+        + "as its count is 5, but it has 2 stems\n"
+        + "affixpack: warning: api wasn't in the dictionary, so it wasn't removed\n"
+        + "7 words in 3 stems (0 added, 1 removed)\n",
+    }
+  })
+}
+
+test "explain shows both of a word's affixes, or offers the word in another case" with scenarios {
+  with_tool(marked_english_file, "2\nAPI/S\nquery/RS\n", () => {
+    expect run_command("explain en.aff en.dic requeries apis querys") == CommandResult {
+      exit_code: 1,
+      stdout: "requeries: formed from query/RS\n"
+        + "  query -> queries: suffix S replaces \"y\" with \"ies\", "
+        + "as the word ends with [^aeiou]y (rules line 9)\n"
+        + "  queries -> requeries: prefix R adds \"re\" (rules line 5)\n"
+        + "apis: not in the dictionary, which has APIs\n"
+        + "querys: not in the dictionary\n",
+    }
+  })
+}
+
+test "pack writes long flags, and heeds a FULLSTRIP that comes after its rule" with scenarios {
+  rules = "FLAG long\nPFX Nn N 1\nPFX Nn 0 non .\nSFX Pl Y 1\nSFX Pl 0 s .\n"
+    + "SFX Pt Y 1\nSFX Pt go went go\nFULLSTRIP\n"
+  with_tool(rules, () => {
+    write_file("words.txt", "went\ngo\nnonblock\nblocks\nblock\n")
+    expect run_command("pack en.aff --add words.txt") == CommandResult {
+      stdout: "2\nblock/NnPl\ngo/Pt\n",
+      stderr: "5 words in 2 stems (5 added, 0 removed)\n",
+    }
+  })
+}
+
+test "a SET line with a comment allows any letter, but doesn't stand in for a rule" with scenarios {
+  with_tool("SET UTF-8 # note\n" + plural_rule, () => {
+    expect run_command("pack en.aff --add-word café --add-word cafés")
+      == CommandResult { stdout: "1\ncafé/S\n", stderr: "2 words in 1 stem (2 added, 0 removed)\n" }
+    write_file("en.aff", "SET UTF-8 # note\nSFX S Y 0\n")
+    expect run_command("pack en.aff --add-word cafe") == not_rules("en.aff")
+  })
+}
+
+test "--sync keeps forbidden and compound lines, and needs a compound's accepted stem"
+    with scenarios {
+  with_tool(marked_english_file, "5\n1/n1\n1th/tc\ncache/DS\nkubectl/K\nwhitelist/F\n", () => {
+    write_file("words.txt", "1\ncache\ncaches\nkubectl\n")
+    expect run_command(sync_command) == CommandResult {
+      stdout: "5\n1/n1\n1th/tc\ncache/S\nkubectl/K\nwhitelist/F\n",
+      stderr: "removed cached\n4 words in 5 stems (0 added, 1 removed)\n",
+    }
+
+    write_file("words.txt", "cache\ncaches\nkubectl\n")
+    expect run_command(sync_command)
+      == refused("can't remove 1, as it has compound flags. Put it on a list for --sync")
+  })
+}
+
+test "--out never overwrites the only list, even with --replace" with scenarios {
+  with_tool(marked_english_file, () => {
+    write_file("words.txt", "cache\ncaches\n")
+    expect run_command("pack en.aff --add words.txt --out ./words.txt --replace")
+      == refused("the output would overwrite words.txt")
+    expect read_file("words.txt") == "cache\ncaches\n"
+  })
+}
