@@ -74,7 +74,7 @@ test "a stem's lines are those that growing a set from every flag finds, in that
 }
 
 // Drawn rules seldom have several flags that clash.
-test "so they are whichever prefixes and suffixes go together" {
+test "a stem's lines are the slow model's, whichever prefixes and suffixes go together" {
   (prefixes, suffixes) = (["un", "re"], ["s", "ed", "ing"])
   joined = prefixes.flat_map(prefix => suffixes.map(suffix => "{prefix}lock{suffix}"))
   var approved = word_set("lock locks locked locking lockable unlock relock nonlock")

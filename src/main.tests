@@ -91,7 +91,7 @@ test "only pack needs a rule or a line that says just SET UTF-8" with scenarios 
   })
 }
 
-test "either one is enough for pack" with scenarios {
+test "pack takes rules that have either a rule or a line that says just SET UTF-8" with scenarios {
   with_tool(() => {
     write_file(
       "my.aff",
@@ -724,7 +724,11 @@ test "pack gives, keeps and clears marks as the model does, or refuses" (job: Ta
   expect_packed_as_modeled(job)
 }
 
-test "so it does in a sync" (job: TaggedJob, gaps: List<u8>, nearby: u8) with scenarios {
+test "a sync gives, keeps and clears marks as the model does, or refuses" (
+  job: TaggedJob,
+  gaps: List<u8>,
+  nearby: u8,
+) with scenarios {
   expect_packed_as_modeled(job, job.edited_list(gaps.first_items(3), nearby))
 }
 
@@ -750,13 +754,14 @@ fn small_job(last: Glyph, at: Int, edits: List<(u8, Action)>) -> TaggedJob {
 }
 
 // Drawn jobs seldom name one word twice, or strip a stem down to a backslash.
-test "so it does for every pair of options on a stem or its relative" with scenarios {
+test "pack agrees with the model for every pair of options on a stem or its relative"
+    with scenarios {
   set_time_limit(120s)
   edits: List<(u8, Action)> = [(0, each(Action.all)), (each(0, 1), each(Action.all))]
   expect_packed_as_modeled(small_job(each(:e, :backslash), each(0..=Tag.all.size), edits))
 }
 
-test "so it does for every option beside a sync of a stem, its relative, both or neither"
+test "pack agrees with the model for every option beside a sync of a stem, a relative or others"
     with scenarios {
   set_time_limit(120s)
   (last, relative) = each((Glyph.e, "e"), (Glyph.backslash, "\\"))
@@ -886,7 +891,7 @@ test "a list to sync is refused if its last word has no newline after it" with s
   })
 }
 
-test "blanks may follow that newline, and the other options don't need it" with scenarios {
+test "blanks may follow a synced list's last newline, and a list to add needs none" with scenarios {
   with_tool(marked_english_file, marked_dictionary, () => {
     write_file("words.txt", "cache\r\nkubectl\r\n" + each("", "  ", "\r", "\u{200b}"))
     write_file("unended.txt", "API\nAPIs")
