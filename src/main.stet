@@ -3,19 +3,22 @@ import cli
 import io
 import system
 import ./affixes { Affixes }
-import ./checker { Checker }
 import ./command_line { Command, PackOptions }
-import ./dictionary { Entry }
 import ./explanation
-import ./lines { Mistake, content_of }
-import ./marks { Marks }
-import ./meaning { file_accepts, file_marks, is_valid }
+import ./inputs {
+  BadInput, Stems, check_pipes, check_word, parse_stems, read_request, read_rules, read_stems,
+}
+import ./marks
+import ./meaning
+import ./promises {
+  Files, adds_only_matches, are_ended, are_rules_of, held_agrees, holds_rules, is_answer,
+  is_expanded, is_explained, is_packed, is_request_of, is_revised, keeps_words, reads_agree,
+  syncs_a_word, text_of,
+}
 import ./revision { Contradiction, Refusal, Request, Revision }
 import ./roles { Mark }
 import ./stem_file
 import ./words
-
-part promises
 
 // Nothing is written but the output, and that only whole.
 claim never uses files except [files.read, io.update]
@@ -36,203 +39,8 @@ claim before run(command) {
     and any cli.read<Command>(_, _, _, _, _) returned asked { identical(asked, command) }
 }
 
-// Something in the files or the arguments that the user has to mend.
-data BadInput { message: Text }
-
-// `warning` says why the file may have lost words before it was read.
-data Stems { entries: List<Entry> = [], warning: Text? = none }
-
 // `warning` is about the old dictionary, since the new one won't show that words were lost.
 data Packed { revision: Revision, warning: Text? }
-
-// A second read of a pipe would find it empty, or wait forever. So this opens none of them.
-fn check_pipes(inputs: [cli.File]) {
-  var names = Map<(Int, Int), Text>()
-  for input in inputs {
-    if io.stat(input.path()) is not some(stat) or stat.kind is not :pipe { continue }
-    identity = (stat.device, stat.inode)
-    if names.get(identity) is some(earlier) {
-      fail BadInput {
-        message: "{earlier} and {input.text()} are the same pipe, and a pipe can be read only once",
-      }
-    }
-
-    names[identity] = input.text()
-  }
-}
-
-fn parse_file<T: Owned>(file: cli.File, parse: fn([u8]) -> T fails Mistake) -> T {
-  parse_contents(file, io.read(file.path()), parse)
-}
-
-fn parse_contents<T: Owned>(
-  file: cli.File,
-  contents: [u8],
-  parse: fn([u8]) -> T fails Mistake,
-) -> T {
-  parse(contents) catch mistake {
-    fail BadInput { message: "{file.text()}:{mistake.line_number}: {mistake.message}" }
-  }
-}
-
-fn read_rules(file: cli.File) -> Affixes {
-  claim every files: Files {
-    if succeeds and reads_agree(files) { are_rules_of(files, file, result) }
-  }
-
-  claim every files: Files {
-    if succeeds and reads_agree(files) {
-      every word: Text {
-        result.checker.matches(word) == meaning.can_match(text_of(files, file), word)
-      }
-    }
-  }
-
-  claim every files: Files {
-    if succeeds and reads_agree(files) { result.are_recognized() == holds_rules(files, file) }
-  }
-
-  parse_file(file, affixes.parse)
-}
-
-// With no dictionary, there are no stems.
-fn read_stems(rules: Affixes, dictionary_file: cli.File?) -> Stems {
-  claim if succeeds { stem_file.are_valid(rules, result.entries) }
-  claim every files: Files {
-    if succeeds and reads_agree(files) and dictionary_file is some(file) {
-      meaning.lists(rules.style, text_of(files, file), result.entries)
-    }
-  }
-
-  claim if succeeds and dictionary_file is none { result.entries.is_empty() }
-
-  file = dictionary_file else return Stems {}
-  parse_stems(rules, file, io.read(file.path()))
-}
-
-fn parse_stems(rules: Affixes, file: cli.File, contents: [u8]) -> Stems {
-  claim if succeeds {
-    meaning.lists(rules.style, contents, result.entries)
-      and stem_file.are_valid(rules, result.entries)
-  }
-
-  parse_contents(file, contents, _ => Stems {
-    entries: stem_file.parse(rules, contents),
-    warning: stem_file.sign_of_damage(contents)
-      .map(sign => "words may be missing from {file.text()}, as {sign}"),
-  })
-}
-
-fn check_word(word: Str) {
-  claim if succeeds { words.is_word(word) }
-
-  if word.is_empty() { fail BadInput { message: "a word can't be empty" } }
-  if system.raw_name_bytes(word).utf8() is none {
-    fail BadInput { message: "a word has to be UTF-8" }
-  }
-
-  if words.refusal(word) is some(reason) { fail BadInput { message: "\"{word}\": {reason}" } }
-}
-
-// If a checker is given, it has to match every word.
-fn gather_words(
-  lists: [cli.File],
-  single_words: [Text],
-  checker: read Checker? = none,
-  must_be_ended: Bool = false,
-) -> Set<Text> {
-  claim if succeeds {
-    every word in result { words.is_word(word) and words.suits(checker, word) }
-  }
-
-  claim every files: Files {
-    if succeeds and reads_agree(files) {
-      every word: Text {
-        result.has(word) == is_named(files, lists, single_words, word)
-      }
-    }
-  }
-
-  claim every files: Files {
-    if succeeds and reads_agree(files) and must_be_ended { are_ended(files, lists) }
-  }
-
-  for word in single_words {
-    check_word(word)
-    if checker?.refusal(word) is some(message) { fail BadInput { message } }
-  }
-
-  var gathered = Set.of(single_words)
-  for list in lists {
-    gathered.add_all(parse_file(list, contents => {
-      if must_be_ended { words.check_ending(contents) }
-      words.parse_list(contents, checker)
-    }))
-  }
-
-  gathered
-}
-
-// The words of --sync, --add and --add-word.
-fn gather_additions(rules: Affixes, options: PackOptions) -> Set<Text> {
-  claim if succeeds {
-    every word in result { words.is_word(word) and rules.checker.matches(word) }
-  }
-
-  claim every files: Files {
-    if succeeds and reads_agree(files) {
-      every word: Text { result.has(word) == is_listed(files, options, word) }
-    }
-  }
-
-  claim every files: Files {
-    if succeeds and reads_agree(files) and options.sync.size > 0 { syncs_a_word(files, options) }
-  }
-
-  claim every files: Files {
-    if succeeds and reads_agree(files) { are_ended(files, options.sync) }
-  }
-
-  synced = gather_words(options.sync, [], rules.checker, must_be_ended: true)
-  if synced.is_empty() and not options.sync.is_empty() {
-    fail BadInput { message: "the lists for --sync have no words, so nothing was changed" }
-  }
-
-  var gathered = gather_words(options.add, options.add_word, rules.checker)
-  gathered.add_all(synced)
-  gathered
-}
-
-fn read_request(rules: Affixes, options: PackOptions) -> Request {
-  claim if succeeds {
-    (every word in result.add { rules.checker.matches(word) })
-      and every word in result.give.forbidden { rules.checker.matches(word) }
-  }
-
-  claim every files: Files {
-    if succeeds and reads_agree(files) { is_request_of(files, options, result) }
-  }
-
-  claim every files: Files {
-    if succeeds and reads_agree(files) and options.sync.size > 0 { syncs_a_word(files, options) }
-  }
-
-  claim every files: Files {
-    if succeeds and reads_agree(files) { are_ended(files, options.sync) }
-  }
-
-  Request(
-    add: gather_additions(rules, options),
-    remove: gather_words(options.remove, options.remove_word),
-    give: Marks {
-      keepcase: gather_words(options.keepcase, options.keepcase_word, rules.checker),
-      nosuggest: gather_words(options.nosuggest, options.nosuggest_word, rules.checker),
-      forbidden: gather_words(options.forbid, options.forbid_word, rules.checker),
-    },
-    unmark: gather_words(options.unmark, options.unmark_word),
-    is_sync: not options.sync.is_empty(),
-  )
-}
 
 fn revise(rules: Affixes, existing: Stems, request: Request) -> Packed {
   proved require stem_file.are_valid(rules, existing.entries)

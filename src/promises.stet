@@ -1,35 +1,47 @@
 // What each command promises, from the files that it's given to the text that it prints or saves.
-part of main
+import cli
+import io
+import ./affixes { Affixes }
+import ./command_line { Command, PackOptions }
+import ./dictionary { Entry }
+import ./explanation
+import ./lines { content_of }
+import ./meaning { file_accepts, file_marks, is_valid }
+import ./revision { Request }
+import ./roles { Mark }
+import ./words
 
 // What each file holds, by its name.
-type Files = Map<Text, List<u8>>
+pub type Files = Map<Text, List<u8>>
 
 // Another program may change a file between two reads. So a promise is about every `files` that
 // agrees with all that the command read.
-spec fn reads_agree(files: Files) -> Bool {
+pub spec fn reads_agree(files: Files) -> Bool {
   every io.read(path, _) returned contents { files.get(path.display()) == contents }
 }
 
 // Says whether `files` has `held` under each name that was found to lead to the output.
-spec fn held_agrees(files: Files, out: Path, held: [u8]?) -> Bool {
+pub spec fn held_agrees(files: Files, out: Path, held: [u8]?) -> Bool {
   every io.is_same_file(path, other) returned is_same {
     if is_same and other == out and held is some(contents) { files.get(path.display()) == contents }
   }
 }
 
-spec fn text_of(files: Files, file: cli.File) -> [u8] { files.get(file.path().display()) else [] }
+pub spec fn text_of(files: Files, file: cli.File) -> [u8] {
+  files.get(file.path().display()) else []
+}
 
-spec fn are_rules_of(files: Files, file: cli.File, rules: Affixes) -> Bool {
+pub spec fn are_rules_of(files: Files, file: cli.File, rules: Affixes) -> Bool {
   affixes.parse(text_of(files, file)) returns parsed and identical(parsed, rules)
 }
 
-spec fn holds_rules(files: Files, file: cli.File) -> Bool {
+pub spec fn holds_rules(files: Files, file: cli.File) -> Bool {
   opaque
   text = text_of(files, file)
   affixes.parse(text) returns rules and meaning.are_rules(text, rules)
 }
 
-spec fn is_named(files: Files, lists: [cli.File], single_words: [Text], word: Text) -> Bool {
+pub spec fn is_named(files: Files, lists: [cli.File], single_words: [Text], word: Text) -> Bool {
   single_words.has(word) or any list in lists { content_of(text_of(files, list)).has(word.bytes) }
 }
 
@@ -41,7 +53,7 @@ spec fn is_given(files: Files, options: PackOptions, word: Text, mark: Mark) -> 
   }
 }
 
-spec fn is_listed(files: Files, options: PackOptions, word: Text) -> Bool {
+pub spec fn is_listed(files: Files, options: PackOptions, word: Text) -> Bool {
   is_named(files, options.add, options.add_word, word) or is_named(files, options.sync, [], word)
 }
 
@@ -56,7 +68,7 @@ spec fn is_removed(files: Files, options: PackOptions, word: Text) -> Bool {
     or is_given(files, options, word, :forbidden)
 }
 
-spec fn is_request_of(files: Files, options: PackOptions, request: Request) -> Bool {
+pub spec fn is_request_of(files: Files, options: PackOptions, request: Request) -> Bool {
   opaque
   request.is_sync == (options.sync.size > 0) and every word: Text {
     request.add.has(word) == is_added(files, options, word)
@@ -68,7 +80,7 @@ spec fn is_request_of(files: Files, options: PackOptions, request: Request) -> B
   }
 }
 
-spec fn adds_only_matches(files: Files, rules_file: cli.File, options: PackOptions) -> Bool {
+pub spec fn adds_only_matches(files: Files, rules_file: cli.File, options: PackOptions) -> Bool {
   every word: Text {
     if is_added(files, options, word) or is_given(files, options, word, :forbidden) {
       meaning.can_match(text_of(files, rules_file), word)
@@ -76,11 +88,11 @@ spec fn adds_only_matches(files: Files, rules_file: cli.File, options: PackOptio
   }
 }
 
-spec fn syncs_a_word(files: Files, options: PackOptions) -> Bool {
+pub spec fn syncs_a_word(files: Files, options: PackOptions) -> Bool {
   any word: Text { is_named(files, options.sync, [], word) }
 }
 
-spec fn are_ended(files: Files, lists: [cli.File]) -> Bool {
+pub spec fn are_ended(files: Files, lists: [cli.File]) -> Bool {
   every list in lists { meaning.ends_its_words(text_of(files, list)) }
 }
 
@@ -116,7 +128,7 @@ spec fn keeps_compounds(
 // Says whether `output` is a dictionary of the old words and the added ones, less the removed ones,
 // with the marks that the request leaves them, and no word was both added and removed. After a
 // sync, it has just the added words.
-spec fn is_revised(
+pub spec fn is_revised(
   files: Files,
   rules: Affixes,
   dictionary_file: cli.File?,
@@ -147,7 +159,7 @@ spec fn is_revised(
 }
 
 // The same, for the rules and the request that the command line names.
-spec fn is_packed(
+pub spec fn is_packed(
   files: Files,
   rules_file: cli.File,
   dictionary_file: cli.File?,
@@ -161,7 +173,7 @@ spec fn is_packed(
 }
 
 // Says whether `output` still has each word of `held` that the request doesn't remove.
-spec fn keeps_words(rules: Affixes, held: [u8], request: Request, output: [u8]) -> Bool {
+pub spec fn keeps_words(rules: Affixes, held: [u8], request: Request, output: [u8]) -> Bool {
   every word: Text {
     if file_accepts(rules, held, word) and not request.removes(word) {
       file_accepts(rules, output, word)
@@ -171,7 +183,7 @@ spec fn keeps_words(rules: Affixes, held: [u8], request: Request, output: [u8]) 
 
 // Says whether `output` has a line for each word that has the mark, or with no mark given, that the
 // dictionary accepts, and no other.
-spec fn is_expanded(
+pub spec fn is_expanded(
   files: Files,
   rules_file: cli.File,
   dictionary_file: cli.File,
@@ -191,7 +203,7 @@ spec fn is_expanded(
   }
 }
 
-spec fn is_explained(
+pub spec fn is_explained(
   files: Files,
   rules_file: cli.File,
   dictionary_file: cli.File,
@@ -209,7 +221,7 @@ spec fn is_explained(
 }
 
 // Says whether this is what the command should print, and the code that it should exit with.
-spec fn is_answer(files: Files, command: Command, output: [u8], code: u8) -> Bool {
+pub spec fn is_answer(files: Files, command: Command, output: [u8], code: u8) -> Bool {
   match command {
     :pack(rules, dictionary, options) => code == 0
       and if options.out is none {
