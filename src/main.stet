@@ -15,9 +15,9 @@ import ./promises {
   is_expanded, is_explained, is_packed, is_request_of, is_revised, keeps_words, reads_agree,
   syncs_a_word, text_of,
 }
-import ./revision { Contradiction, Refusal, Request, Revision }
+import ./revision { Contradiction, Refusal, Request }
 import ./roles { Mark }
-import ./stem_file
+import ./summary
 import ./words
 
 // Nothing is written but the output, and that only whole.
@@ -37,34 +37,6 @@ claim never uses Stdout except [run, cli.read, cli.report]
 claim before run(command) {
   not run called
     and any cli.read<Command>(_, _, _, _, _) returned asked { identical(asked, command) }
-}
-
-// `warning` is about the old dictionary, since the new one won't show that words were lost.
-data Packed { revision: Revision, warning: Text? }
-
-fn revise(rules: Affixes, existing: Stems, request: Request) -> Packed {
-  proved require stem_file.are_valid(rules, existing.entries)
-
-  Packed { revision: revision.revise(rules, existing.entries, request), warning: existing.warning }
-}
-
-fn report_packing(packed: Packed) {
-  if packed.warning is some(warning) { io.print_error("affixpack: warning: {warning}") }
-  revised = packed.revision
-  for word in revised.not_found {
-    io.print_error("affixpack: warning: {word} wasn't in the dictionary, so it wasn't removed")
-  }
-
-  for word in revised.not_marked {
-    io.print_error("affixpack: warning: {word} had no marks, so it wasn't unmarked")
-  }
-
-  for word in revised.dropped { io.print_error("removed {word}") }
-
-  size = "{revised.word_count.with_noun("word", "words")} in {revised.stem_count.with_noun("stem", "stems")}"
-  io.print_error(
-    "{size} ({revised.added_count.with_commas()} added, {revised.removed_count.with_commas()} removed)"
-  )
 }
 
 fn pack(rules_file: cli.File, dictionary_file: cli.File?, options: PackOptions) {
@@ -130,32 +102,41 @@ fn pack(rules_file: cli.File, dictionary_file: cli.File?, options: PackOptions) 
     }
   }
 
-  some(out) = options.out else {
-    packed = revise(rules, read_stems(rules, dictionary_file), request)
-    prove every files: Files {
-      if reads_agree(files) {
-        is_packed(files, rules_file, dictionary_file, options, packed.revision.file)
-      }
-    } by {
-      prove are_rules_of(files, rules_file, rules)
-      prove is_request_of(files, options, request)
-      prove is_revised(files, rules, dictionary_file, request, packed.revision.file)
+  report = match options.out {
+    none => print_packed(rules, dictionary_file, request)
+    some(out) => {
+      check_not_an_input(out, [rules_file] + options.lists())
+      save(rules, dictionary_file, request, out.path(), options.replace)
     }
-
-    io.with_stdout(add => add(packed.revision.file))
-    report_packing(packed)
-    return
   }
 
-  for input in [rules_file] + options.lists() {
+  io.print_error(report)
+}
+
+// Prints the new dictionary, and returns its summary.
+fn print_packed(rules: Affixes, dictionary_file: cli.File?, request: Request) -> Text {
+  claim every files: Files {
+    if succeeds and reads_agree(files) {
+      io.printed() is some(output) and is_revised(files, rules, dictionary_file, request, output)
+    }
+  }
+
+  existing = read_stems(rules, dictionary_file)
+  revised = revision.revise(rules, existing.entries, request)
+  io.with_stdout(add => add(revised.file))
+  summary.describe(revised, existing.warning)
+}
+
+fn check_not_an_input(out: cli.File, input_files: [cli.File]) {
+  for input in input_files {
     if io.is_same_file(input.path(), out.path()) {
       fail BadInput { message: "the output would overwrite {input.text()}" }
     }
   }
-
-  report_packing(save(rules, dictionary_file, request, out.path(), options.replace))
 }
 
+// Saves the new dictionary, and returns its summary.
+//
 // The dictionary may be the output itself. So it's read during this run's turn at that file, or a
 // word that another run had just added could be lost.
 fn save(
@@ -164,11 +145,11 @@ fn save(
   request: Request,
   out: Path,
   may_replace: Bool,
-) -> Packed {
+) -> Text {
   claim before io.update(path) { path == out }
   claim if succeeds { io.update returned _ and io.update.calls.size == 1 }
 
-  var saved: Packed? = none
+  var report: Text? = none
   io.update(out, held => {
     // `result` is what's saved. Only reads during this turn count, so the old words aren't stale.
     // If the dictionary is the output, then `held` is one of those reads.
@@ -183,12 +164,13 @@ fn save(
       keeps_words(rules, contents, request, result)
     }
 
-    packed = revise(rules, read_old_stems(rules, dictionary_file, out, held, may_replace), request)
-    saved = packed
-    copy packed.revision.file.bytes
+    existing = read_old_stems(rules, dictionary_file, out, held, may_replace)
+    revised = revision.revise(rules, existing.entries, request)
+    report = summary.describe(revised, existing.warning)
+    copy revised.file.bytes
   })
 
-  saved else panic("an update that succeeds has called its closure")
+  report else panic("an update that succeeds has called its closure")
 }
 
 // `held` is what the output holds now. Fails if that would be discarded, unless `may_replace`.
