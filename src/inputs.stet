@@ -10,8 +10,8 @@ import ./lines { Mistake }
 import ./marks { Marks }
 import ./meaning
 import ./promises {
-  Files, are_ended, are_rules_of, holds_rules, is_listed, is_named, is_request_of, reads_agree,
-  syncs_a_word, text_of,
+  Files, are_ended, are_rules_of, can_be_synced, holds_rules, is_named, is_request_of, reads_agree,
+  text_of,
 }
 import ./revision { Request }
 import ./stem_file
@@ -39,18 +39,8 @@ pub fn check_pipes(inputs: [cli.File]) {
   }
 }
 
-fn parse_file<T: Owned>(file: cli.File, parse: fn([u8]) -> T fails Mistake) -> T {
-  parse_contents(file, io.read(file.path()), parse)
-}
-
-fn parse_contents<T: Owned>(
-  file: cli.File,
-  contents: [u8],
-  parse: fn([u8]) -> T fails Mistake,
-) -> T {
-  parse(contents) catch mistake {
-    fail BadInput { message: "{file.text()}:{mistake.line_number}: {mistake.message}" }
-  }
+fn bad_line(file: cli.File, mistake: Mistake) -> BadInput {
+  BadInput { message: "{file.text()}:{mistake.line_number}: {mistake.message}" }
 }
 
 pub fn read_rules(file: cli.File) -> Affixes {
@@ -70,7 +60,17 @@ pub fn read_rules(file: cli.File) -> Affixes {
     if succeeds and reads_agree(files) { result.are_recognized() == holds_rules(files, file) }
   }
 
-  parse_file(file, affixes.parse)
+  affixes.parse(io.read(file.path())) catch Mistake(mistake) { fail bad_line(file, mistake) }
+}
+
+// Nearly any text can be read as rules. `pack` may replace the dictionary, so it asks for more.
+pub fn check_rules_for_packing(file: cli.File, rules: Affixes) {
+  if not rules.are_recognized() {
+    fail BadInput {
+      message: "{file.text()} has neither a PFX or SFX rule nor a line that says just "
+        + "SET UTF-8. Name the rules first",
+    }
+  }
 }
 
 // With no dictionary, there are no stems.
@@ -94,11 +94,12 @@ pub fn parse_stems(rules: Affixes, file: cli.File, contents: [u8]) -> Stems {
       and stem_file.are_valid(rules, result.entries)
   }
 
-  parse_contents(file, contents, _ => Stems {
-    entries: stem_file.parse(rules, contents),
-    warning: stem_file.sign_of_damage(contents)
-      .map(sign => "words may be missing from {file.text()}, as {sign}"),
-  })
+  entries = stem_file.parse(rules, contents) catch mistake { fail bad_line(file, mistake) }
+  damage = stem_file.sign_of_damage(contents) catch mistake { fail bad_line(file, mistake) }
+  Stems {
+    entries,
+    warning: damage.map(sign => "words may be missing from {file.text()}, as {sign}"),
+  }
 }
 
 pub fn check_word(word: Str) {
@@ -117,7 +118,6 @@ fn gather_words(
   lists: [cli.File],
   single_words: [Text],
   checker: read Checker? = none,
-  must_be_ended: Bool = false,
 ) -> Set<Text> {
   claim if succeeds {
     every word in result { words.is_word(word) and words.suits(checker, word) }
@@ -131,10 +131,6 @@ fn gather_words(
     }
   }
 
-  claim every files: Files {
-    if succeeds and reads_agree(files) and must_be_ended { are_ended(files, lists) }
-  }
-
   for word in single_words {
     check_word(word)
     if checker?.refusal(word) is some(message) { fail BadInput { message } }
@@ -142,42 +138,47 @@ fn gather_words(
 
   var gathered = Set.of(single_words)
   for list in lists {
-    gathered.add_all(parse_file(list, contents => {
-      if must_be_ended { words.check_ending(contents) }
-      words.parse_list(contents, checker)
-    }))
+    contents = io.read(list.path())
+    listed = words.parse_list(contents, checker) catch mistake { fail bad_line(list, mistake) }
+    gathered.add_all(listed)
   }
 
   gathered
 }
 
-// The words of --sync, --add and --add-word.
-fn gather_additions(rules: Affixes, options: PackOptions) -> Set<Text> {
+// A sync removes whatever its lists leave out. So each has to be whole, as far as can be seen, and
+// they have to have a word between them.
+fn gather_synced(lists: [cli.File], checker: Checker) -> Set<Text> {
   claim if succeeds {
-    every word in result { words.is_word(word) and rules.checker.matches(word) }
+    every word in result { words.is_word(word) and checker.matches(word) }
   }
 
   claim every files: Files {
     if succeeds and reads_agree(files) {
-      every word: Text { result.has(word) == is_listed(files, options, word) }
+      every word: Text { result.has(word) == is_named(files, lists, [], word) }
     }
   }
 
   claim every files: Files {
-    if succeeds and reads_agree(files) and options.sync.size > 0 { syncs_a_word(files, options) }
+    if succeeds and reads_agree(files) { can_be_synced(files, lists) }
   }
 
-  claim every files: Files {
-    if succeeds and reads_agree(files) { are_ended(files, options.sync) }
+  var gathered = Set<Text>()
+  for done, list in lists {
+    invariant every files: Files {
+      if reads_agree(files) { are_ended(files, lists[..done]) }
+    }
+
+    contents = io.read(list.path())
+    words.check_ending(contents) catch mistake { fail bad_line(list, mistake) }
+    listed = words.parse_list(contents, checker) catch mistake { fail bad_line(list, mistake) }
+    gathered.add_all(listed)
   }
 
-  synced = gather_words(options.sync, [], rules.checker, must_be_ended: true)
-  if synced.is_empty() and not options.sync.is_empty() {
+  if gathered.is_empty() and not lists.is_empty() {
     fail BadInput { message: "the lists for --sync have no words, so nothing was changed" }
   }
 
-  var gathered = gather_words(options.add, options.add_word, rules.checker)
-  gathered.add_all(synced)
   gathered
 }
 
@@ -191,16 +192,11 @@ pub fn read_request(rules: Affixes, options: PackOptions) -> Request {
     if succeeds and reads_agree(files) { is_request_of(files, options, result) }
   }
 
-  claim every files: Files {
-    if succeeds and reads_agree(files) and options.sync.size > 0 { syncs_a_word(files, options) }
-  }
-
-  claim every files: Files {
-    if succeeds and reads_agree(files) { are_ended(files, options.sync) }
-  }
-
+  synced = gather_synced(options.sync, rules.checker)
+  var add = gather_words(options.add, options.add_word, rules.checker)
+  add.add_all(synced)
   Request(
-    add: gather_additions(rules, options),
+    add,
     remove: gather_words(options.remove, options.remove_word),
     give: Marks {
       keepcase: gather_words(options.keepcase, options.keepcase_word, rules.checker),

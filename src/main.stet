@@ -5,7 +5,7 @@ import system
 import ./affixes { Affixes }
 import ./command_line { Command, PackOptions }
 import ./explanation
-import ./inputs { BadInput, check_pipes, check_word, read_request, read_rules, read_stems }
+import ./inputs { BadInput }
 import ./marks
 import ./meaning
 import ./promises {
@@ -82,15 +82,9 @@ fn pack(rules_file: cli.File, dictionary_file: cli.File?, options: PackOptions) 
     save returned _ and save.calls.size == 1 and io.printed() == ""
   }
 
-  rules = read_rules(rules_file)
-  if not rules.are_recognized() {
-    fail BadInput {
-      message: "{rules_file.text()} has neither a PFX or SFX rule nor a line that says just "
-        + "SET UTF-8. Name the rules first",
-    }
-  }
-
-  request = read_request(rules, options)
+  rules = inputs.read_rules(rules_file)
+  inputs.check_rules_for_packing(rules_file, rules)
+  request = inputs.read_request(rules, options)
   prove every files: Files {
     if reads_agree(files) { adds_only_matches(files, rules_file, options) }
   } by {
@@ -119,7 +113,7 @@ fn print_packed(rules: Affixes, dictionary_file: cli.File?, request: Request) ->
     }
   }
 
-  existing = read_stems(rules, dictionary_file)
+  existing = inputs.read_stems(rules, dictionary_file)
   revised = revision.revise(rules, existing.entries, request)
   io.with_stdout(add => add(revised.file))
   summary.describe(revised, existing.warning)
@@ -132,8 +126,8 @@ fn expand(rules_file: cli.File, dictionary_file: cli.File, only: Mark?) {
     }
   }
 
-  rules = read_rules(rules_file)
-  entries = read_stems(rules, dictionary_file).entries
+  rules = inputs.read_rules(rules_file)
+  entries = inputs.read_stems(rules, dictionary_file).entries
   listed = match only {
     some(mark) => marks.marked_words(rules, entries, mark)
     none => marks.accepted_words(rules, entries)
@@ -151,9 +145,9 @@ fn explain(rules_file: cli.File, dictionary_file: cli.File, asked: [Text]) -> Bo
     }
   }
 
-  for word in asked { check_word(word) }
-  rules = read_rules(rules_file)
-  report = explanation.explain(rules, read_stems(rules, dictionary_file).entries, asked)
+  for word in asked { inputs.check_word(word) }
+  rules = inputs.read_rules(rules_file)
+  report = explanation.explain(rules, inputs.read_stems(rules, dictionary_file).entries, asked)
   io.with_stdout(add => add(report.text))
   report.accepts_all
 }
@@ -174,7 +168,7 @@ fn run(command: Command) -> u8 {
   // A run that fails hasn't saved anything.
   claim if fails { io.update never returned _ }
 
-  check_pipes(command.inputs())
+  inputs.check_pipes(command.inputs())
   match command {
     :pack(rules_file, dictionary_file, options) => pack(rules_file, dictionary_file, options)
     :expand(rules_file, dictionary_file, options) =>

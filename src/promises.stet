@@ -53,7 +53,7 @@ spec fn is_given(files: Files, options: PackOptions, word: Text, mark: Mark) -> 
   }
 }
 
-pub spec fn is_listed(files: Files, options: PackOptions, word: Text) -> Bool {
+spec fn is_listed(files: Files, options: PackOptions, word: Text) -> Bool {
   is_named(files, options.add, options.add_word, word) or is_named(files, options.sync, [], word)
 }
 
@@ -68,16 +68,34 @@ spec fn is_removed(files: Files, options: PackOptions, word: Text) -> Bool {
     or is_given(files, options, word, :forbidden)
 }
 
+pub spec fn syncs_a_word(files: Files, options: PackOptions) -> Bool {
+  any word: Text { is_named(files, options.sync, [], word) }
+}
+
+pub spec fn are_ended(files: Files, lists: [cli.File]) -> Bool {
+  every list in lists { meaning.ends_its_words(text_of(files, list)) }
+}
+
+pub spec fn can_be_synced(files: Files, lists: [cli.File]) -> Bool {
+  are_ended(files, lists)
+    and if lists.size > 0 {
+      any word: Text { is_named(files, lists, [], word) }
+    }
+}
+
+// Options whose lists can't be synced make no request at all.
 pub spec fn is_request_of(files: Files, options: PackOptions, request: Request) -> Bool {
   opaque
-  request.is_sync == (options.sync.size > 0) and every word: Text {
-    request.add.has(word) == is_added(files, options, word)
-      and request.remove.has(word) == is_removed(files, options, word)
-      and request.give.keepcase.has(word) == is_given(files, options, word, :keepcase)
-      and request.give.nosuggest.has(word) == is_given(files, options, word, :nosuggest)
-      and request.give.forbidden.has(word) == is_given(files, options, word, :forbidden)
-      and request.unmark.has(word) == is_named(files, options.unmark, options.unmark_word, word)
-  }
+  can_be_synced(files, options.sync)
+    and request.is_sync == (options.sync.size > 0)
+    and every word: Text {
+      request.add.has(word) == is_added(files, options, word)
+        and request.remove.has(word) == is_removed(files, options, word)
+        and request.give.keepcase.has(word) == is_given(files, options, word, :keepcase)
+        and request.give.nosuggest.has(word) == is_given(files, options, word, :nosuggest)
+        and request.give.forbidden.has(word) == is_given(files, options, word, :forbidden)
+        and request.unmark.has(word) == is_named(files, options.unmark, options.unmark_word, word)
+    }
 }
 
 pub spec fn adds_only_matches(files: Files, rules_file: cli.File, options: PackOptions) -> Bool {
@@ -86,14 +104,6 @@ pub spec fn adds_only_matches(files: Files, rules_file: cli.File, options: PackO
       meaning.can_match(text_of(files, rules_file), word)
     }
   }
-}
-
-pub spec fn syncs_a_word(files: Files, options: PackOptions) -> Bool {
-  any word: Text { is_named(files, options.sync, [], word) }
-}
-
-pub spec fn are_ended(files: Files, lists: [cli.File]) -> Bool {
-  every list in lists { meaning.ends_its_words(text_of(files, list)) }
 }
 
 spec fn was_accepted(files: Files, rules: Affixes, dictionary_file: cli.File?, word: Text) -> Bool {

@@ -28,6 +28,7 @@ pub fn save(
 ) -> Text {
   claim before io.update(path) { path == out }
   claim if succeeds { io.update returned _ and io.update.calls.size == 1 }
+  claim if fails { io.update never returned _ }
 
   var report: Text? = none
   io.update(out, held => {
