@@ -5,11 +5,12 @@
 //     SFX S 0 s   [^y]
 import ./checker { Checker }
 import ./condition { Condition }
-import ./flags { Flag, FlagStyle, style_named }
-import ./lines { Line, line_at }
+import ./flags { Flag, FlagStyle }
+import ./lines { line_at }
 import ./meaning
 import ./roles { Mark, Role }
 import ./rule { Rule, Side }
+import ./settings { Statement }
 import ./words
 
 // A flag has the rules of every group that names it, so it may have both prefixes and suffixes.
@@ -18,7 +19,6 @@ pub type Affixes {
   pub readonly groups: Map<Flag, List<Rule>>,
   pub readonly roles: Map<Flag, Role>,
   pub readonly checker: Checker,
-  has_utf8_line: Bool,
 }
   // Each flag, and whatever a rule adds, can be written in a dictionary.
   claim every flag, rules in @groups {
@@ -32,10 +32,10 @@ pub type Affixes {
     @style.is_flag(flag) and words.is_clean(flag) and not @groups.has(flag)
   }
 
-// Unknown settings are ignored, so nearly any text can be read as rules. This says whether the file
-// had a rule, or a line that says just SET UTF-8.
-pub fn Affixes.are_recognized(self) -> Bool {
-  @has_utf8_line or @groups.any((_, rules) => not rules.is_empty())
+// Unknown settings are ignored, so nearly any text can be read as rules. No list of words has
+// either of these.
+pub fn Affixes.has_rule_or_plain_set_line(self) -> Bool {
+  @checker.set_line is :plain or @groups.any((_, rules) => not rules.is_empty())
 }
 
 // The flag to write for a mark, or none if the rules have no flag that means just that.
@@ -55,19 +55,6 @@ pub spec fn Affixes.declares(self, mark: Mark) -> Bool {
 }
 
 data Header { side: Side, flag: Flag, combines: Bool, count: u64 }
-
-// Settings that change how every stem or rule is read.
-const unsupported_settings: List<Text> = ["AF", "COMPLEXPREFIXES", "IGNORE"]
-
-// Settings that give a flag some other meaning than a group of affixes.
-const flag_settings: List<Text> = [
-  "CIRCUMFIX", "COMPOUNDBEGIN", "COMPOUNDEND", "COMPOUNDFLAG", "COMPOUNDFORBIDFLAG", "COMPOUNDLAST",
-  "COMPOUNDMIDDLE", "COMPOUNDPERMITFLAG", "COMPOUNDROOT", "COMPOUNDRULE", "FORBIDDENWORD",
-  "FORCEUCASE", "KEEPCASE", "LEMMA_PRESENT", "NEEDAFFIX", "NONGRAMSUGGEST", "NOSUGGEST",
-  "ONLYINCOMPOUND", "PSEUDOROOT", "SUBSTANDARD", "WARN",
-]
-
-const compound_operators = ascii_set("()*?")
 
 table side_named(keyword: Str) -> Side? {
   "PFX" => :prefix
@@ -97,130 +84,60 @@ spec fn Affixes.are_stated_in(self, file: [u8]) -> Bool {
 pub fn parse(file: [u8]) -> Affixes {
   // The line that an explanation names for a rule is the one that states it.
   claim if succeeds { result.are_stated_in(file) }
-  claim if succeeds { result.are_recognized() == meaning.are_rules(file, result) }
+  claim if succeeds {
+    result.has_rule_or_plain_set_line() == meaning.are_rules(file, result)
+  }
+
   claim if succeeds {
     every word: Text {
       result.checker.matches(word) == meaning.can_match(file, word)
     }
   }
 
-  content = lines.read(file).filter(line => not line.text.starts_with("#"))
+  statements = settings.statements_in(file)
+  stated = settings.read(statements)
+  content = statements.filter(statement => not statement.line.text.starts_with("#"))
 
   // Unknown settings are ignored, so a dictionary would pass as rules, and its words would be lost.
-  if content.first() is some(first) and first.is_number() {
-    fail first.mistake("this looks like a dictionary, but the rules have to come first")
+  if content.first() is some(first) and first.line.is_number() {
+    fail first.line.mistake("this looks like a dictionary, but the rules have to come first")
   }
 
-  may_strip_all = content.any(line => line.text.words().first() == "FULLSTRIP")
-  var affixes = Affixes {
-    style: :ascii,
-    groups: Map(),
-    roles: Map(),
-    checker: checker.parse(file),
-    has_utf8_line: has_utf8_line(file),
-  }
-
+  var affixes = Affixes { style: :ascii, groups: Map(), roles: Map(), checker: stated.checker }
   var at = 0
-  while content.get(at) is some(line) {
+  while content.get(at) is some(statement) {
     invariant affixes.are_stated_in(file) and affixes.roles.is_empty()
 
     at += 1
-    fields = line.text.words().list()
-    side = side_named(fields[0]) else {
-      affixes.read_setting(line, fields)
+    side = side_named(statement.fields[0]) else {
+      follows_a_rule = not affixes.groups.is_empty()
+      affixes.style = settings.style_after(statement, affixes.style, follows_a_rule)
       continue
     }
 
-    header = parse_header(line, side, affixes.style)
+    header = parse_header(statement, side, affixes.style)
     for found in 0..header.count {
       invariant affixes.style.is_flag(header.flag) and affixes.are_stated_in(file)
 
       if at == content.size or not header.has(content[at], affixes.style) {
-        fail line.mistake("this header counts {header.count}, but the group has {found}")
+        fail statement.line.mistake("this header counts {header.count}, but the group has {found}")
       }
 
-      rule = parse_rule(content[at], header, may_strip_all)
+      rule = parse_rule(content[at], header, stated.may_strip_all)
       prove states(affixes.style, line_at(file, rule.line_number), rule)
       affixes.groups.get_or_insert(header.flag, []).push(rule)
       at += 1
     }
   }
 
-  affixes.roles = affixes.read_roles(content)
+  affixes.roles = stated.roles(affixes.style, affixes.groups)
   affixes
 }
 
-fn has_utf8_line(file: [u8]) -> Bool {
-  claim if succeeds { result == meaning.says_utf8(file) }
-
-  lines.read(file).any(line => line.text.words().list() is ["SET", "UTF-8"])
-}
-
-// If a group's flag also allowed compounds, say, then a stem that was given it would accept words
-// that no rule forms. So that's refused.
-fn Affixes.read_roles(self, content: [Line]) -> Map<Flag, Role> {
-  claim if succeeds {
-    every flag, _ in result {
-      @style.is_flag(flag) and words.is_clean(flag) and not @groups.has(flag)
-    }
-  }
-
-  var found = Map<Flag, Role>()
-  first_compound_rule = content.find_where(line => line.text.words().first() == "COMPOUNDRULE")
-  for index, line in content {
-    [setting, value, ..] = line.text.words().list() else continue
-
-    // The first COMPOUNDRULE line only counts the others.
-    if index == first_compound_rule or not flag_settings.any(name => name == setting) { continue }
-    runs: List<Str> = if setting == "COMPOUNDRULE" {
-      value.split_in(compound_operators)
-    } else {
-      [value]
-    }
-
-    for run in runs {
-      some(flags) = @style.split(run) else continue
-      role = roles.declared_by(setting, flags.size)
-      for flag in flags {
-        if @groups.has(flag) {
-          fail line.mistake("{setting} uses flag {flag}, which also names a group of affixes")
-        }
-
-        // No dictionary could hold an invisible flag.
-        if words.refusal(flag) is not none { continue }
-        is_shared = found.get(flag) is some(earlier) and earlier != role
-        found[flag] = if is_shared { :shared } else { role }
-      }
-    }
-  }
-
-  found
-}
-
-// Most settings, such as TRY and REP, only shape the checker's suggestions.
-fn Affixes.read_setting(edit self, line: Line, fields: [Str]) {
-  proved require @roles.is_empty()
-  claim identical(@groups, old @groups) and (@groups.is_empty() or @style == old @style)
-
-  match fields {
-    ["SET", "UTF-8", ..] => {}
-    ["SET", ..] => fail line.mistake("only SET UTF-8 is supported, so convert both files first")
-    ["FLAG", ..] => {
-      if not @groups.is_empty() { fail line.mistake("FLAG has to come before the first group") }
-      @style = style_named(fields.get(1) else "")
-        else fail line.mistake("expected FLAG long, FLAG num or FLAG UTF-8")
-    }
-    [setting, ..] if unsupported_settings.any(name => name == setting) => {
-      fail line.mistake("{setting} isn't supported")
-    }
-    else => {}
-  }
-}
-
-fn parse_header(line: Line, side: Side, style: FlagStyle) -> Header {
+fn parse_header(statement: Statement, side: Side, style: FlagStyle) -> Header {
   claim if succeeds { style.is_flag(result.flag) and words.is_clean(result.flag) }
 
-  fields = line.text.words().list()
+  Statement { line, fields } = statement
   if fields is not [_, _, "Y" | "N", _, ..] or fields[3].to_u64() is not some(count) {
     fail line.mistake(
       "expected a header such as `SFX S Y 2`. Is the count of the group above too low?"
@@ -237,16 +154,16 @@ fn parse_header(line: Line, side: Side, style: FlagStyle) -> Header {
 }
 
 // Says whether the line begins as this group's rules do.
-fn Header.has(self, line: Line, style: FlagStyle) -> Bool {
-  [keyword, name, ..] = line.text.words().list() else return false
+fn Header.has(self, statement: Statement, style: FlagStyle) -> Bool {
+  [keyword, name, ..] = statement.fields else return false
   side_named(keyword) == @side and style.split(name) is some([flag]) and flag == @flag
 }
 
 // Whatever follows the condition is a note on grammar, which doesn't change the words.
-fn parse_rule(line: Line, header: Header, may_strip_all: Bool) -> Rule {
+fn parse_rule(statement: Statement, header: Header, may_strip_all: Bool) -> Rule {
   claim if succeeds { words.is_clean(result.add) }
 
-  fields = line.text.words().list()
+  Statement { line, fields } = statement
   [_, _, strip, add, ..] =
     fields else fail line.mistake("expected a rule such as `SFX S y ies [^aeiou]y`")
   if add.has('/') {

@@ -1,10 +1,17 @@
 // Which words the checker can match. For some, it would never find their line in a dictionary.
-import ./lines
-import ./meaning { can_match, is_conversion, settings_in }
+
+// What the rules' SET lines say. One with more after it, as in `SET UTF-8 # note`, is `annotated`.
+// It differs from a `plain` one on purpose. The checker reads UTF-8 with either, but `pack` takes
+// only a plain one as a sign that a file with no rule is a rules file.
+pub type SetLine = missing | annotated | plain
 
 // `conversions` has the FROM and TO of each ICONV line. Some languages have thousands, so a word's
 // pieces are looked up there, in each of the `sizes` that a FROM has.
-pub type Checker { reads_utf8: Bool, conversions: Map<List<u8>, Text>, sizes: Set<Size> }
+pub type Checker {
+  pub readonly set_line: SetLine,
+  conversions: Map<List<u8>, Text>,
+  sizes: Set<Size>,
+}
   claim every from, _ in @conversions { @sizes.has(from.size) }
 
 // These come along when a word is pasted. U+200C and U+200D don't count, as some languages spell
@@ -18,54 +25,12 @@ table Invisible | text: Str  | code: Str {
 pub spec fn Checker.matches(self, word: [u8]) -> Bool {
   opaque
   (every mark in Invisible.all { not word.contains(mark.text) })
-    and (@reads_utf8 or every byte in word { byte < 128 })
+    and (@set_line is not :missing or every byte in word { byte < 128 })
     and every from, _ in @conversions { not word.contains(from) }
 }
 
-pub fn parse(rules_file: [u8]) -> Checker {
-  claim if succeeds {
-    every word: Text { result.matches(word) == can_match(rules_file, word) }
-  }
-
-  spec stated = settings_in(rules_file, "ICONV")
-  var conversions = Map<List<u8>, Text>()
-  for position, line in settings(rules_file, "ICONV") {
-    invariant every i in 0..position {
-      if is_conversion(i, stated[i]) { conversions.has(stated[i].word_list()[1]) }
-    }
-
-    invariant every from, _ in conversions {
-      any i in 0..position {
-        is_conversion(i, stated[i]) and stated[i].word_list()[1] == from
-      }
-    }
-
-    [_, from, to, ..] = line.words().list() else continue
-    is_count = position == 0 and from.bytes.all(byte => byte.is_digit()) and to.starts_with("#")
-    if from != to and not is_count { conversions[from.bytes] = to }
-  }
-
-  Checker {
-    reads_utf8: not settings(rules_file, "SET").is_empty(),
-    sizes: Set.of(conversions.map((from, _) => from.size)),
-    conversions,
-  }
-}
-
-fn settings(rules_file: [u8], keyword: Str) -> List<Str> {
-  claim if succeeds {
-    result.map(line => line.bytes) == settings_in(rules_file, keyword)
-  }
-
-  var found = List<Str>()
-  for done, line in lines.read(rules_file) {
-    invariant found.map(kept => kept.bytes)
-      == lines.content_of(rules_file)[..done].filter(kept => meaning.begins_with(kept, keyword))
-
-    if line.text.words().first() == keyword { found.push(line.text) }
-  }
-
-  found
+pub fn Checker.new(set_line: SetLine, take conversions: Map<List<u8>, Text>) -> Checker {
+  Checker { set_line, sizes: Set.of(conversions.map((from, _) => from.size)), conversions }
 }
 
 // Gives each reason why the checker won't match the word, or returns none if it will.
@@ -78,7 +43,7 @@ pub fn Checker.refusal(self, word: Str) -> Text? {
   }
 
   if @conversion_in(word) is some(change) { reasons.push("ICONV changes {change} before it looks") }
-  if not (@reads_utf8 or word.bytes.is_ascii()) {
+  if @set_line is :missing and not word.bytes.is_ascii() {
     reasons.push("it isn't ASCII, so add SET UTF-8 to the rules")
   }
 

@@ -1,5 +1,7 @@
+import ./samples { rules_of }
+
 fn reasons(rules: Str, word: Str) -> Text {
-  message = parse(rules.bytes).refusal(word) else return "none"
+  message = rules_of(rules).checker.refusal(word) else return "none"
   message.trim_prefix("the checker won't match \"{word}\": ")
 }
 

@@ -57,7 +57,9 @@ pub fn read_rules(file: cli.File) -> Affixes {
   }
 
   claim every files: Files {
-    if succeeds and reads_agree(files) { result.are_recognized() == holds_rules(files, file) }
+    if succeeds and reads_agree(files) {
+      result.has_rule_or_plain_set_line() == holds_rules(files, file)
+    }
   }
 
   affixes.parse(io.read(file.path())) catch Mistake(mistake) { fail bad_line(file, mistake) }
@@ -65,7 +67,7 @@ pub fn read_rules(file: cli.File) -> Affixes {
 
 // Nearly any text can be read as rules. `pack` may replace the dictionary, so it asks for more.
 pub fn check_rules_for_packing(file: cli.File, rules: Affixes) {
-  if not rules.are_recognized() {
+  if not rules.has_rule_or_plain_set_line() {
     fail BadInput {
       message: "{file.text()} has neither a PFX or SFX rule nor a line that says just "
         + "SET UTF-8. Name the rules first",
