@@ -93,9 +93,10 @@ pub fn revise(affixes: Affixes, existing: [Entry], request: Request) -> Revision
   proved require stem_file.are_valid(affixes, existing)
   spec is_sound = request.is_allowed(affixes, Lexicon.of(affixes, existing))
     and every word in request.add { not request.remove.has(word) }
-  claim if succeeds { is_sound }
 
-  // A sound request is only refused if a word that can't carry a flag has a mark to keep.
+  // 1. When it succeeds. A sound request is only refused if a word that can't carry a flag has a
+  // mark to keep.
+  claim if succeeds { is_sound }
   claim if fails and is_sound {
     any word: Text {
       word.bytes.ends_with("\\") and any mark: Mark {
@@ -104,6 +105,8 @@ pub fn revise(affixes: Affixes, existing: [Entry], request: Request) -> Revision
     }
   }
 
+  // 2. What the new file says. These three define it: its words, their marks, and its compound
+  // lines, which are the old ones flag for flag.
   claim if succeeds {
     every word: Text {
       file_accepts(affixes, result.file, word)
@@ -112,18 +115,43 @@ pub fn revise(affixes: Affixes, existing: [Entry], request: Request) -> Revision
     }
   }
 
-  // A sync leaves just the words on the list, whatever was there before.
-  claim if succeeds and request.is_sync {
+  claim if succeeds {
     every word: Text {
-      file_accepts(affixes, result.file, word) == request.add.has(word)
+      every mark: Mark {
+        file_marks(affixes, result.file, word, mark)
+          == request.leaves_marked(word, mark, has_mark(affixes, existing, word, mark))
+      }
     }
   }
 
-  // No word goes unreported in a sync, and none is reported that didn't go.
+  claim if succeeds {
+    every entry: Entry {
+      if entry.is_compound(affixes) {
+        has_line(affixes.style, result.file, entry) == existing.has(entry)
+      }
+    }
+  }
+
+  // 3. How it's written. The next run can read it, and no line mixes words with different marks.
+  claim if succeeds { is_valid(affixes, result.file) }
+  claim if succeeds { meaning.splits_by_marks(affixes, result.file) }
+
+  // 4. What's reported. No word goes unreported in a sync, and none is reported that didn't go.
   claim if succeeds and request.is_sync {
     result.dropped.size == result.removed_count and every word: Text {
       result.dropped.has(word)
         == (accepts(affixes, existing, word) and not file_accepts(affixes, result.file, word))
+    }
+  }
+
+  // 5. What follows from 1 and 2. These four stay because they check `removes` and `leaves_marked`
+  // from outside. A slip in either could change the code and its definition together, but not
+  // these.
+  //
+  // A sync leaves just the words on the list, whatever was there before.
+  claim if succeeds and request.is_sync {
+    every word: Text {
+      file_accepts(affixes, result.file, word) == request.add.has(word)
     }
   }
 
@@ -137,29 +165,6 @@ pub fn revise(affixes: Affixes, existing: [Entry], request: Request) -> Revision
       }
     }
   }
-
-  claim if succeeds {
-    every word: Text {
-      every mark: Mark {
-        file_marks(affixes, result.file, word, mark)
-          == request.leaves_marked(word, mark, has_mark(affixes, existing, word, mark))
-      }
-    }
-  }
-
-  claim if succeeds { meaning.splits_by_marks(affixes, result.file) }
-
-  // The compound lines are the old ones, flag for flag.
-  claim if succeeds {
-    every entry: Entry {
-      if entry.is_compound(affixes) {
-        has_line(affixes.style, result.file, entry) == existing.has(entry)
-      }
-    }
-  }
-
-  // The next run can read the file.
-  claim if succeeds { is_valid(affixes, result.file) }
 
   // A word that the request doesn't name keeps its standing, whatever happens to its relatives.
   claim if succeeds {
