@@ -145,8 +145,7 @@ pub fn revise(affixes: Affixes, existing: [Entry], request: Request) -> Revision
   }
 
   // 5. What follows from 1 and 2. These four stay because they check `removes` and `leaves_marked`
-  // from outside. A slip in either could change the code and its definition together, but not
-  // these.
+  // from outside: a slip that the code shared with either would still pass the claims above.
   //
   // A sync leaves just the words on the list, whatever was there before.
   claim if succeeds and request.is_sync {
@@ -187,51 +186,22 @@ pub fn revise(affixes: Affixes, existing: [Entry], request: Request) -> Revision
     }
   }
 
-  if request.add.has_any(request.remove) {
-    fail Contradiction { words: request.add.intersection(request.remove).keys() }
-  }
-
+  request.check_consistent()
   before = Lexicon.of(affixes, existing)
   if request.refusal(affixes, before) is some(message) { fail Refusal { message } }
 
   after = request.applied_to(before)
   proof marks.is_sound_if_described(affixes, existing, before)
   proof stays_sound(affixes, request, before, after)
-  entries = layout.arrange(affixes, after) catch stuck {
-    fail Refusal {
-      message: "{stuck.word} would lose its marks, as it needs a line but can't carry a flag. "
-        + "Use --unmark to clear them",
-    }
-  }
+  (file, stem_count) = write(affixes, after)
+  request.tally(before, after, file, stem_count)
+}
 
-  file = stem_file.format(affixes, entries)
-  proof meaning.valid_as_listed(affixes, file, entries)
-  proof fitting_lines_split(affixes, file, entries, after)
-  check(affixes, file, after)
+fn Request.check_consistent(self) {
+  claim succeeds == every word in @add { not @remove.has(word) }
 
-  removed = if request.is_sync {
-    before.accepted.difference(request.add)
-  } else {
-    request.remove.intersection(before.accepted)
-  }
-
-  prove every word: Text {
-    removed.has(word) == (before.accepted.has(word) and not after.accepted.has(word))
-  }
-
-  prove every word: Text {
-    file_accepts(affixes, file, word) == after.accepted.has(word)
-  }
-
-  Revision {
-    file,
-    word_count: after.accepted.size,
-    stem_count: entries.size,
-    added_count: request.add.count(word => not before.accepted.has(word)),
-    removed_count: removed.size,
-    dropped: if request.is_sync { removed.keys().sorted() } else { [] },
-    not_found: request.remove.difference(before.accepted).difference(request.give.forbidden).keys(),
-    not_marked: request.unmark.keys().filter(word => not before.marks.has_word(word)),
+  if @add.has_any(@remove) {
+    fail Contradiction { words: @add.intersection(@remove).keys() }
   }
 }
 
@@ -322,6 +292,28 @@ fn Request.survivors(self, words: Set<Text>) -> Set<Text> {
   if @is_sync { left.intersection(@add) } else { left }
 }
 
+// Packs the words, and returns the checked file and its number of stems.
+fn write(affixes: Affixes, approved: Lexicon) -> (Text, Size) {
+  proved require approved.is_sound(affixes)
+  claim if fails { layout.has_unmarkable(approved) }
+  claim if succeeds {
+    holds_exactly(affixes, result.0, approved) and meaning.splits_by_marks(affixes, result.0)
+  }
+
+  entries = layout.arrange(affixes, approved) catch stuck {
+    fail Refusal {
+      message: "{stuck.word} would lose its marks, as it needs a line but can't carry a flag. "
+        + "Use --unmark to clear them",
+    }
+  }
+
+  file = stem_file.format(affixes, entries)
+  proof meaning.valid_as_listed(affixes, file, entries)
+  proof fitting_lines_split(affixes, file, entries, approved)
+  check(affixes, file, approved)
+  (file, entries.size)
+}
+
 spec fn holds_exactly(affixes: Affixes, file: Str, approved: Lexicon) -> Bool {
   is_valid(affixes, file) and any entries: List<Entry> {
     meaning.lists(affixes.style, file, entries) and approved.describes(affixes, entries)
@@ -344,4 +336,38 @@ fn is_exact(affixes: Affixes, file: Str, approved: Lexicon) -> Bool {
   found = Lexicon.of(affixes, entries)
   proof marks.is_described_once(affixes, entries, found, approved)
   found == approved
+}
+
+// Counts what the request changed, and lists the words that it named in vain.
+fn Request.tally(
+  self,
+  before: Lexicon,
+  after: Lexicon,
+  take file: Text,
+  stem_count: Size,
+) -> Revision {
+  proved require @leads_to(before, after), every word in @add { not @remove.has(word) }
+  claim result.file == old file
+  claim if @is_sync {
+    result.dropped.size == result.removed_count and every word: Text {
+      result.dropped.has(word) == (before.accepted.has(word) and not after.accepted.has(word))
+    }
+  }
+
+  removed = if @is_sync {
+    before.accepted.difference(@add)
+  } else {
+    @remove.intersection(before.accepted)
+  }
+
+  Revision {
+    file,
+    word_count: after.accepted.size,
+    stem_count,
+    added_count: @add.count(word => not before.accepted.has(word)),
+    removed_count: removed.size,
+    dropped: if @is_sync { removed.keys().sorted() } else { [] },
+    not_found: @remove.difference(before.accepted).difference(@give.forbidden).keys(),
+    not_marked: @unmark.keys().filter(word => not before.marks.has_word(word)),
+  }
 }
