@@ -24,7 +24,7 @@ table Invisible | text: Str  | code: Str {
 
 pub spec fn Checker.matches(self, word: [u8]) -> Bool {
   opaque
-  (every mark in Invisible.all { not word.contains(mark.text) })
+  (every character in Invisible.all { not word.contains(character.text) })
     and (@set_line is not :missing or every byte in word { byte < 128 })
     and every from, _ in @conversions { not word.contains(from) }
 }
@@ -38,8 +38,10 @@ pub fn Checker.refusal(self, word: Str) -> Text? {
   claim (result is none) == @matches(word)
 
   var reasons = List<Text>()
-  for mark in Invisible.all {
-    if word.contains(mark.text) { reasons.push("it has the invisible character {mark.code}") }
+  for character in Invisible.all {
+    if word.contains(character.text) {
+      reasons.push("it has the invisible character {character.code}")
+    }
   }
 
   if @conversion_in(word) is some(change) { reasons.push("ICONV changes {change} before it looks") }

@@ -16,7 +16,7 @@ pub fn for_stem(affixes: Affixes, approved: Set<Text>, stem: Str, leads: [Flag])
   claim every entry in result { entry.stem == stem and entry.stays_within(affixes, approved) }
   claim every entry in result { has_writable_flags(affixes, entry) }
 
-  flags = useful_flags(affixes, approved, stem, leads)
+  flags = safe_flags(affixes, approved, stem, leads)
   proof safe_in_pairs(affixes, approved, Entry { stem, flags: [] })
   if is_safe(affixes, approved, Entry { stem, flags }) { return [Entry { stem, flags }] }
 
@@ -121,7 +121,7 @@ fn is_safe(affixes: Affixes, approved: Set<Text>, entry: Entry) -> Bool {
 }
 
 // The leads that are safe alone, in order.
-fn useful_flags(affixes: Affixes, approved: Set<Text>, stem: Str, leads: [Flag]) -> List<Flag> {
+fn safe_flags(affixes: Affixes, approved: Set<Text>, stem: Str, leads: [Flag]) -> List<Flag> {
   require every flag in leads { affixes.groups.has(flag) }
   proved require approved.has(stem)
   claim has_writable_flags(affixes, Entry { stem, flags: result })

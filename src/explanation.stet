@@ -80,7 +80,7 @@ spec fn show_all_ways(affixes: Affixes, entries: [Entry], word: Text, paragraphs
 spec fn last_line(affixes: Affixes, entries: [Entry], word: Text) -> [u8] {
   standing_line(
     word,
-    is_fragment: marks.takes(affixes, entries, word, :only_in_compounds),
+    is_only_in_compounds: marks.takes(affixes, entries, word, :only_in_compounds),
     is_keepcase: has_mark(affixes, entries, word, :keepcase),
     is_nosuggest: has_mark(affixes, entries, word, :nosuggest),
     is_forbidden: has_mark(affixes, entries, word, :forbidden),
@@ -89,13 +89,13 @@ spec fn last_line(affixes: Affixes, entries: [Entry], word: Text) -> [u8] {
 
 spec fn standing_line(
   word: Text,
-  is_fragment: Bool,
+  is_only_in_compounds: Bool,
   is_keepcase: Bool,
   is_nosuggest: Bool,
   is_forbidden: Bool,
 ) -> [u8] {
   opaque
-  if is_fragment { return "{word}: only in compounds\n" }
+  if is_only_in_compounds { return "{word}: only in compounds\n" }
   if is_forbidden { return "{word}: forbidden\n" }
   if is_keepcase and is_nosuggest { return "{word}: keepcase, nosuggest\n" }
   if is_keepcase { return "{word}: keepcase\n" }
@@ -138,9 +138,10 @@ pub fn explain(affixes: Affixes, entries: [Entry], asked: [Text]) -> Report {
 
   found = ways_by_word(affixes, entries, asked)
   marked = marks.find(affixes, entries)
-  fragments = marks.words_taking(affixes, entries, :only_in_compounds)
-  accepts_all =
-    asked.all(word => found.has(word) and not (marked.forbidden.has(word) or fragments.has(word)))
+  only_in_compounds = marks.words_taking(affixes, entries, :only_in_compounds)
+  accepts_all = asked.all(
+    word => found.has(word) and not (marked.forbidden.has(word) or only_in_compounds.has(word))
+  )
   spellings: Map<Text, List<Text>> = if accepts_all {
     Map()
   } else {
@@ -155,7 +156,7 @@ pub fn explain(affixes: Affixes, entries: [Entry], asked: [Text]) -> Report {
     if found.get(word) is some(ways) {
       paragraphs = describe_all(affixes, ways)
       prove show_all_ways(affixes, entries, word, paragraphs)
-      last = describe_standing(marked, fragments, word)
+      last = describe_standing(marked, only_in_compounds, word)
       parts.push(paragraphs.join("") + last)
     } else if spellings.get(unicode.fold_full(word)) is some(others) {
       sorted = others.sorted()
@@ -168,19 +169,19 @@ pub fn explain(affixes: Affixes, entries: [Entry], asked: [Text]) -> Report {
   Report { text: parts.join(""), accepts_all }
 }
 
-// `fragments` are the words that are only in compounds. A word with no marks gets no line.
-fn describe_standing(marked: Marks, fragments: Set<Text>, word: Text) -> Text {
+// A word with no marks gets no line.
+fn describe_standing(marked: Marks, only_in_compounds: Set<Text>, word: Text) -> Text {
   proved require not (marked.forbidden.has(word)
     and (marked.keepcase.has(word) or marked.nosuggest.has(word)))
   claim result == standing_line(
     word,
-    fragments.has(word),
+    only_in_compounds.has(word),
     marked.keepcase.has(word),
     marked.nosuggest.has(word),
     marked.forbidden.has(word),
   )
 
-  if fragments.has(word) { return "{word}: only in compounds\n" }
+  if only_in_compounds.has(word) { return "{word}: only in compounds\n" }
   names = Mark.all.filter(mark => marked.words_with(mark).has(word)).map(mark => mark.name)
   if names.is_empty() { "" } else { "{word}: {names.join(", ")}\n" }
 }

@@ -23,7 +23,7 @@ pub type Letter = a | b | c | d
 // How the four flags are spelled. Many of them hold characters that mean something else in a line.
 pub table Spelling | setting: Str   | separator: Str | names: Str {
   letters          | ""             | ""             | "a b c d"
-  marks            | ""             | ""             | "/ \\ # 1"
+  symbols          | ""             | ""             | "/ \\ # 1"
   unicode          | "FLAG UTF-8\n" | ""             | "é / \u{200b} 🚩"
   long             | "FLAG long\n"  | ""             | "ab ba \\/ //"
   number           | "FLAG num\n"   | ","            | "1 11 2 65000"
@@ -184,7 +184,7 @@ fn Language.read_line(self, line: Str) -> ModelLine {
   letters = rest.char_list()
   flags: List<Text> = match @spelling {
     _ if rest.is_empty() => []
-    :letters | :marks | :unicode => letters.map(letter => "{letter}")
+    :letters | :symbols | :unicode => letters.map(letter => "{letter}")
     :long => letters.chunks(2).map(pair => "{pair[0]}{pair[1]}")
     :number => rest.split(',').map(digits => "{digits}")
   }

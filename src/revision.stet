@@ -81,8 +81,9 @@ pub data Revision {
   stem_count: Size,
   added_count: Size,
   removed_count: Size,
-  // For a sync, the words that were removed, in order. Other requests name their own.
-  dropped: List<Text>,
+  // For a sync, the words that `removed_count` counts, in order. It's empty for other requests,
+  // which name their own.
+  removed_words: List<Text>,
   // Words that were to be removed but weren't there, which may be typos.
   not_found: List<Text>,
   // The same, for words that were to be unmarked but had no marks.
@@ -138,8 +139,8 @@ pub fn revise(affixes: Affixes, existing: [Entry], request: Request) -> Revision
 
   // 4. What's reported. No word goes unreported in a sync, and none is reported that didn't go.
   claim if succeeds and request.is_sync {
-    result.dropped.size == result.removed_count and every word: Text {
-      result.dropped.has(word)
+    result.removed_words.size == result.removed_count and every word: Text {
+      result.removed_words.has(word)
         == (accepts(affixes, existing, word) and not file_accepts(affixes, result.file, word))
     }
   }
@@ -349,8 +350,8 @@ fn Request.tally(
   proved require @leads_to(before, after), every word in @add { not @remove.has(word) }
   claim result.file == old file
   claim if @is_sync {
-    result.dropped.size == result.removed_count and every word: Text {
-      result.dropped.has(word) == (before.accepted.has(word) and not after.accepted.has(word))
+    result.removed_words.size == result.removed_count and every word: Text {
+      result.removed_words.has(word) == (before.accepted.has(word) and not after.accepted.has(word))
     }
   }
 
@@ -366,7 +367,7 @@ fn Request.tally(
     stem_count,
     added_count: @add.count(word => not before.accepted.has(word)),
     removed_count: removed.size,
-    dropped: if @is_sync { removed.keys().sorted() } else { [] },
+    removed_words: if @is_sync { removed.keys().sorted() } else { [] },
     not_found: @remove.difference(before.accepted).difference(@give.forbidden).keys(),
     not_marked: @unmark.keys().filter(word => not before.marks.has_word(word)),
   }

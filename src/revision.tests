@@ -197,7 +197,7 @@ test "a second reader finds just the approved words, whatever the stems and flag
   expect_exact(job)
 }
 
-test "every stem of up to three marks is packed exactly, in every style of flag" {
+test "every stem of up to three awkward characters is packed exactly, in every style of flag" {
   suffix = ModelRule {
     flag: :a,
     is_prefix: false,

@@ -14,7 +14,7 @@ pub fn describe(revised: Revision, damage: Text?) -> Text {
     text.add(warning("{word} had no marks, so it wasn't unmarked"))
   }
 
-  for word in revised.dropped { text.add("removed {word}\n") }
+  for word in revised.removed_words { text.add("removed {word}\n") }
 
   words = revised.word_count.with_noun("word", "words")
   stems = revised.stem_count.with_noun("stem", "stems")

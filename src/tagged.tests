@@ -1,13 +1,13 @@
-// The model's marks and compound lines, written from the ticket's words. It calls none of the
-// program's code.
+// The model's marks and compound lines, as README.md gives them under "Marks" and "Compounds". It
+// calls none of the program's code.
 import ./model { Family, Language, ModelLine }
 
-pub table Tag | setting: Str                   | is_mark: Bool {
-  keepcase    | "KEEPCASE"                     | true
-  nosuggest   | "NOSUGGEST"                    | true
-  forbidden   | "FORBIDDENWORD"                | true
-  compound    | "COMPOUNDRULE 1\nCOMPOUNDRULE" | false
-  fragment    | "ONLYINCOMPOUND"               | false
+pub table Tag       | setting: Str                   | is_mark: Bool {
+  keepcase          | "KEEPCASE"                     | true
+  nosuggest         | "NOSUGGEST"                    | true
+  forbidden         | "FORBIDDENWORD"                | true
+  compound          | "COMPOUNDRULE 1\nCOMPOUNDRULE" | false
+  only_in_compounds | "ONLYINCOMPOUND"               | false
 }
 
 pub table Action | adds: Bool | removes: Bool | tag: Tag? {
@@ -31,7 +31,9 @@ pub data TaggedJob {
 // Each word that a line forms, with its tags in order.
 pub type Standings = Map<Text, List<Tag>>
 
-pub fn is_accepted(tags: [Tag]) -> Bool { not (tags.has(:forbidden) or tags.has(:fragment)) }
+pub fn is_accepted(tags: [Tag]) -> Bool {
+  not (tags.has(:forbidden) or tags.has(:only_in_compounds))
+}
 
 pub fn accepted_in(standings: Standings) -> Set<Text> {
   Set.of(standings.filter((_, tags) => is_accepted(tags)).keys())

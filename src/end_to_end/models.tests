@@ -86,7 +86,7 @@ test "expand and explain give each word the marks that the model does" (job: Tag
       explained = run_command("explain job.aff job.dic '{word}'")
       expect explained.exit_code == if is_accepted(tags) { 0 } else { 1 }
       names = tags.filter(tag => tag.is_mark).map(tag => tag.name).join(", ")
-      note = if tags.has(:fragment) { "only in compounds" } else { names }
+      note = if tags.has(:only_in_compounds) { "only in compounds" } else { names }
       last = explained.stdout.lines().last() else panic("a word has an answer")
       if note.is_empty() {
         expect last.starts_with("  ") or last.starts_with("{word}: the stem of ")

@@ -32,7 +32,7 @@ pub proof fn is_sound_if_described(affixes: Affixes, entries: [Entry], lexicon: 
   prove every word: Text {
     if takes(affixes, entries, word, :only_in_compounds) { not lexicon.marks.has_word(word) }
   } by {
-    fragment_is_a_stem(affixes, entries, word)
+    is_a_stem_if_only_in_compounds(affixes, entries, word)
   }
 
   prove every word: Text {
@@ -62,7 +62,7 @@ proof fn compound_has_no_marks(affixes: Affixes, entries: [Entry], entry: Entry)
   }
 }
 
-proof fn fragment_is_a_stem(affixes: Affixes, entries: [Entry], word: Text) {
+proof fn is_a_stem_if_only_in_compounds(affixes: Affixes, entries: [Entry], word: Text) {
   require takes(affixes, entries, word, :only_in_compounds)
   require every entry in entries { stem_file.are_supported(affixes, entry.flags) }
   claim any entry in entries { entry.stem == word and entry.is_compound(affixes) }
