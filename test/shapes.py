@@ -1,51 +1,21 @@
 #!/usr/bin/env python3
 """Checks that the time to pack goes by the number of words, and not by the shape of their families.
-Each shape is timed against as many words in small families, under the same rules, for a first pack
-and for an update. These are CPU times, so a busy machine makes no difference. The argument is the
-number of words."""
+The argument is the number of words for `check_shape`."""
 import itertools
-import os
 import random
-import resource
-import subprocess
 import sys
+
+from harness import CYRILLIC, check_as_quick, letters, run, run_on, write
 
 WORDS = int(sys.argv[1]) if len(sys.argv) > 1 else 50_000
 AFFIXES = 2000
 
 
-def letters(count):
-    return "".join(random.choices("abcdefghiklmnoprstuvyz", k=count))
-
-
-def write(path, lines):
-    with open(path, "w") as file:
-        file.writelines(line + "\n" for line in lines)
-
-
-def cpu_time():
-    usage = resource.getrusage(resource.RUSAGE_CHILDREN)
-    return usage.ru_utime + usage.ru_stime
-
-
-def run(command, *arguments, limit=None):
-    """Returns what the command printed, and the CPU time that it took. It's stopped at the limit."""
-    def set_limit():
-        resource.setrlimit(resource.RLIMIT_CPU, (int(limit) + 1,) * 2)
-
-    start = cpu_time()
-    done = subprocess.run([os.environ["PROGRAM"], command, "rules.aff", *arguments],
-                          capture_output=True, text=True, preexec_fn=limit and set_limit)
-    taken = cpu_time() - start
-    assert limit is None or taken < limit, f"it took over {limit:.1f} s"
-    assert done.returncode == 0, done.stderr
-    return done.stdout, taken
-
-
-def check(side, group_size, per_stem, twist=None):
+def check_shape(side, group_size, per_stem, twist=None):
     """Each stem has `per_stem` of the affixes, which are in groups of `group_size`. A twist gives
     each group a twin that makes it needless, or each stem an affix on the other side, which joins
-    all, some or none of the others."""
+    all, some or none of the others. A first pack and an update are timed against as many words in
+    small families, under the same rules."""
     print(f"{side} in groups of {group_size}, {per_stem} on a stem, twist: {twist}", flush=True)
 
     def add(affix, word, side=side):
@@ -69,20 +39,48 @@ def check(side, group_size, per_stem, twist=None):
 
     stems = [letters(7) for _ in range(len(words) // 2)]
     write("words.txt", stems + [add("q", stem) for stem in stems])
-    limit = 8 * run("pack", "--add", "words.txt")[1] + 0.5
+    limit = 8 * run("pack", "--add", "words.txt").seconds + 0.5
 
     write("words.txt", words)
-    _, first = run("pack", "--add", "words.txt", "--out", "out.dic", "--replace", limit=limit)
-    _, update = run("pack", "out.dic", "--add-word", "new", "--out", "out.dic", limit=limit)
-    assert run("expand", "out.dic", limit=limit)[0].split() == sorted(words | {"new"})
-    print(f"  {first:.1f} s to pack, and {update:.1f} s to update, of {limit:.1f} s allowed")
+    run("pack", "--add", "words.txt", "--out", "out.dic", "--replace", limit=limit)
+    run("pack", "out.dic", "--add-word", "new", "--out", "out.dic", limit=limit)
+    assert run("expand", "out.dic", limit=limit).stdout.split() == sorted(words | {"new"})
+
+
+def check_many_flags():
+    """Ten stems with 500 flags each should cost about as much as 1,000 stems with five."""
+    flags = [first + second for first in "ABCDEFGHIJKLMNOPQRST" for second in "abcdefghijklmnopqrstuvwxy"]
+    rules = ["FLAG long"]
+    for flag in flags:
+        rules += [f"SFX {flag} Y 1", f"SFX {flag} 0 {flag.lower()}"]
+
+    few = run_on(rules, [f"stem{index}/{''.join(flags[:5])}" for index in range(1000)], "pack")
+    stems = [f"stem{index}/{''.join(flags)}" for index in range(10)]
+    many = run_on(rules, stems, "pack")
+    assert many.stdout == "".join(line + "\n" for line in ["10", *stems])
+    check_as_quick(many, few, "with many flags")
+
+
+def check_incomplete_families():
+    """A group of 2,000 that no stem can take should cost little more than a group of its first 20."""
+    endings = [letters(5, CYRILLIC) for _ in range(2000)]
+    write("words.txt", [stem + end for stem in [letters(7, CYRILLIC) for _ in range(25_000)]
+                        for end in ["", *random.sample(endings[:20], 3)]])
+    rules = [f"SFX 1 0 {end} ." for end in endings]
+    few = run_on(["SFX 1 Y 20", *rules[:20]], [], "pack", "--add", "words.txt")
+    many = run_on(["SFX 1 Y 2000", *rules], [], "pack", "--add", "words.txt")
+    assert many.stdout == few.stdout
+    check_as_quick(many, few, "with a large group")
 
 
 random.seed(1)
 for side, twist in itertools.product(["SFX", "PFX"], [None, "twins", "all", "some", "none"]):
-    check(side, 1, random.randint(100, 1000), twist)
+    check_shape(side, 1, random.randint(100, 1000), twist)
 
 # These stems have one of a large group's affixes, a few, many, all but one and all.
 for side, group_size in itertools.product(["SFX", "PFX"], [AFFIXES, random.randint(100, 1000)]):
     for per_stem in 1, random.randint(2, 5), random.randint(20, 1000), AFFIXES - 1, AFFIXES:
-        check(side, group_size, per_stem, random.choice([None, "some"]))
+        check_shape(side, group_size, per_stem, random.choice([None, "some"]))
+
+check_many_flags()
+check_incomplete_families()
