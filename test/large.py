@@ -1,12 +1,13 @@
 #!/usr/bin/env python3
 """Packs and edits a large list with the built program, and checks each result with an expander
 of its own. The argument is the number of word families."""
-import os
 import random
 import re
-import subprocess
 import sys
-import time
+
+from harness import read, run, write
+
+FAMILIES = int(sys.argv[1]) if len(sys.argv) > 1 else 20_000
 
 # Each rule is (strip, add, condition).
 PREFIXES = {"U": [("", "un", ".")], "A": [("", "re", ".")], "P": [("", "pre", ".")],
@@ -21,6 +22,10 @@ SUFFIXES = {
     "M": [("", "'s", ".")],
 }
 ALONE = "IB"  # These flags don't combine.
+
+# The odd numbers are only in compounds, and the even ones are accepted.
+COMPOUNDS = [f"{number}/{'tc' if number % 2 else 'n'}" for number in range(FAMILIES)]
+NUMBERS = {str(number) for number in range(0, FAMILIES, 2)}
 
 
 def suffixed(word, flags):
@@ -40,106 +45,129 @@ def forms(stem, flags):
     return {stem}.union(suffixed(stem, flags), prefixed(stem, flags), *both)
 
 
-def read(path):
-    with open(path, encoding="utf-8") as file:
-        return file.read().splitlines()
+def printed(command, *arguments):
+    """Returns the lines that a command prints for the dictionary, which is always out.dic."""
+    return run(command, "out.dic", *arguments).stdout.splitlines()
 
 
-def write(path, lines):
-    with open(path, "w", encoding="utf-8") as file:
-        file.writelines(line + "\n" for line in lines)
-
-
-def run(*arguments, stderr=None):
-    start = time.monotonic()
-    done = subprocess.run([os.environ["PROGRAM"], *arguments], stdout=subprocess.PIPE, stderr=stderr,
-                          check=True)
-    print(f"{arguments[0]} took {time.monotonic() - start:.2f} s")
-    return done.stdout.decode().splitlines()
-
-
-def check(approved):
+def check_words(approved):
     """Returns the number of stems."""
     count, *lines = read("out.dic")
     assert int(count) == len(lines)
     assert set().union(*(forms(*line.partition("/")[::2]) for line in lines)) == approved
-    assert run("expand", "rules.aff", "out.dic") == sorted(approved)
+    assert printed("expand") == sorted(approved)
     return len(lines)
 
 
-rules = ["SET UTF-8", "KEEPCASE K", "NOSUGGEST !", "FORBIDDENWORD F", "ONLYINCOMPOUND c",
-         "COMPOUNDRULE 1", "COMPOUNDRULE n*t"]
-for side, groups in ("PFX", PREFIXES), ("SFX", SUFFIXES):
-    for flag, group in groups.items():
-        rules.append(f"{side} {flag} {'N' if flag in ALONE else 'Y'} {len(group)}")
-        rules += [f"{side} {flag} {strip or 0} {add} {condition}" for strip, add, condition in group]
-write("rules.aff", rules)
+def write_rules():
+    rules = ["SET UTF-8", "KEEPCASE K", "NOSUGGEST !", "FORBIDDENWORD F", "ONLYINCOMPOUND c",
+             "COMPOUNDRULE 1", "COMPOUNDRULE n*t"]
+    for side, groups in ("PFX", PREFIXES), ("SFX", SUFFIXES):
+        for flag, group in groups.items():
+            rules.append(f"{side} {flag} {'N' if flag in ALONE else 'Y'} {len(group)}")
+            rules += [f"{side} {flag} {strip or 0} {add} {condition}" for strip, add, condition in group]
+    write("rules.aff", rules)
 
-random.seed(1)
-families = int(sys.argv[1]) if len(sys.argv) > 1 else 20_000
-approved = set()
-for _ in range(families):
-    stem = "".join(random.choices("abcdeeéghiklmnoprstuxy", k=random.randint(3, 9)))
-    stem = random.choice([stem, stem, stem.upper(), stem.title()])
-    approved |= forms(stem, [flag for flag in [*PREFIXES, *SUFFIXES] if random.random() < 0.3])
 
-write("words.txt", random.sample(sorted(approved), len(approved)))
-run("pack", "rules.aff", "--add", "words.txt", "-o", "out.dic")
-stems = check(approved)
-assert stems <= families, "it should do as well as the stems that made the list"
+def draw_words():
+    words = set()
+    for _ in range(FAMILIES):
+        stem = "".join(random.choices("abcdeeéghiklmnoprstuxy", k=random.randint(3, 9)))
+        stem = random.choice([stem, stem, stem.upper(), stem.title()])
+        words |= forms(stem, [flag for flag in [*PREFIXES, *SUFFIXES] if random.random() < 0.3])
+    return words
 
-# Removing a tenth of the words leaves gaps in many families.
-removed = random.sample(sorted(approved), len(approved) // 10)
-write("removed.txt", removed)
-run("pack", "rules.aff", "out.dic", "--remove", "removed.txt", "-o", "out.dic")
-approved -= set(removed)
-assert check(approved) <= stems + len(removed) * 2
 
-packed = read("out.dic")
-assert run("pack", "rules.aff", "out.dic") == packed, "packing again should change nothing"
-assert run("explain", "rules.aff", "out.dic", min(approved))[0].startswith(min(approved) + ": ")
+def check_packing(words):
+    """Makes the dictionary from a shuffled list, and returns its number of stems."""
+    write("words.txt", random.sample(sorted(words), len(words)))
+    run("pack", "--add", "words.txt", "-o", "out.dic")
+    stems = check_words(words)
+    assert stems <= FAMILIES, "it should do as well as the stems that made the list"
+    return stems
 
-# Marks split the families further, among as many compound lines as there are families.
-compounds = [f"{number}/{'tc' if number % 2 else 'n'}" for number in range(families)]
-write("out.dic", [str(len(packed) - 1 + len(compounds)), *packed[1:], *compounds])
-keepcase, nosuggest = (set(random.sample(sorted(approved), len(approved) // 3)) for _ in range(2))
-forbidden = set(removed) | set(sorted(approved - keepcase - nosuggest)[::10])
-marked = {"keepcase": keepcase, "nosuggest": nosuggest, "forbidden": forbidden}
-for mark, words in marked.items():
-    write(mark, words)
-run("pack", "rules.aff", "out.dic", "-o", "out.dic",
-    "--keepcase", "keepcase", "--nosuggest", "nosuggest", "--forbid", "forbidden")
 
-lines = read("out.dic")[1:]
-assert set(lines) >= set(compounds)
-for line in lines:
-    stem, _, flags = line.partition("/")
-    for word in forms(stem, flags):
-        assert [word in words for words in marked.values()] == [flag in flags for flag in "K!F"], line
-for mark, words in marked.items():
-    assert run("expand", "rules.aff", "out.dic", "--only", mark) == sorted(words)
-numbers = {str(number) for number in range(0, families, 2)}
-assert run("expand", "rules.aff", "out.dic") == sorted((approved - forbidden) | numbers)
-assert run("explain", "rules.aff", "out.dic", min(keepcase - nosuggest))[-1].endswith(": keepcase")
+def check_removing(words, stems):
+    """Removing a tenth of the words leaves gaps in many families. Returns the words that are left."""
+    removed = random.sample(sorted(words), len(words) // 10)
+    write("removed.txt", removed)
+    run("pack", "out.dic", "--remove", "removed.txt", "-o", "out.dic")
+    approved = words - set(removed)
+    assert check_words(approved) <= stems + len(removed) * 2
+    assert printed("pack") == read("out.dic"), "packing again should change nothing"
+    assert printed("explain", min(approved))[0].startswith(min(approved) + ": ")
+    return approved
 
-# Clearing every mark, and adding back what was only forbidden, gives the lines that there were.
-write("back", approved & forbidden)
-unmarked = run("pack", "rules.aff", "out.dic", "--add", "back", "--unmark", "forbidden",
-               "--unmark", "keepcase", "--unmark", "nosuggest")
-assert sorted(unmarked[1:]) == sorted(packed[1:] + compounds)
 
-# A sync to half of the words and some new ones reports the other half, and keeps the marks.
-kept = set(random.sample(sorted(approved - forbidden), len(approved) // 2))
-listed = kept | numbers | {f"new-{number}" for number in range(families)}
-write("words.txt", listed)
-with open("report", "w") as report:
-    run("pack", "rules.aff", "out.dic", "--sync", "words.txt", "-o", "out.dic", stderr=report)
-gone = sorted(approved - forbidden - kept)
-*reported, summary = read("report")
-assert reported == [f"removed {word}" for word in gone]
-assert summary.endswith(f"({families:,} added, {len(gone):,} removed)")
-assert run("expand", "rules.aff", "out.dic") == sorted(listed)
-assert set(read("out.dic")) >= set(compounds)
-for mark, words in marked.items():
-    left = words if mark == "forbidden" else words & kept
-    assert run("expand", "rules.aff", "out.dic", "--only", mark) == sorted(left)
+def add_compounds():
+    """Adds as many compound lines as there are families, and returns all the dictionary's lines."""
+    lines = read("out.dic")[1:] + COMPOUNDS
+    write("out.dic", [str(len(lines)), *lines])
+    return lines
+
+
+def check_marking(approved, removed):
+    """Marks split the families further. Returns each mark's words, and leaves a list of them in a
+    file with the mark's name."""
+    keepcase, nosuggest = (set(random.sample(sorted(approved), len(approved) // 3)) for _ in range(2))
+    forbidden = removed | set(sorted(approved - keepcase - nosuggest)[::10])
+    marked = {"keepcase": keepcase, "nosuggest": nosuggest, "forbidden": forbidden}
+    for mark, words in marked.items():
+        write(mark, words)
+    run("pack", "out.dic", "-o", "out.dic",
+        "--keepcase", "keepcase", "--nosuggest", "nosuggest", "--forbid", "forbidden")
+
+    lines = read("out.dic")[1:]
+    assert set(lines) >= set(COMPOUNDS)
+    for line in lines:
+        stem, _, flags = line.partition("/")
+        for word in forms(stem, flags):
+            assert [word in words for words in marked.values()] == [flag in flags for flag in "K!F"], line
+    for mark, words in marked.items():
+        assert printed("expand", "--only", mark) == sorted(words)
+    assert printed("expand") == sorted((approved - forbidden) | NUMBERS)
+    assert printed("explain", min(keepcase - nosuggest))[-1].endswith(": keepcase")
+    return marked
+
+
+def check_unmarking(approved, marked, unmarked_lines):
+    """Clearing every mark, and adding back what was only forbidden, gives the lines that there were.
+    This saves nothing."""
+    write("back", approved & marked["forbidden"])
+    _, *lines = printed("pack", "--add", "back", "--unmark", "forbidden",
+                        "--unmark", "keepcase", "--unmark", "nosuggest")
+    assert sorted(lines) == sorted(unmarked_lines)
+
+
+def check_syncing(approved, marked):
+    """A sync to half of the words and some new ones reports the other half, and keeps the marks."""
+    accepted = approved - marked["forbidden"]
+    kept = set(random.sample(sorted(accepted), len(approved) // 2))
+    listed = kept | NUMBERS | {f"new-{number}" for number in range(FAMILIES)}
+    write("words.txt", listed)
+    synced = run("pack", "out.dic", "--sync", "words.txt", "-o", "out.dic")
+    gone = sorted(accepted - kept)
+    *reported, summary = synced.stderr.splitlines()
+    assert reported == [f"removed {word}" for word in gone]
+    assert summary.endswith(f"({FAMILIES:,} added, {len(gone):,} removed)")
+    assert printed("expand") == sorted(listed)
+    assert set(read("out.dic")) >= set(COMPOUNDS)
+    for mark, words in marked.items():
+        left = words if mark == "forbidden" else words & kept
+        assert printed("expand", "--only", mark) == sorted(left)
+
+
+def main():
+    """Each step starts from the dictionary that the one before it left."""
+    random.seed(1)
+    write_rules()
+    words = draw_words()
+    stems = check_packing(words)
+    approved = check_removing(words, stems)
+    unmarked_lines = add_compounds()
+    marked = check_marking(approved, words - approved)
+    check_unmarking(approved, marked, unmarked_lines)
+    check_syncing(approved, marked)
+
+
+main()
