@@ -62,6 +62,20 @@ def check_pair(command, one, other):
     assert "pipe" not in run(naming("/dev/null", "/dev/null"))[2], command
 
 
+def check_both_marks():
+    """One file can give its words two marks, and two pipes can give one each, but one pipe can't."""
+    def marking(keepcase, nosuggest):
+        return ["pack", "RULES", "--keepcase", keepcase, "--nosuggest", nosuggest]
+
+    assert run(marking("first", "first"))[:2] == (0, "1\nnpm/K!\n")
+    pipe = pipe_of("first")
+    piped = run(marking(f"/dev/fd/{pipe}", "/dev/stdin"), pass_fds=[pipe], input=FILES["second"])
+    os.close(pipe)
+    assert piped[:2] == (0, "2\ncaches/!\nnpm/K\n")
+    for name in "/dev/stdin", "/dev/fd/0":
+        check_refused(marking("/dev/stdin", name), name, input=FILES["first"])
+
+
 for name, text in FILES.items():
     pathlib.Path(name).write_text(text)
 os.mkfifo("fifo")
@@ -80,3 +94,4 @@ for out in [], ["--out", "out.dic", "--replace"]:
 
 check_pair(["expand", "RULES", "DICTIONARY"], "RULES", "DICTIONARY")
 check_pair(["explain", "RULES", "DICTIONARY", "npm"], "RULES", "DICTIONARY")
+check_both_marks()

@@ -42,21 +42,6 @@ diff winners out
 expect_exit 2 "$PROGRAM" pack en.aff --add-word "$(printf 'caf\351')"
 expect_text err 'a word has to be UTF-8'
 
-# A pipe can't be named twice, but a file can, and two pipes work together.
-printf 'SET UTF-8\nKEEPCASE K\nNOSUGGEST !\nFORBIDDENWORD F\n' > marks.aff
-for second in /dev/stdin /dev/fd/0; do
-  echo npm | expect_exit 2 "$PROGRAM" pack marks.aff --keepcase /dev/stdin --nosuggest $second
-  expect_text err "$second"
-  expect_text err 'a pipe can be read only once'
-  [ ! -s out ]
-done
-
-echo npm > names.txt
-expect_exit 0 "$PROGRAM" pack marks.aff --keepcase names.txt --nosuggest names.txt
-printf '1\nnpm/K!\n' | diff - out
-echo a | { echo b | expect_exit 0 "$PROGRAM" pack marks.aff --keepcase /dev/fd/3 --nosuggest /dev/stdin; } 3<&0
-printf '2\na/K\nb/!\n' | diff - out
-
 expect_exit 2 "$PROGRAM" expand en.aff missing
 expect_text err 'no such file or folder'
 
