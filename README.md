@@ -1,114 +1,63 @@
 # affixpack
 
-Packs a plain word list into a Hunspell dictionary: stems with flags that accept exactly the same
-words. It reads the prefix and suffix rules (.aff), and never changes them.
+affixpack keeps a spelling dictionary in step with a plain list of approved words. It's for writers
+whose checker reads Hunspell's two files. The rules file (.aff) has groups of prefixes and suffixes,
+and names each group by a flag. The dictionary (.dic) has stems with flags, so that the one line
+`cache/DGS` stands for `cache`, `cached`, `caching` and `caches`.
 
-    affixpack pack RULES [DICTIONARY] [--add LIST] [--remove LIST] [--sync LIST]
-                   [--keepcase LIST] [--nosuggest LIST] [--forbid LIST] [--unmark LIST]
-                   [--out FILE [--replace]]
-    affixpack expand RULES DICTIONARY [--only MARK]
-    affixpack explain RULES DICTIONARY WORD...
+You give affixpack the rules and the words. It chooses stems and flags that accept exactly those words,
+in the capitalization that you gave them. It never changes the rules.
 
-Each option that takes a list, except `--sync`, has a twin for one word, such as `--add-word WORD`.
+## Packing a list
 
-To build it, run `stet build`, and put tmp/main on your PATH as `affixpack`.
+Run these commands from the top of a checkout. The first builds the program as tmp/main, which you can
+later put on your PATH as `affixpack`. The second packs a list, which has one word on each line.
 
-## An example
-
-    $ affixpack pack example/en.aff --add example/words.txt --out tech.dic
+    $ stet build
+    $ tmp/main pack example/en.aff --add example/words.txt --out tmp/tech.dic
     15 words in 5 stems (15 added, 0 removed)
-    $ cat tech.dic
+    $ cat tmp/tech.dic
     5
     API/S
     TCP\/IP
     cache/DGS
     deploy/DRS
     query/S
-    $ affixpack explain example/en.aff tech.dic redeployed apis
-    redeployed: formed from deploy/DRS
-      deploy -> deployed: suffix D adds "ed", as the word ends with [aeiou]y (rules line 18)
-      deployed -> redeployed: prefix R adds "re" (rules line 7)
-    apis: not in the dictionary, which has APIs
 
-Removing `redeploys` splits its family, since R and S on one stem would bring it back:
+To update a dictionary, name it after the rules and again at `--out`. Here we remove `redeploys`. That
+splits its family, since R and S on one stem would bring the word back. `expand` prints every word
+that a dictionary accepts, and shows that the relatives are still there.
 
-    $ affixpack pack example/en.aff tech.dic --remove-word redeploys --out tech.dic
+    $ tmp/main pack example/en.aff tmp/tech.dic --remove-word redeploys --out tmp/tech.dic
     14 words in 6 stems (0 added, 1 removed)
-    $ grep deploy tech.dic
+    $ grep deploy tmp/tech.dic
     deploy/DS
     redeploy/D
-    $ affixpack expand example/en.aff tech.dic | grep deploy
+    $ tmp/main expand example/en.aff tmp/tech.dic | grep deploy
     deploy
     deployed
     deploys
     redeploy
     redeployed
 
-## Using it
+`explain` shows how a word is formed, or says that it isn't there.
 
-- A list has one word on each line. The options that name words or lists can be repeated.
-- A list is refused as a dictionary if its first line is a number in digits that equals the count of
-  its other lines, blank ones aside. To merge two dictionaries, `expand` one and add that list. Its
-  marks need a list each, from `expand --only`, and its compound lines have to be copied by hand.
-  This rule can't always tell them apart. A dictionary with a wrong count still passes as a list,
-  so its count and lines such as `API/S` become words. A real list that fits the rule, such as `1` and
-  `API`, or `0` alone, is refused: move the number down, or give it by `--add-word` or `--remove-word`.
-- `pack` starts from DICTIONARY, or from nothing if you name none. It prints the new dictionary, or
-  replaces the file that `--out` names. To update a dictionary, name it in both places. Another
-  path or a link to the same file will do.
-- `pack` refuses RULES that have neither a PFX or SFX rule nor a line that says just `SET UTF-8`,
-  spaces aside. So a word list can't take their place if you leave them out. That's all it can tell:
-  any file with one such line passes, even another language's rules, or yours cut short between two
-  groups. `expand` and `explain` don't ask for either.
-- If `--out` names any other file that isn't empty, `pack` refuses. To discard that file's words, as
-  when you rebuild a dictionary from a list, give `--replace`.
-- `pack` refuses to add a word that Hunspell would never match, and never changes one to make it fit.
-  A dictionary that already has such words keeps them, and you can explain and remove them. They are:
-  - A word that contains FROM, taken literally, if the rules have `ICONV FROM TO` and the two differ.
-    With `ICONV ’ '`, add `don't` and not `don’t`.
-  - A word that isn't all ASCII, if the rules have no SET line. Add `SET UTF-8` to them.
-  - A word with a zero-width space (U+200B), a word joiner (U+2060) or a soft hyphen (U+00AD).
-- Any input can be a pipe, such as `/dev/stdin`. But a pipe can be read only once, so every command
-  refuses one that's named for two inputs, even by two names. An ordinary file can be named twice.
-- Write a word that begins with a dash as `--add-word=--force`, or for `explain`, after `--`.
-- The output is sorted, and depends only on the rules, the words, their marks and the compound lines,
-  so it suits version control.
-- The exit code is 0 for success, 1 if `explain` is given a word that isn't accepted, and 2 for a
-  bad file or argument. A mistake in a file is reported with its line.
-- Files are UTF-8. The rules may use PFX, SFX, FULLSTRIP and any FLAG style. Affixes of affixes, flag
-  aliases and stem flags other than those below are refused. NOTES.md has the details.
-- Words are exact spellings. Your checker may be more lenient by itself, as in accepting `Cache`
-  because it has `cache`.
+    $ tmp/main explain example/en.aff tmp/tech.dic deployed apis
+    deployed: formed from deploy/DS
+      deploy -> deployed: suffix D adds "ed", as the word ends with [aeiou]y (rules line 18)
+    apis: not in the dictionary, which has APIs
 
-## Speed
-
-A million words pack in seconds, with about 500 MB of memory, even if there are thousands of rules.
-If marks split them into a million lines, it takes about 1 GB. An update packs every word again, so
-it takes about as long. These times are for a million words on one machine, and yours may take twice
-as long:
-
-| Rules | Words | First pack | Adding a word |
-|-|-|-|-|
-| English | about five in a family | 4.3 s | 4.1 s |
-| 2,000 flags of one suffix each | 200, 500 or 2,000 suffixes on each stem | 2.9 s | 2.8 s |
-| One flag of 2,000 suffixes | three of them on each stem | 2.3 s | 2.0 s |
-| The same | all of them on each stem | 2.2 s | 2.1 s |
-
-These shapes are still slow:
-
-| Shape | First pack | Adding a word |
-|-|-|-|
-| Stems take a large group, but few of its rules' conditions fit each: 5 of 2,000 | 44 s | 50 s |
-| Stems have many prefix flags and many suffix flags that don't go together: 200 of each | 62 s | 65 s |
-| Many flags form the same word: 200 that each add `s`. This also takes 11 GB | 77 s | 76 s |
+What's proved is that `pack` gives exactly the words that you asked for, and that `expand` and `explain`
+tell the truth about them. That the result is small, and that saving it survives a crash, is only
+tested. "How sure it is", below, has the whole answer.
 
 ## Keeping to one list
 
 If the writers keep all their words in one list, `--sync` brings the dictionary into line with it.
-Here the list no longer has `query` or `queries`, but still has `redeploys`, which we removed above:
+Here the list no longer has `query` or `queries`, but still has `redeploys`, which we removed above.
 
-    $ grep -v quer example/words.txt > words.txt
-    $ affixpack pack example/en.aff tech.dic --sync words.txt --out tech.dic
+    $ grep -v quer example/words.txt > tmp/words.txt
+    $ tmp/main pack example/en.aff tmp/tech.dic --sync tmp/words.txt --out tmp/tech.dic
     removed queries
     removed query
     13 words in 4 stems (1 added, 2 removed)
@@ -128,12 +77,41 @@ Here the list no longer has `query` or `queries`, but still has `redeploys`, whi
   you can keep them in a second list.
 - Name the dictionary as DICTIONARY to keep its marks. With none, a sync starts from nothing.
 
+## Using it
+
+    affixpack pack RULES [DICTIONARY] [--add LIST] [--remove LIST] [--sync LIST]
+                   [--keepcase LIST] [--nosuggest LIST] [--forbid LIST] [--unmark LIST]
+                   [--out FILE [--replace]]
+    affixpack expand RULES DICTIONARY [--only MARK]
+    affixpack explain RULES DICTIONARY WORD...
+
+- `pack` starts from DICTIONARY, or from nothing if you name none. It prints the new dictionary, or
+  replaces the file that `--out` names. To update a dictionary, name it in both places. Another
+  path or a link to the same file will do.
+- To discard the words of some other file at `--out`, as when you rebuild a dictionary from a list,
+  give `--replace`.
+- Each option that takes a list, except `--sync`, has a twin for one word, such as `--add-word WORD`.
+  The options that name words or lists can be repeated.
+- Write a word that begins with a dash as `--add-word=--force`, or for `explain`, after `--`.
+- To merge two dictionaries, `expand` one and add that list. Its marks need a list each, from
+  `expand --only`, and its compound lines have to be copied by hand.
+- Files are UTF-8, and any input can be a pipe, such as `/dev/stdin`.
+- Words are exact spellings. Your checker may be more lenient by itself, as in accepting `Cache`
+  because it has `cache`.
+- The output is sorted, and depends only on the rules, the words, their marks and the compound lines,
+  so it suits version control.
+- The exit code is 0 for success, 1 if `explain` is given a word that isn't accepted, and 2 for a
+  bad file or argument. A mistake in a file is reported with its line.
+
 ## Marks
 
-The flags that KEEPCASE, NOSUGGEST and FORBIDDENWORD declare in the rules are the marks `keepcase`,
-`nosuggest` and `forbidden`. A word takes every mark of the lines whose stem it is, or if there are
-none, of the lines that form it. A forbidden word isn't accepted, and has no other mark. So with
-`cache/S` and `caches/F`, only `cache` is accepted.
+A mark tells the checker to treat a word specially. It accepts a `keepcase` word only in its own case,
+never suggests a `nosuggest` word, and rejects a `forbidden` one. The rules have to declare a flag for
+each mark that you use, with a KEEPCASE, NOSUGGEST or FORBIDDENWORD line such as `FORBIDDENWORD F`.
+
+A word takes every mark of the lines whose stem it is, or if there are none, of the lines that form
+it. A forbidden word isn't accepted, and has no other mark. So with `cache/S` and `caches/F`, only
+`cache` is accepted.
 
 | Option of `pack` | What it does to a word |
 |-|-|
@@ -160,11 +138,73 @@ to remove or mark the stem, or to add it if it isn't accepted.
 
 **The compounds themselves aren't expanded or explained.** Your checker may accept `21st` from such
 lines, but `expand` doesn't print it, and `explain` says that it isn't in the dictionary. Nor can
-`--remove` take it out. Here and below, "accepted" is only about the words that single lines form.
+`--remove` take it out. On this page, "accepted" is only about the words that single lines form.
+
+## What it refuses
+
+A run that's refused says why, and leaves your files as they were. Beside the refusals above, there are
+these. NOTES.md has the finer rules, and more of the mistakes in a file that the program can't see.
+
+- **It won't overwrite another file.** If `--out` names a file that isn't DICTIONARY and isn't empty,
+  `pack` refuses unless you give `--replace`.
+- **It won't add a word that Hunspell would never match,** and never changes one to make it fit.
+  A dictionary that already has such words keeps them, and you can explain and remove them. They are:
+  - A word that contains FROM, taken literally, if the rules have `ICONV FROM TO` and the two differ.
+    With `ICONV ’ '`, add `don't` and not `don’t`.
+  - A word that isn't all ASCII, if the rules have no SET line. Add `SET UTF-8` to them.
+  - A word with a zero-width space (U+200B), a word joiner (U+2060) or a soft hyphen (U+00AD).
+- **It won't take a dictionary for a list.** A list is refused if its first line is a number in digits
+  that equals the count of its other lines, blank ones aside. This rule can't always tell them apart.
+  A dictionary with a wrong count still passes as a list, so its count and lines such as `API/S` become
+  words. A real list that fits the rule, such as `1` and `API`, or `0` alone, is refused: move the
+  number down, or give it by `--add-word` or `--remove-word`.
+- **It won't take a list for the rules,** as it otherwise might if you left them out. `pack` refuses
+  RULES that have neither a PFX or SFX rule nor a line that says just `SET UTF-8`, spaces aside. That's
+  all it can tell: any file with one such line passes, even another language's rules, or yours cut
+  short between two groups. `expand` and `explain` don't ask for either.
+- **It won't read a pipe twice.** Every command refuses a pipe that's named for two inputs, even by two
+  names. An ordinary file can be named twice.
+- **It doesn't support all of Hunspell's format.** The rules may use PFX, SFX, FULLSTRIP and any FLAG
+  style. Affixes of affixes and flag aliases are refused, and so is a flag on a stem that isn't for a
+  group, a mark or compounds.
+
+## Speed
+
+A million words pack in seconds, with about 500 MB of memory, even if there are thousands of rules.
+If marks split them into a million lines, it takes about 1 GB. An update packs every word again, so
+it takes about as long. These times are for a million words on one machine, and yours may take twice
+as long:
+
+| Rules | Words | First pack | Adding a word |
+|-|-|-|-|
+| English | about five in a family | 4.3 s | 4.1 s |
+| 2,000 flags of one suffix each | 200, 500 or 2,000 suffixes on each stem | 2.9 s | 2.8 s |
+| One flag of 2,000 suffixes | three of them on each stem | 2.3 s | 2.0 s |
+| The same | all of them on each stem | 2.2 s | 2.1 s |
+
+These shapes are still slow:
+
+| Shape | First pack | Adding a word |
+|-|-|-|
+| Stems take a large group, but few of its rules' conditions fit each: 5 of 2,000 | 44 s | 50 s |
+| Stems have many prefix flags and many suffix flags that don't go together: 200 of each | 62 s | 65 s |
+| Many flags form the same word: 200 that each add `s`. This also takes 11 GB | 77 s | 76 s |
 
 ## How sure it is
 
-**Proved,** from the text of the files to the text that's printed or handed over to be saved:
+**When `pack` succeeds, the new dictionary has exactly the words and marks that you asked for.** No word
+is lost, and no extra one slips in. That's proved, which means that it has been checked for every
+possible input and not just for examples. So is the truth of what `expand` and `explain` print.
+
+The proofs take the rules as the program read them, and most of that reading is only tested. So are
+the messages, the size of the result, the speed, and that a crash or a second run can't damage the
+saved file. Nothing has been compared with Hunspell itself, and no proof can tell that you named the
+wrong file. The rest of this section gives the details.
+
+### What is proved
+
+These hold from the text of the files to the text that's printed or handed over to be saved.
+
 - The dictionary that `pack` makes accepts exactly the old words and the added ones, less the removed
   ones, in the same capitalization. So there are no extras, and no relative is lost. Every list and
   word that's given counts, and the next run can read the result.
@@ -187,7 +227,7 @@ lines, but `expand` doesn't print it, and `explain` says that it isn't in the di
 - No dictionary is made from RULES that have neither a rule nor a line that says just `SET UTF-8`.
 - No dictionary is made for a request that:
   - both adds and removes a word, or adds one that's still forbidden;
-  - adds or marks a word that Hunspell would never match, of the three kinds under "Using it";
+  - adds or marks a word that Hunspell would never match, of the three kinds under "What it refuses";
   - gives a mark that can't be written, or changes a compound line's stem.
 - A list or a dictionary is refused if it breaks the format in NOTES.md, which is stricter than
   Hunspell's. A list is also refused if its first line counts its others, or if it adds or marks a word
@@ -197,7 +237,8 @@ lines, but `expand` doesn't print it, and `explain` says that it isn't in the di
 These claims don't go through the program's own reader of dictionaries. src/meaning.stet says what a
 dictionary's text stands for, and src/promises.stet says what each command does.
 
-**Where the proofs stop:**
+### Where the proofs stop
+
 - They take each file as it is now, even if it was cut short or is the wrong one.
   - A list that was cut short gets no warning, unless it's to be synced and ends in a word's line.
   - If DICTIONARY was cut short, `pack` warns you, which is only tested. `expand` and `explain` don't.
@@ -220,13 +261,18 @@ dictionary's text stands for, and src/promises.stet says what each command does.
 - The meaning of the two formats is our reading of Hunspell's. The tests compare with separate
   models of it, and not with Hunspell itself.
 
-**Checked on every run of `pack`:** before anything is written, the new dictionary's text is read back
+### What every run of `pack` checks
+
+Before anything is written, the new dictionary's text is read back
 and expanded, and has to give the approved words, their marks and the compound lines. If it ever didn't,
 the program would stop with code 101. It's proved that this check always passes, and no other proof
 depends on it. Also, before a line drops the flags that it doesn't need, each word that it would lose
 has to have another line. That check would stop the program too, and it's only tested that it passes.
 
-**Only tested:**
+### What is only tested
+
+Tests check the following on examples and on generated inputs, but nothing proves it.
+
 - That a crash or a failing disk leaves the old file or the new one, that two updates at once both
   count, and that `--out` can't overwrite the rules or a list.
 - Which paths count as DICTIONARY, and that of two runs that create one file, the later is refused.
@@ -242,3 +288,12 @@ has to have another line. That check would stop the program too, and it's only t
 - The error messages, the warnings and counts that `pack` reports, and that `explain` suggests the
   spellings that differ only in case. A sync is proved to find just the words that it removed, but
   sorting and printing their `removed` lines is only tested.
+
+## Working on it
+
+src/main.stet runs the three commands, and is the place to start reading. A `pack` goes through
+src/inputs.stet, which reads the files, src/revision.stet, which applies the request and has the words
+packed, and src/saving.stet. Each module's tests are beside it, those of the whole command are in
+src/main.tests and src/end_to_end/, and the scripts in test/ run the built program.
+
+To check a change, run `stet prove --thorough`, and then `stet test --thorough --scripts`.
