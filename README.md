@@ -11,7 +11,8 @@ in the capitalization that you gave them. It never changes the rules.
 ## Packing a list
 
 Run these commands from the top of a checkout. The first builds the program as tmp/main, which you can
-later put on your PATH as `affixpack`. The second packs a list, which has one word on each line.
+later put on your PATH as `affixpack`, and its output is left out here. The second packs a list, which
+has one word on each line.
 
     $ stet build
     $ tmp/main pack example/en.aff --add example/words.txt --out tmp/tech.dic
