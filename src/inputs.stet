@@ -197,6 +197,15 @@ pub fn read_request(rules: Affixes, options: PackOptions) -> Request {
   synced = gather_synced(options.sync, rules.checker)
   var add = gather_words(options.add, options.add_word, rules.checker)
   add.add_all(synced)
+
+  // Stating this keeps the proof quick.
+  prove every files: Files {
+    if reads_agree(files) {
+      can_be_synced(files, options.sync)
+        and every word: Text { add.has(word) == promises.is_listed(files, options, word) }
+    }
+  }
+
   Request(
     add,
     remove: gather_words(options.remove, options.remove_word),

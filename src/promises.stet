@@ -53,7 +53,7 @@ spec fn is_given(files: Files, options: PackOptions, word: Text, mark: Mark) -> 
   }
 }
 
-spec fn is_listed(files: Files, options: PackOptions, word: Text) -> Bool {
+pub spec fn is_listed(files: Files, options: PackOptions, word: Text) -> Bool {
   is_named(files, options.add, options.add_word, word) or is_named(files, options.sync, [], word)
 }
 

@@ -96,6 +96,7 @@ fn conversions_in(iconv_lines: [Statement]) -> Map<List<u8>, Text> {
 
   var conversions = Map<List<u8>, Text>()
   for position, statement in iconv_lines {
+    // The map has each conversion so far, and no other.
     invariant every i in 0..position {
       if is_conversion(i, stated[i]) { conversions.has(stated[i].word_list()[1]) }
     }
